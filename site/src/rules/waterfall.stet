@@ -1,0 +1,47 @@
+// A waterfall or a fountain is a few streams that fan out from one spout, and their basin.
+import ./basin { Basin }
+import ./drum
+import ./flight { Flight }
+import ./ring { Spot }
+import ./vector { Vector }
+
+// How far above the ground the water in a basin stands, in meters.
+pub const water_level = 0.6
+
+// Every drop of a stream makes the same flight, each starting at its own time.
+pub type Stream {
+  pub readonly flight: Flight,
+  pub readonly seconds: F64,
+  pub readonly landing: Spot,
+}
+
+fn Stream.new(flight: Flight) -> Stream {
+  seconds = flight.age_at_radius(drum.radius - water_level) else panic("water has to come down")
+  Stream { flight, seconds, landing: drum.spot_below(flight.in_town(seconds)) }
+}
+
+pub type Waterfall { pub readonly streams: List<Stream>, pub readonly basin: Basin }
+  claim not @streams.is_empty()
+  claim every stream in @streams { @basin.holds(stream.landing) }
+
+// The streams leave with the middle one's velocity, plus or minus as much as `fan`.
+pub fn Waterfall.new(middle: Flight, fan: Vector) -> Waterfall {
+  streams = [-1.0, -0.5, 0.0, 0.5, 1.0].map(share => {
+    Stream(Flight { ..middle, velocity: middle.velocity + fan * share })
+  })
+
+  Waterfall { streams, basin: Basin.around(streams.map(stream => stream.landing)) }
+}
+
+pub fn Waterfall.middle_stream(self) -> read Stream { @streams[@streams.size / 2] }
+
+pub fn Waterfall.spout(self) -> Vector { @middle_stream().flight.start }
+
+// How far the water lands from the spot below its spout, in meters with the spin. It may be more
+// than half a lap, so it's added up along the way.
+pub fn Waterfall.drift(self) -> F64 {
+  stream = @middle_stream()
+  (start, end) = (stream.flight.start, stream.flight.outside(stream.seconds))
+  swept = start.cross(end).atan2(start.dot(end))
+  (swept - drum.spin * stream.seconds) * drum.radius
+}
