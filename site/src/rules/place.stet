@@ -1,0 +1,100 @@
+// Where the visitor can be, and how she finds her way from one such place to another.
+import ./ring { Spot }
+import ./streets { Street, is_lane, is_spoke, lane_between, street_count, street_spacing }
+
+// At this height, in millimeters, her hands are on the axis.
+pub const hub_height = 56_000
+
+pub type Height = Int where 0 <= it <= hub_height
+pub type Depth = Int where 0 <= it <= (street_count - 1) * street_spacing
+
+// The most that she can move in one step, in millimeters.
+pub type Reach = Int where 1 <= it <= 10_000
+
+// She's on a street, in a lane or in a spoke's lift, and never inside a house or in the open air.
+pub data Place { spot: Spot, depth: Depth = 0, height: Height = 0 }
+  where if depth % street_spacing == 0 {
+    height == 0 or is_spoke(depth / street_spacing, spot)
+  } else {
+    height == 0 and is_lane(spot)
+  }
+
+// A place where she can stop, which is any but the middle of a lane.
+pub data Destination { street: Street, spot: Spot, height: Height = 0 }
+  where height == 0 or is_spoke(street, spot)
+
+pub fn Destination.place(self) -> Place {
+  Place { spot: @spot, depth: @street * street_spacing, height: @height }
+}
+
+pub fn Place.nearest_street(self) -> Street { (@depth + street_spacing / 2) / street_spacing }
+pub fn Place.is_in_lane(self) -> Bool { @depth % street_spacing != 0 }
+pub fn Place.is_in_lift(self) -> Bool { @height > 0 }
+pub fn Place.is_at_hub(self) -> Bool { @height == hub_height }
+pub fn Place.is_on_street(self) -> Bool { not @is_in_lane() and not @is_in_lift() }
+
+// How far she still has to go, in millimeters.
+pub fn Place.distance_to(self, goal: Destination) -> Int {
+  claim result >= 0
+  claim (result == 0) == (self == goal.place())
+
+  if @is_in_line_with(goal) { return (@height - goal.height).abs() }
+  @height + ground_distance(@spot, @depth, goal) + goal.height
+}
+
+// Her next step on the way to `goal`.
+pub fn Place.toward(self, goal: Destination, reach: Reach) -> Place {
+  claim never panics
+
+  // Every step gets her nearer, so she always arrives, and then she stays.
+  claim if self == goal.place() {
+    result == self
+  } else {
+    result.distance_to(goal) < @distance_to(goal)
+  }
+
+  // She never jumps. The two halves of a spoke meet at the hub, so crossing over there is no move.
+  claim (@is_at_hub() and result == Place { ..self, spot: ring.opposite(@spot) })
+    or ring.distance(@spot, result.spot)
+        + (result.depth - @depth).abs()
+        + (result.height - @height).abs()
+      <= reach
+
+  if @is_in_line_with(goal) {
+    return Place { ..self, height: nearer(@height, goal.height, reach) }
+  }
+
+  if @is_in_lift() { return @out_of_lift(goal, reach) }
+  goal_depth = goal.street * street_spacing
+  if @depth == goal_depth { return @along_street(goal.spot, reach) }
+  if is_lane(@spot) {
+    return Place { ..self, depth: nearer(@depth, goal_depth, reach) }
+  }
+
+  @along_street(lane_between(@spot, goal.spot), reach)
+}
+
+// Whether the goal is straight above or below her, or she's there.
+fn Place.is_in_line_with(self, goal: Destination) -> Bool {
+  @spot == goal.spot and @depth == goal.street * street_spacing
+}
+
+fn Place.out_of_lift(self, goal: Destination, reach: Reach) -> Place {
+  far_foot = ring.opposite(@spot)
+  is_far_foot_nearer =
+    ground_distance(far_foot, @depth, goal) < ground_distance(@spot, @depth, goal)
+  if @is_at_hub() and is_far_foot_nearer { return Place { ..self, spot: far_foot } }
+  Place { ..self, height: nearer(@height, 0, reach) }
+}
+
+fn Place.along_street(self, to: Spot, reach: Reach) -> Place {
+  Place { ..self, spot: ring.along(@spot, ring.offset(@spot, to).clamp(-reach, reach)) }
+}
+
+fn ground_distance(spot: Spot, depth: Depth, goal: Destination) -> Int {
+  across = (depth - goal.street * street_spacing).abs()
+  if across == 0 { return ring.distance(spot, goal.spot) }
+  across + streets.walk_by(lane_between(spot, goal.spot), spot, goal.spot)
+}
+
+fn nearer(from: Int, to: Int, reach: Reach) -> Int { from + (to - from).clamp(-reach, reach) }

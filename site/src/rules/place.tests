@@ -1,0 +1,34 @@
+// Every place that she steps on, a meter at a time.
+fn route(from: Place, goal: Destination) -> List<Place> {
+  var steps = List<Place>(), place = from
+  while place != goal.place() {
+    place = place.toward(goal, 1_000)
+    steps.push(place)
+  }
+
+  steps
+}
+
+test "she takes the short way, over the seam" {
+  steps = route(Place { spot: 1_000 }, Destination { street: 0, spot: 357_500 })
+  expect steps.map(place => place.spot) == [0, 359_000, 358_000, 357_500]
+}
+
+test "she changes street by the lane that's on her way, even if another is nearer" {
+  from = Place { spot: 5_000 }
+  goal = Destination { street: 2, spot: 100_000 }
+  steps = route(from, goal)
+  expect from.distance_to(goal) == 155_000 and steps.size == 155
+  expect steps.filter(place => place.is_in_lane()).all(place => place.spot == 30_000)
+}
+
+test "she walks to a spoke before she rides it" {
+  steps = route(Place { spot: 70_000 }, Destination { street: 0, spot: 75_000, height: hub_height })
+  expect steps[4] == Place { spot: 75_000 } and steps.size == 61
+}
+
+test "from the hub she comes down on whichever side is nearer her goal" {
+  hub = Place { spot: 75_000, height: hub_height }
+  expect route(hub, Destination { street: 0, spot: 80_000 }).size == 61
+  expect route(hub, Destination { street: 0, spot: 250_000 }).size == 62
+}

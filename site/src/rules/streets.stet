@@ -1,0 +1,62 @@
+// The town's plan. Its streets are rings, one behind another. Lanes join them at every corner, and
+// each street has a spoke that runs from one side of it, through the axis, to the other.
+import ./ring { Block, Spot, block_length, lap_length }
+
+pub const street_count = 5
+
+// In millimeters along the axis.
+pub const street_spacing = 30_000
+
+pub type Street = Int where 0 <= it < street_count
+
+pub table street_name(street: Street) -> Str {
+  0    => "Fountain Street"
+  1    => "Orchard Row"
+  2    => "Spiral Parade"
+  3    => "Lantern Walk"
+  else => "Meadow End"
+}
+
+const block_names: List<Text> = [
+  "Bakers", "Coopers", "Dyers", "Farriers", "Glaziers", "Hatters",
+  "Joiners", "Masons", "Potters", "Ropers", "Tailors", "Weavers",
+]
+
+pub fn block_name(block: Block) -> Text { "{block_names[block]}’ Block" }
+
+// One foot of the street's spoke. The other is opposite it.
+pub table spoke_foot(street: Street) -> Spot {
+  0    => 75_000
+  1    => 135_000
+  2    => 45_000
+  3    => 105_000
+  else => 165_000
+}
+
+pub fn is_spoke(street: Street, spot: Spot) -> Bool {
+  spot % (lap_length / 2) == spoke_foot(street)
+}
+
+pub fn nearest_spoke(street: Street, spot: Spot) -> Spot {
+  claim is_spoke(street, result)
+  claim ring.distance(spot, result) <= lap_length / 4
+
+  foot = spoke_foot(street)
+  if ring.distance(spot, foot) <= lap_length / 4 { foot } else { ring.opposite(foot) }
+}
+
+pub fn is_lane(spot: Spot) -> Bool { spot % block_length == 0 }
+
+// The lane at one end of her block that makes for the shorter walk from `from` to `to`.
+pub fn lane_between(from: Spot, to: Spot) -> Spot {
+  claim is_lane(result)
+
+  if is_lane(from) { return from }
+  behind = ring.block_at(from) * block_length
+  ahead = ring.along(behind, block_length)
+  if walk_by(behind, from, to) <= walk_by(ahead, from, to) { behind } else { ahead }
+}
+
+pub fn walk_by(lane: Spot, from: Spot, to: Spot) -> Int {
+  ring.distance(from, lane) + ring.distance(lane, to)
+}
