@@ -1,0 +1,132 @@
+// The visitor, what she's on her way to do, and the lap that she's walking.
+import ./lap { Lap }
+import ./place { Destination, Place, Reach, hub_height }
+import ./ring { Direction, Spot, lap_length }
+
+// In millimeters a second. She's brisk, and does a lap while the drum turns three times.
+pub const pace = 8_000
+
+// The ground's own speed, seen from outside.
+const ground_speed = 24_000
+
+pub type Errand = resting | strolling(Direction) | heading_for(Destination) | lapping
+
+pub type Visitor { pub readonly place: Place, pub readonly errand: Errand, pub readonly lap: Lap }
+  // The lap that the page shows always ends where she's standing.
+  claim @lap.spot() == @place.spot
+  claim @place.is_on_street() or @errand is :heading_for(_) or @errand == :resting
+  claim not @place.is_in_lane() or @errand is :heading_for(_)
+
+pub fn Visitor.new(spot: Spot) -> Visitor {
+  Visitor { place: Place { spot }, errand: :resting, lap: Lap { start: spot } }
+}
+
+pub fn Visitor.head_for(edit self, goal: Destination) { @errand = :heading_for(goal) }
+
+// Nobody stands about in a lane, so from there she goes on to the nearest street.
+pub fn Visitor.stop(edit self) {
+  @errand = if @place.is_in_lane() {
+    :heading_for(Destination { street: @place.nearest_street(), spot: @place.spot })
+  } else {
+    :resting
+  }
+}
+
+pub fn Visitor.stroll(edit self, direction: Direction) {
+  if @place.is_on_street() {
+    @errand = :strolling(direction)
+  } else if @place.is_in_lane() {
+    @stop()
+  }
+}
+
+pub fn Visitor.start_lap(edit self) {
+  if not @place.is_on_street() { return }
+  @lap = Lap { start: @place.spot }
+  @errand = :lapping
+}
+
+// Takes one step, and returns whether it finished a lap.
+pub fn Visitor.step(edit self, reach: Reach) -> Bool {
+  claim never panics
+  claim if result { @lap.is_complete() and @place.spot == @lap.start }
+
+  // A lap that she has set out on goes on, from the same door, until it's finished.
+  claim if old @errand == :lapping and not old @lap.is_complete() {
+    @lap.start == old @lap.start
+      and @lap.walked == min(old @lap.walked + reach, lap_length)
+      and @place.depth == old @place.depth
+      and result == @lap.is_complete()
+      and @errand == (if result { Errand.resting } else { Errand.lapping })
+  }
+
+  before = @place
+  next = @next_place(reach)
+  if next == before {
+    @errand = :resting
+    return false
+  }
+
+  @lap = lap_after(@lap, before, next)
+  @place = next
+  if @has_finished_errand() { @errand = :resting }
+  @lap.is_complete()
+}
+
+fn Visitor.next_place(self, reach: Reach) -> Place {
+  // The step that ends a lap is cut short, so that she stands at the very door.
+  stride = if @lap.is_complete() { reach } else { min(reach, lap_length - @lap.walked) }
+  match @errand {
+    :resting => @place
+    :strolling(direction) => stepped(@place, direction, stride)
+    :lapping => stepped(@place, @lap.direction, stride)
+    :heading_for(goal) => @place.toward(goal, stride)
+  }
+}
+
+fn Visitor.has_finished_errand(self) -> Bool {
+  match @errand {
+    :heading_for(goal) => @place == goal.place()
+    :lapping => @lap.is_complete()
+    :resting | :strolling(_) => false
+  }
+}
+
+fn stepped(place: Place, direction: Direction, stride: Reach) -> Place {
+  Place { ..place, spot: ring.along(place.spot, direction.sign * stride) }
+}
+
+// A lap starts over when she turns back, takes a lane or a lift, or has finished the last one.
+fn lap_after(lap: Lap, from: Place, to: Place) -> Lap {
+  if from.depth != to.depth or from.is_in_lift() or to.is_in_lift() {
+    return Lap { start: to.spot, direction: lap.direction }
+  }
+
+  moved = ring.offset(from.spot, to.spot)
+  direction = if moved > 0 { Direction.spinward } else { Direction.antispinward }
+  if direction == lap.direction and not lap.is_complete() {
+    return Lap { ..lap, walked: lap.walked + moved.abs() }
+  }
+
+  Lap { start: from.spot, direction, walked: moved.abs() }
+}
+
+// Her speed with the spin, and her speed upward, in millimeters a second.
+pub fn Visitor.speeds(self) -> (Int, Int) {
+  next = @next_place(1)
+  along = if @place.is_in_lift() { 0 } else { ring.offset(@place.spot, next.spot) }
+  (along * pace, (next.height - @place.height) * pace)
+}
+
+// What a scale would read, as a percentage of her weight when she stands in the street. Weight is
+// speed squared over radius, and her own speed adds to the ground's.
+pub fn Visitor.weight(self) -> Int {
+  claim if @place.is_at_hub() { result == 0 }
+  claim if @place.is_on_street() and @errand == :resting { result == 100 }
+
+  (along, _) = @speeds()
+  speed = ground_speed + along
+  share = 100 * speed * speed * (hub_height - @place.height)
+  whole = ground_speed * ground_speed * hub_height
+  (share + whole / 2) / whole
+}
