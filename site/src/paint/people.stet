@@ -1,0 +1,58 @@
+// People are drawn larger than life, as in a picture book, so that they show from across the drum.
+import ../rules/drum
+import ../rules/place { hub_height }
+import ../rules/visit { Visit }
+import ./easel { Easel }
+import ./prop { Prop }
+
+pub data Outfit { coat: Text, skin: Text, hair: Text }
+
+// `facing` is 1 with the spin, -1 against it and 0 toward the eye. `stride` swings the limbs.
+pub data Pose { facing: F64 = 0.0, stride: F64 = 0.0, arms_out: F64 = 0.0 }
+
+const visitor_outfit = Outfit { coat: "#e2432f", skin: "#b9794f", hair: "#3a2620" }
+
+pub fn paint_person(prop: Prop, outfit: Outfit, pose: Pose) {
+  for side in [-1.0, 1.0] {
+    foot = side * (0.16 * (1.0 - pose.facing.abs()) + 0.45 * pose.stride + 0.2 * pose.arms_out)
+    prop.line("#34304a", 0.2, [(side * 0.1, 0.9), (foot, 0.1)])
+    hand = side * (0.5 - 0.3 * pose.facing.abs() - 0.5 * pose.stride + 0.45 * pose.arms_out)
+    prop.line(outfit.coat, 0.18, [(side * 0.15, 1.62), (hand, 1.05 + 0.75 * pose.arms_out)])
+  }
+
+  prop.shape(outfit.coat, [(-0.44, 0.7), (-0.22, 1.76), (0.22, 1.76), (0.44, 0.7)])
+  prop.disc(outfit.hair, -0.06 * pose.facing, 2.07, 0.36)
+  prop.disc(outfit.skin, 0.08 * pose.facing, 2.0, 0.28)
+}
+
+pub fn paint_visitor(easel: Easel, visit: Visit) {
+  place = visit.visitor.place
+  height = drum.meters(place.height)
+  depth = max(drum.meters(place.depth), easel.lens.cut_depth() + 2.0)
+
+  // In a lift she turns about her hands, which at the hub are on the axis.
+  angle = if place.is_in_lift() { visit.camera.upright } else { drum.angle_of(place.spot) }
+  hands = drum.point_above(place.spot, height + hand_height)
+  prop = easel.hang(hands + drum.point_at(angle, drum.radius - hand_height), angle, depth, 4.0)
+    else return
+  pose = visitor_pose(visit)
+  if not place.is_in_lift() { prop.shadow(0.8) }
+  paint_person(prop, visitor_outfit, pose)
+  prop.oval("#ffd45e", 0.0, 2.3, 0.66, 0.11)
+  prop.oval("#ffd45e", 0.0, 2.4, 0.32, 0.24)
+  prop.box("#e2432f", -0.32, 2.34, 0.64, 0.08)
+}
+
+const hand_height = drum.radius - drum.meters(hub_height)
+
+fn visitor_pose(visit: Visit) -> Pose {
+  visitor = visit.visitor
+  if visitor.place.is_in_lift() {
+    floating = visit.camera.rise.powi(6)
+    return Pose { stride: floating * 0.3 * (visit.seconds * 1.3).sin(), arms_out: floating }
+  }
+
+  if visitor.errand == :resting { return Pose {} }
+  (along, _) = visitor.speeds()
+  Pose { facing: F64(along.clamp(-1, 1)), stride: (visit.seconds * 13.0).sin() }
+}

@@ -1,0 +1,53 @@
+// The whole picture, painted from the far end of the drum toward the eye.
+import browser
+import ../rules/drum
+import ../rules/streets { Street, street_count, street_spacing }
+import ../rules/visit { Visit }
+import ./easel { Easel }
+import ./land { strip_back, strip_front }
+import ./people
+import ./space
+
+const field_rows = 5
+
+pub fn paint(easel: Easel, visit: Visit) {
+  easel.pen.line_cap = :round
+  easel.pen.line_join = :round
+  turned = drum.spin * visit.seconds
+  space.paint_stars(easel, turned)
+  space.paint_far_end(easel)
+  paint_country(easel, visit)
+  space.paint_window(easel, turned)
+  for street in reverse 0..street_count { paint_street(easel, street, visit) }
+  space.paint_hull(easel)
+  people.paint_visitor(easel, visit)
+}
+
+fn paint_country(easel: Easel, visit: Visit) {
+  town_edge = drum.meters((street_count - 1) * street_spacing) + strip_back
+  row_depth = (space.far_end - town_edge) / F64(field_rows)
+  for row in reverse 0..field_rows {
+    near = town_edge + F64(row) * row_depth
+    land.paint_fields(easel, row, near, near + row_depth)
+    paint_haze(easel, near, 0.07, visit)
+  }
+}
+
+fn paint_street(easel: Easel, street: Street, visit: Visit) {
+  depth = drum.meters(street * street_spacing)
+  if depth + strip_back <= easel.lens.cut_depth() { return }
+  land.paint_strip(easel, depth)
+  lanes_end = if street == street_count - 1 { 0.0 } else { strip_back + 0.3 }
+  land.paint_lanes(easel, depth + strip_front, depth + lanes_end)
+  ahead = ((depth - easel.lens.depth) / drum.meters(street_spacing)).clamp(0.0, 1.0)
+  paint_haze(easel, depth + strip_front, 0.15 * ahead, visit)
+}
+
+// A veil over all that lies beyond this depth. From outside it's dusk, so that trails stand out.
+fn paint_haze(easel: Easel, depth: F64, opacity: F64, visit: Visit) {
+  if opacity < 0.002 { return }
+  dusk = visit.camera.stillness
+  (red, green, blue) = (222.0 - 202.0 * dusk, 238.0 - 208.0 * dusk, 246.0 - 176.0 * dusk)
+  easel.use_pixels(opacity: opacity * (1.0 + 2.0 * dusk))
+  easel.band("rgb({red} {green} {blue})", 0.0, drum.radius, max(depth, easel.lens.cut_depth()))
+}

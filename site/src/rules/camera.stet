@@ -1,0 +1,51 @@
+// The camera always looks along the axis. It follows the visitor round, or stands still outside.
+import ./drum
+import ./place { Place, hub_height }
+
+pub type Viewpoint = inside | outside
+
+// 0 shows the street, 1 shows the whole drum, and less than 0 is a close-up.
+pub const closest_zoom = -0.5
+
+const seconds_to_switch = 1.2
+
+pub data Camera {
+  // The angles in town that are at the bottom of the screen, and under the visitor's feet.
+  down: F64,
+  upright: F64,
+  // In meters along the axis, and as a share of the way up to the hub.
+  depth: F64 = 0.0,
+  rise: F64 = 0.0,
+  zoom: F64 = 0.0,
+  // This is 0 while the camera turns with the town, and 1 while it's at rest among the stars.
+  stillness: F64 = 0.0,
+}
+
+pub fn Camera.on(place: Place) -> Camera {
+  Camera { down: drum.angle_of(place.spot), upright: drum.angle_of(place.spot) }
+}
+
+// Eases toward what it should show.
+pub fn Camera.follow(edit self, place: Place, viewpoint: Viewpoint, zoom: F64, seconds: F64) {
+  change = seconds / seconds_to_switch
+  @stillness = (@stillness + if viewpoint == :outside { change } else { -change }).clamp(0.0, 1.0)
+
+  // Half a turn at the hub is slow enough to watch.
+  turn = share(seconds, if place.is_in_lift() { 2.5 } else { 7.0 })
+  @upright += drum.shortest(drum.angle_of(place.spot) - @upright) * turn
+  grip = (1.0 - @stillness).powi(3)
+  @down += drum.shortest(@upright - @down) * grip * share(seconds, 12.0)
+
+  @depth += (drum.meters(place.depth) - @depth) * share(seconds, 8.0)
+  @rise += (F64(place.height) / F64(hub_height) - @rise) * share(seconds, 8.0)
+
+  // The higher she rides, the more of the drum she needs to see.
+  wanted = if viewpoint == :outside { 1.0 } else { min(zoom + 0.85 * @rise, 1.0) }
+  @zoom += (wanted - @zoom) * share(seconds, 4.0)
+}
+
+// The town turns under a camera that's at rest.
+pub fn Camera.let_town_turn(edit self, seconds: F64) { @down -= drum.spin * seconds * @stillness }
+
+// How much of a gap closes in this time, so that easing is the same at any frame rate.
+fn share(seconds: F64, rate: F64) -> F64 { 1.0 - (-rate * seconds).exp() }

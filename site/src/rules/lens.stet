@@ -1,0 +1,75 @@
+// Perspective along the axis, in which each slice of the drum is a scaled copy of the nearest.
+import ./camera { Camera }
+import ./drum
+import ./vector { Vector }
+
+// The drum is cut open this many meters in front of the visitor.
+pub const cut_distance = 4.0
+
+// The ground and the hull together are this thick.
+pub const hull_thickness = 4.2
+
+// The buttons cover this many pixels at the bottom of the window.
+const toolbar_height = 76.0
+
+pub data Lens {
+  width: F64,
+  height: F64,
+  // The point of the visitor's slice that's drawn at the pixel `center`, and the pixels to a meter.
+  focus: Vector,
+  center: Vector,
+  scale: F64,
+  // Where the eye is in the cross-section, and how far it is in front of that slice.
+  eye: Vector,
+  distance: F64,
+  depth: F64,
+  down: F64,
+}
+
+pub fn Lens.new(camera: Camera, width: F64, height: F64) -> Lens {
+  room = max(height - toolbar_height, 1.0)
+  wide = max(camera.zoom, 0.0)
+  street_scale = (width * room).sqrt() / 66.0
+  drum_scale = min(width, room) / (2.0 * drum.radius + 18.0)
+  scale = street_scale * (drum_scale / street_scale).pow(camera.zoom)
+
+  // In the street she stands low on the screen, which leaves most of it for the land overhead.
+  outward = Vector { y: -(1.0 - camera.rise) }.turned(camera.upright)
+  lift = min(0.33 * room / scale, drum.radius)
+  eye_height = min(14.0, lift * 0.9)
+  Lens {
+    width,
+    height,
+    focus: outward * ((drum.radius - lift) * (1.0 - wide.powi(3))),
+    center: Vector { x: width / 2.0, y: room / 2.0 },
+    scale,
+    eye: outward * ((drum.radius - eye_height) * (1.0 - wide)),
+    distance: 30.0 + 70.0 * wide * wide,
+    depth: camera.depth,
+    down: camera.down,
+  }
+}
+
+pub fn Lens.cut_depth(self) -> F64 { @depth - cut_distance }
+pub fn Lens.distance_to(self, depth: F64) -> F64 { @distance + depth - @depth }
+
+// The pixels to a meter at this depth.
+pub fn Lens.scale_at(self, depth: F64) -> F64 { @scale * @distance / @distance_to(depth) }
+
+// The pixel where a point is drawn, with y pointing down.
+pub fn Lens.project(self, point: Vector, depth: F64) -> Vector {
+  seen = @eye + (point - @eye) * (@distance / @distance_to(depth))
+  upright = (seen - @focus).turned(-@down) * @scale
+  Vector { x: @center.x + upright.x, y: @center.y - upright.y }
+}
+
+// The point at this depth that's drawn at a pixel.
+pub fn Lens.point_under(self, pixel: Vector, depth: F64) -> Vector {
+  upright = Vector { x: pixel.x - @center.x, y: @center.y - pixel.y }
+  seen = @focus + (upright / @scale).turned(@down)
+  @eye + (seen - @eye) * (@distance_to(depth) / @distance)
+}
+
+pub fn Lens.shows(self, pixel: Vector, margin: F64) -> Bool {
+  -margin <= pixel.x <= @width + margin and -margin <= pixel.y <= @height + margin
+}

@@ -1,0 +1,25 @@
+// Everything that changes during a visit, and how it changes as time passes.
+import ./camera { Camera, Viewpoint }
+import ./visitor { Visitor, pace }
+
+// The door of the inn where she's staying.
+pub const inn_door = 15_000
+
+// A hidden tab gets no frames, so a long gap between two counts as this many seconds.
+const longest_frame = 0.25
+
+pub data Visit {
+  seconds: F64 = 0.0,
+  visitor: Visitor = Visitor(inn_door),
+  camera: Camera = Camera.on(Visitor(inn_door).place),
+  viewpoint: Viewpoint = :inside,
+  zoom: F64 = 0.0,
+}
+
+pub fn Visit.advance(edit self, elapsed: F64) {
+  seconds = elapsed.clamp(0.0, longest_frame)
+  @seconds += seconds
+  _ = @visitor.step((seconds * F64(pace)).round().to_int_clamped(1, 10_000))
+  @camera.let_town_turn(seconds)
+  @camera.follow(@visitor.place, @viewpoint, @zoom, seconds)
+}
