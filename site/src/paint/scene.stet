@@ -1,12 +1,15 @@
 // The whole picture, painted from the far end of the drum toward the eye.
 import browser
 import ../rules/drum
+import ../rules/houses
 import ../rules/streets { Street, street_count, street_spacing }
 import ../rules/visit { Visit }
+import ./buildings
 import ./easel { Easel }
 import ./land { strip_back, strip_front }
 import ./people
 import ./space
+import ./trees
 
 const field_rows = 5
 
@@ -29,6 +32,7 @@ fn paint_country(easel: Easel, visit: Visit) {
   for row in reverse 0..field_rows {
     near = town_edge + F64(row) * row_depth
     land.paint_fields(easel, row, near, near + row_depth)
+    trees.paint_hedgerow(easel, row, near)
     paint_haze(easel, near, 0.07, visit)
   }
 }
@@ -39,6 +43,8 @@ fn paint_street(easel: Easel, street: Street, visit: Visit) {
   land.paint_strip(easel, depth)
   lanes_end = if street == street_count - 1 { 0.0 } else { strip_back + 0.3 }
   land.paint_lanes(easel, depth + strip_front, depth + lanes_end)
+  trees.paint_gardens(easel, street, depth)
+  buildings.paint_houses(easel, houses.houses[street])
   ahead = ((depth - easel.lens.depth) / drum.meters(street_spacing)).clamp(0.0, 1.0)
   paint_haze(easel, depth + strip_front, 0.15 * ahead, visit)
 }

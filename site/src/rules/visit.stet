@@ -1,17 +1,15 @@
 // Everything that changes during a visit, and how it changes as time passes.
 import ./camera { Camera, Viewpoint }
+import ./houses { inn }
 import ./visitor { Visitor, pace }
-
-// The door of the inn where she's staying.
-pub const inn_door = 15_000
 
 // A hidden tab gets no frames, so a long gap between two counts as this many seconds.
 const longest_frame = 0.25
 
 pub data Visit {
   seconds: F64 = 0.0,
-  visitor: Visitor = Visitor(inn_door),
-  camera: Camera = Camera.on(Visitor(inn_door).place),
+  visitor: Visitor = Visitor(inn.door),
+  camera: Camera = Camera.on(Visitor(inn.door).place),
   viewpoint: Viewpoint = :inside,
   zoom: F64 = 0.0,
 }

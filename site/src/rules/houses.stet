@@ -1,0 +1,80 @@
+// The houses. They come from a fixed seed, so the town is the same on every visit.
+import random
+import ./place { Destination }
+import ./ring { Block, Spot, block_count, lap_length }
+import ./streets { Street, street_count }
+
+// In meters. A house's front is set back from the middle of its road.
+pub const setback = 6.5
+pub const house_depth = 7.0
+pub const storey_height = 2.7
+
+pub table Roof | rise: F64 {
+  gable        | 3.0
+  stepped      | 3.3
+  mansard      | 2.2
+  dome         | 2.8
+}
+
+// `look` picks its colors, its name and what's said at its door.
+pub data House {
+  street: Street,
+  door: Spot,
+  number: Int,
+  width: F64,
+  storeys: Int,
+  roof: Roof,
+  look: Int,
+}
+
+// The houses of each street, in order.
+pub const houses: List<List<House>> = List.filled_by(street_count, street => build_street(street))
+
+// The inn where the visitor is staying.
+pub const inn = houses[0][1]
+
+// These blocks are left open, as greens for the town's sights.
+pub table is_green(street: Street, block: Block) -> Bool {
+  0 | 1 or 11 => true
+  1 | 1 or 10 => true
+  2 | 9       => true
+  3 | 0 or 6  => true
+  4 | 1       => true
+  _ | _       => false
+}
+
+fn build_street(street: Street) -> List<House> {
+  var dice = random.new(street + 11), built = List<House>()
+  for block in 0..block_count {
+    for plot in 0..3 {
+      door = ring.middle_of(block) + (plot - 1) * 8_400
+      if is_green(street, block) or streets.is_spoke(street, door) { continue }
+      built.push(House {
+        street,
+        door,
+        number: block * 3 + plot + 1,
+        width: 5.6 + 1.4 * dice.float(),
+        storeys: [1, 1, 2, 2, 2, 3][dice.below(6)],
+        roof: [Roof.gable, :gable, :gable, :stepped, :mansard, :mansard, :dome][dice.below(7)],
+        look: street * 37 + block * 3 + plot,
+      })
+    }
+  }
+
+  built
+}
+
+pub fn House.wall_height(self) -> F64 { F64(@storeys) * storey_height + 0.6 }
+pub fn House.height(self) -> F64 { @wall_height() + @roof.rise }
+pub fn House.doorstep(self) -> Destination { Destination { street: @street, spot: @door } }
+pub fn House.address(self) -> Text { "{@number} {streets.street_name(@street)}" }
+
+// A house is overhead if it's within an eighth of a lap of straight up.
+pub fn House.is_overhead(self, from: Spot) -> Bool {
+  ring.distance(from, @door) >= lap_length * 3 / 8
+}
+
+pub fn nearest(street: Street, spot: Spot) -> House {
+  houses[street].min_by(house => ring.distance(spot, house.door))
+    else panic("every street has houses")
+}
