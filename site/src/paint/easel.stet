@@ -53,15 +53,19 @@ pub fn Easel.trace_arc(self, radius: F64, depth: F64, from: F64, to: F64) {
   @pen.arc(center.x, center.y, size, bottom - from, bottom - to, counterclockwise: to > from)
 }
 
+// Adds the surface that's between two arcs, each of which is given as a radius and a depth.
+pub fn Easel.trace_between(self, first: (F64, F64), second: (F64, F64), from: F64, to: F64) {
+  start = @lens.project(drum.point_at(from, drum.radius - first.0), first.1)
+  @pen.move_to(start.x, start.y)
+  @trace_arc(first.0, first.1, from, to)
+  @trace_arc(second.0, second.1, to, from)
+  @pen.close_path()
+}
+
 // Adds the part of the ground that's between two depths and two angles.
 pub fn Easel.trace_ground(self, near: F64, far: F64, from: F64 = 0.0, to: F64 = tau) {
   if far <= @lens.cut_depth() { return }
-  front = max(near, @lens.cut_depth())
-  start = @lens.project(drum.point_at(from, 0.0), front)
-  @pen.move_to(start.x, start.y)
-  @trace_arc(drum.radius, front, from, to)
-  @trace_arc(drum.radius, far, to, from)
-  @pen.close_path()
+  @trace_between((drum.radius, max(near, @lens.cut_depth())), (drum.radius, far), from, to)
 }
 
 pub fn Easel.ground(self, color: Str, near: F64, far: F64, from: F64 = 0.0, to: F64 = tau) {

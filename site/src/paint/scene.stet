@@ -4,12 +4,14 @@ import ../rules/drum
 import ../rules/houses
 import ../rules/streets { Street, street_count, street_spacing }
 import ../rules/visit { Visit }
+import ../rules/waterworks { Cascade }
 import ./buildings
 import ./easel { Easel }
 import ./land { strip_back, strip_front }
 import ./people
 import ./space
 import ./trees
+import ./water
 
 const field_rows = 5
 
@@ -45,6 +47,10 @@ fn paint_street(easel: Easel, street: Street, visit: Visit) {
   land.paint_lanes(easel, depth + strip_front, depth + lanes_end)
   trees.paint_gardens(easel, street, depth)
   buildings.paint_houses(easel, houses.houses[street])
+  for cascade in Cascade.all {
+    if cascade.street == street { water.paint_cascade(easel, cascade, visit) }
+  }
+
   ahead = ((depth - easel.lens.depth) / drum.meters(street_spacing)).clamp(0.0, 1.0)
   paint_haze(easel, depth + strip_front, 0.15 * ahead, visit)
 }

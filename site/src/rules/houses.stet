@@ -37,7 +37,7 @@ pub const inn = houses[0][1]
 pub table is_green(street: Street, block: Block) -> Bool {
   0 | 1 or 11 => true
   1 | 1 or 10 => true
-  2 | 9       => true
+  2 | 6       => true
   3 | 0 or 6  => true
   4 | 1       => true
   _ | _       => false
