@@ -26,14 +26,85 @@ canvas {
 }
 
 .panel {
-  position: absolute;
   border-radius: 14px;
   background: var(--paper);
-  box-shadow: 0 2px 12px #0d143040;
+  box-shadow: 0 2px 12px #0d143050;
+  pointer-events: auto;
+}
+
+.panel p {
+  margin: 0;
 }
 
 .whereabouts {
-  top: 14px;
-  left: 14px;
-  padding: 12px 16px;
+  position: absolute;
+  top: 12px;
+  left: 12px;
+  display: grid;
+  gap: 3px;
+  min-width: 17.5rem;
+  padding: 10px 16px 12px;
+  font-size: 0.875rem;
+  font-variant-numeric: tabular-nums;
+}
+
+.whereabouts h1 {
+  margin: 0;
+  font-size: 1.4rem;
+}
+
+.weight {
+  display: flex;
+  align-items: center;
+  gap: 8px;
+}
+
+.weight meter {
+  width: 5rem;
+}
+
+/* The dock spans the window, so it lets clicks through to the canvas between its panels. */
+.dock {
+  position: absolute;
+  inset: auto 12px 12px;
+  display: grid;
+  justify-items: center;
+  gap: 8px;
+  pointer-events: none;
+}
+
+.toolbar,
+.arrows,
+.deeds,
+.journey {
+  display: flex;
+  align-items: center;
+  gap: 2px;
+}
+
+.toolbar {
+  gap: 6px;
+  padding: 6px;
+}
+
+.toolbar button {
+  min-height: 42px;
+  touch-action: none;
+  user-select: none;
+}
+
+.toolbar .arrows button {
+  width: 42px;
+  background: #2f2a3a12;
+}
+
+.toolbar button[aria-pressed="true"] {
+  background: var(--ink);
+  color: var(--paper);
+}
+
+.journey {
+  gap: 10px;
+  padding: 3px 4px 3px 16px;
+  font-variant-numeric: tabular-nums;
 }

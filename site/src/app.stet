@@ -1,19 +1,24 @@
 // The page: a canvas, with the controls laid over it.
+import widgets/shortcuts
+import widgets/tooltips
+import ./commands
 import ./rules/ring { Direction }
-import ./rules/streets
 import ./stage { Stage }
 import ./state
+import ./toolbar { Toolbar }
+import ./whereabouts { Journey, Whereabouts }
+
+var listener = shortcuts.Listener()
 
 view Page() {
-  live place = state.visit.visitor.place
-
   <main class="light" on.keydown={press_key(event)} on.keyup={lift_key(event)}>
     <Stage/>
-    <header class="whereabouts panel">
-      <h1>"The Town Overhead"</h1>
-      <p class="street">{streets.street_name(@place.nearest_street())}</p>
-      <p class="block">{streets.block_name(ring.block_at(@place.spot))}</p>
-    </header>
+    <Whereabouts/>
+    <div class="dock">
+      <Journey/>
+      <Toolbar/>
+    </div>
+    <tooltips.Tooltips/>
   </main>
 }
 
@@ -24,6 +29,7 @@ table direction_of(key: Str) -> Direction? {
 }
 
 fn press_key(event: KeyEvent) {
+  if @listener.press(event, commands.all_shortcuts) is some(command) { commands.run(command) }
   if event.alt or event.ctrl or event.meta { return }
   direction = direction_of(event.key) else return
   event.prevent_default()

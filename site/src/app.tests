@@ -23,3 +23,55 @@ test "she walks while an arrow key is held, over the seam too, and stops when it
   hold(tab, "left", 8s)
   expect tab.texts(css(".block")) == ["Weavers’ Block"]
 }
+
+test "she takes a lane to the next street, and can't go past the first" {
+  tab = open_town()
+  expect tab.is_disabled("Previous street, or lift down")
+  tab.press("up")
+  expect tab.texts(css(".journey p")) == ["To Orchard Row · 45 m"]
+  wait(6s)
+  expect tab.texts(css(".street")) == ["Orchard Row"] and tab.count(css(".journey")) == 0
+  tab.click("Previous street, or lift down")
+  wait(4s)
+  expect tab.texts(css(".street")) == ["Fountain Street"]
+}
+
+test "she grows lighter up a spoke, floats at the hub, and comes down on the far side" {
+  tab = open_town()
+  tab.click("Ride a spoke")
+  expect tab.texts(css(".journey p")) == ["To the hub · 116 m"]
+  expect tab.texts(css(".weight")) == ["178% of your weight"]
+  wait(11s)
+  tab.click("Stop")
+  wait(2s)
+  expect tab.texts(css(".block")) == ["28 m up the spoke"]
+  expect tab.texts(css(".weight")) == ["50% of your weight"]
+  tab.press("up")
+  wait(4s)
+  expect tab.texts(css(".block")) == ["At the hub"] and tab.texts(css(".weight")) == ["Weightless"]
+  tab.click("Come down the far side")
+  wait(8s)
+  expect tab.texts(css(".block")) == ["Potters’ Block"]
+  expect tab.texts(css(".weight")) == ["100% of your weight"]
+}
+
+test "a walk button works while it's held, even if the pointer slips off it" {
+  tab = open_town()
+  tab.hover("Walk against the spin")
+  tab.pointer_down()
+  wait(1s)
+  tab.point_at(css("canvas"), 300.0, 300.0)
+  expect tab.texts(css(".weight")) == ["44% of your weight"]
+  tab.pointer_up()
+  expect tab.texts(css(".weight")) == ["100% of your weight"]
+}
+
+test "with both arrows down the later one wins, and then the other takes over" {
+  tab = open_town()
+  tab.key_down("right")
+  tab.key_down("left")
+  expect tab.texts(css(".weight")) == ["44% of your weight"]
+  tab.key_up("left")
+  wait(500ms)
+  expect tab.texts(css(".weight")) == ["178% of your weight"]
+}

@@ -1,8 +1,11 @@
 // The visit that's on the page, and everything that a person can do to it.
+import ./rules/place { Destination }
 import ./rules/ring { Direction }
 import ./rules/visit { Visit }
 
 pub var visit = Visit {}
+
+pub live is_looking_up = @visit.zoom > 0.5
 
 // The directions whose keys or buttons are down. The latest one wins.
 var held: List<Direction> = []
@@ -25,6 +28,21 @@ pub fn hold(direction: Direction) {
 pub fn release(direction: Direction) {
   @held.retain(other => other != direction)
   if @visit.visitor.errand == :strolling(direction) { @visit.visitor.stop() }
+}
+
+pub fn take_a_few_paces(direction: Direction) {
+  place = @visit.visitor.place
+  if place.is_in_lift() { return }
+  spot = ring.along(place.spot, direction.sign * 7_500)
+  head_for(Destination { street: place.nearest_street(), spot })
+}
+
+pub fn head_for(goal: Destination) { @visit.visitor.head_for(goal) }
+
+pub fn stop() { @visit.visitor.stop() }
+
+pub fn toggle_looking_up() {
+  @visit.zoom = if @is_looking_up { 0.0 } else { 1.0 }
 }
 
 // A key that's let go in another window is never reported.

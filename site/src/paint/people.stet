@@ -1,6 +1,6 @@
 // People are drawn larger than life, as in a picture book, so that they show from across the drum.
 import ../rules/drum
-import ../rules/place { hub_height }
+import ../rules/place { hand_height }
 import ../rules/visit { Visit }
 import ./easel { Easel }
 import ./prop { Prop }
@@ -42,8 +42,6 @@ pub fn paint_visitor(easel: Easel, visit: Visit) {
   prop.oval("#ffd45e", 0.0, 2.4, 0.32, 0.24)
   prop.box("#e2432f", -0.32, 2.34, 0.64, 0.08)
 }
-
-const hand_height = drum.radius - drum.meters(hub_height)
 
 fn visitor_pose(visit: Visit) -> Pose {
   visitor = visit.visitor

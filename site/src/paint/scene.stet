@@ -10,6 +10,7 @@ import ./easel { Easel }
 import ./land { strip_back, strip_front }
 import ./people
 import ./space
+import ./spokes
 import ./trees
 import ./water
 
@@ -51,6 +52,7 @@ fn paint_street(easel: Easel, street: Street, visit: Visit) {
     if cascade.street == street { water.paint_cascade(easel, cascade, visit) }
   }
 
+  spokes.paint_spoke(easel, street, visit.visitor.place)
   ahead = ((depth - easel.lens.depth) / drum.meters(street_spacing)).clamp(0.0, 1.0)
   paint_haze(easel, depth + strip_front, 0.15 * ahead, visit)
 }

@@ -1,9 +1,13 @@
 // Where the visitor can be, and how she finds her way from one such place to another.
+import ./drum
 import ./ring { Spot }
 import ./streets { Street, is_lane, is_spoke, lane_between, street_count, street_spacing }
 
 // At this height, in millimeters, her hands are on the axis.
 pub const hub_height = 56_000
+
+// How far her hands are above her feet, in meters.
+pub const hand_height = drum.radius - drum.meters(hub_height)
 
 pub type Height = Int where 0 <= it <= hub_height
 pub type Depth = Int where 0 <= it <= (street_count - 1) * street_spacing
@@ -98,3 +102,28 @@ fn ground_distance(spot: Spot, depth: Depth, goal: Destination) -> Int {
 }
 
 fn nearer(from: Int, to: Int, reach: Reach) -> Int { from + (to - from).clamp(-reach, reach) }
+
+// Where the up arrow leads: to the hub from a lift, and otherwise to the next street along.
+pub fn Place.way_up(self) -> Destination? {
+  if @is_at_hub() { return none }
+  if @is_in_lift() { return @hub() }
+  @by_lane_to(@depth / street_spacing + 1)
+}
+
+pub fn Place.way_down(self) -> Destination? {
+  if @is_in_lift() {
+    return Destination { street: @nearest_street(), spot: @spot }
+  }
+
+  @by_lane_to(@depth.ceil_div(street_spacing) - 1)
+}
+
+// The top of the nearest spoke.
+pub fn Place.hub(self) -> Destination {
+  street = @nearest_street()
+  Destination { street, spot: streets.nearest_spoke(street, @spot), height: hub_height }
+}
+
+fn Place.by_lane_to(self, street: Int) -> Destination? {
+  Destination { street: try Street.of(street), spot: lane_between(@spot, @spot) }
+}

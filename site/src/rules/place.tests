@@ -32,3 +32,11 @@ test "from the hub she comes down on whichever side is nearer her goal" {
   expect route(hub, Destination { street: 0, spot: 80_000 }).size == 61
   expect route(hub, Destination { street: 0, spot: 250_000 }).size == 62
 }
+
+test "up and down lead to the neighboring streets by the nearest lane, while there are any" {
+  expect Place { spot: 16_000 }.way_up() == Destination { street: 1, spot: 30_000 }
+  expect Place { spot: 16_000 }.way_down() is none
+  expect Place { spot: 14_000, depth: 120_000 }.way_down() == Destination { street: 3, spot: 0 }
+  expect Place { spot: 14_000, depth: 120_000 }.way_up() is none
+  expect Place { spot: 0, depth: 31_000 }.way_down() == Destination { street: 1, spot: 0 }
+}

@@ -1,0 +1,47 @@
+// One list of commands feeds the buttons, the keys and the help, so that they can't disagree.
+import widgets/shortcuts
+import ./rules/place { Destination }
+import ./state
+import ./rules/ring
+
+pub table Command | label: Str                      | keys: Str {
+  go_up           | "Next street, or lift up"       | "up"
+  go_down         | "Previous street, or lift down" | "down"
+  ride            | "Ride a spoke"                  | "r"
+  cross_over      | "Come down the far side"        | "f"
+  stop            | "Stop"                          | "escape"
+  look_up         | "Look up"                       | "u"
+}
+
+pub const all_shortcuts: List<shortcuts.Command<Command>> =
+  Command.all.map(id => { shortcuts.Command { id, label: id.label, keys: id.keys } })
+
+pub fn is_available(command: Command) -> Bool {
+  visitor = state.visit.visitor
+  match command {
+    :go_up => visitor.place.way_up() is not none
+    :go_down => visitor.place.way_down() is not none
+    :ride => not visitor.place.is_at_hub()
+    :cross_over => visitor.place.is_at_hub()
+    :stop => visitor.errand != :resting
+    :look_up => true
+  }
+}
+
+pub fn run(command: Command) {
+  if not is_available(command) { return }
+  place = state.visit.visitor.place
+  match command {
+    :go_up => state.head_for(place.way_up() else return)
+    :go_down => state.head_for(place.way_down() else return)
+    :ride => state.head_for(place.hub())
+    :cross_over => {
+      state.head_for(Destination {
+        street: place.nearest_street(),
+        spot: ring.opposite(place.spot),
+      })
+    }
+    :stop => state.stop()
+    :look_up => state.toggle_looking_up()
+  }
+}

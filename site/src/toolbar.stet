@@ -1,0 +1,67 @@
+// The buttons along the bottom of the window.
+import icons { Icon }
+import ./commands { Command }
+import ./rules/ring { Direction }
+import ./state
+
+pub view Toolbar() {
+  <div class="toolbar panel" role="group" aria-label="Things to do">
+    <div class="arrows">
+      <WalkButton direction={:antispinward}><Icon name={icons.arrow_left}/></WalkButton>
+      <IconButton command={:go_up}><Icon name={icons.arrow_up}/></IconButton>
+      <IconButton command={:go_down}><Icon name={icons.arrow_down}/></IconButton>
+      <WalkButton direction={:spinward}><Icon name={icons.arrow_right}/></WalkButton>
+    </div>
+    <div class="deeds">
+      <Button command={:ride}><Icon name={icons.cable_car}/></Button>
+      <Button command={:look_up} aria-pressed={state.is_looking_up}>
+        <Icon name={icons.telescope}/>
+      </Button>
+    </div>
+  </div>
+}
+
+pub view Button(command: Command, children: view(), ...button) {
+  live is_available = commands.is_available(command)
+
+  <button class="ghost" disabled={not @is_available} on.click={commands.run(command)} ...>
+    children()
+    <span>{command.label}</span>
+  </button>
+}
+
+pub view IconButton(command: Command, children: view(), ...button) {
+  live is_available = commands.is_available(command)
+
+  <button
+    class="ghost icon"
+    aria-label={command.label}
+    data-tip={command.label}
+    disabled={not @is_available}
+    on.click={commands.run(command)}
+    ...
+  >
+    children()
+  </button>
+}
+
+// She walks for as long as it's held. A keyboard or a screen reader can't hold it, so a click that
+// comes from one of those takes her a few paces.
+view WalkButton(direction: Direction, children: view()) {
+  live is_in_lift = state.visit.visitor.place.is_in_lift()
+  label = if direction == :spinward { "Walk with the spin" } else { "Walk against the spin" }
+
+  <button
+    class="ghost icon"
+    aria-label={label}
+    data-tip={label}
+    aria-disabled={@is_in_lift}
+    on.pointerdown={if event.button == 0 { state.hold(direction) }}
+    on.pointermove={}
+    on.pointerup={state.release(direction)}
+    on.pointercancel={state.release(direction)}
+    on.click={if event.click_count == 0 { state.take_a_few_paces(direction) }}
+  >
+    children()
+  </button>
+}
