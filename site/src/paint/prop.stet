@@ -12,14 +12,17 @@ pub fn Prop.box(self, color: Str, left: F64, bottom: F64, width: F64, height: F6
 }
 
 pub fn Prop.disc(self, color: Str, x: F64, y: F64, radius: F64) {
-  @oval(color, x, y, radius, radius)
+  @pen.begin_path()
+  @pen.arc(x, y, radius, 0.0, tau)
+  @pen.fill_style = color
+  @pen.fill()
 }
 
 pub fn Prop.oval(self, color: Str, x: F64, y: F64, across: F64, up: F64) {
-  @pen.begin_path()
-  @pen.ellipse(x, y, across, up, 0.0, 0.0, tau)
-  @pen.fill_style = color
-  @pen.fill()
+  @pen.save()
+  @pen.transform(across, 0.0, 0.0, up, x, y)
+  @disc(color, 0.0, 0.0, 1.0)
+  @pen.restore()
 }
 
 pub fn Prop.shape(self, color: Str, corners: [(F64, F64)]) {
