@@ -36,16 +36,22 @@ canvas {
   margin: 0;
 }
 
-.whereabouts {
+.notices {
   position: absolute;
   top: 12px;
   left: 12px;
   display: grid;
-  gap: 3px;
-  min-width: 17.5rem;
-  padding: 10px 16px 12px;
+  gap: 8px;
+  width: 18rem;
   font-size: 0.875rem;
   font-variant-numeric: tabular-nums;
+  pointer-events: none;
+}
+
+.whereabouts {
+  display: grid;
+  gap: 3px;
+  padding: 10px 16px 12px;
 }
 
 .whereabouts h1 {
@@ -73,6 +79,7 @@ canvas {
   pointer-events: none;
 }
 
+.corner,
 .toolbar,
 .arrows,
 .deeds,
@@ -80,6 +87,13 @@ canvas {
   display: flex;
   align-items: center;
   gap: 2px;
+}
+
+.corner {
+  position: absolute;
+  top: 12px;
+  right: 12px;
+  padding: 4px;
 }
 
 .toolbar {
@@ -98,13 +112,17 @@ canvas {
   background: #2f2a3a12;
 }
 
-.toolbar button[aria-pressed="true"] {
+.panel button[aria-pressed="true"] {
   background: var(--ink);
   color: var(--paper);
 }
 
 .journey {
-  gap: 10px;
-  padding: 3px 4px 3px 16px;
-  font-variant-numeric: tabular-nums;
+  justify-content: space-between;
+  padding: 4px 4px 4px 16px;
+}
+
+.offer {
+  display: grid;
+  padding: 4px;
 }

@@ -5,7 +5,7 @@ import ./commands
 import ./rules/ring { Direction }
 import ./stage { Stage }
 import ./state
-import ./toolbar { Toolbar }
+import ./toolbar { Corner, Toolbar }
 import ./whereabouts { Journey, Whereabouts }
 
 var listener = shortcuts.Listener()
@@ -13,11 +13,12 @@ var listener = shortcuts.Listener()
 view Page() {
   <main class="light" on.keydown={press_key(event)} on.keyup={lift_key(event)}>
     <Stage/>
-    <Whereabouts/>
-    <div class="dock">
+    <div class="notices">
+      <Whereabouts/>
       <Journey/>
-      <Toolbar/>
     </div>
+    <Corner/>
+    <div class="dock"><Toolbar/></div>
     <tooltips.Tooltips/>
   </main>
 }

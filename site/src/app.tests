@@ -1,4 +1,4 @@
-import test_tabs { BrowserTab, css, open_tab, wait }
+import test_tabs { BrowserTab, css, open_blank_tab, open_tab, wait }
 
 with test_tabs
 
@@ -74,4 +74,24 @@ test "with both arrows down the later one wins, and then the other takes over" {
   tab.key_up("left")
   wait(500ms)
   expect tab.texts(css(".weight")) == ["178% of your weight"]
+}
+
+test "a pause holds her where she is, until she's sent somewhere" {
+  tab = open_town()
+  tab.click("Ride a spoke")
+  wait(1s)
+  tab.click("Pause")
+  wait(5s)
+  expect tab.texts(css(".journey p")) == ["To the hub · 108 m"]
+  tab.click("Ride a spoke")
+  wait(1s)
+  expect tab.texts(css(".journey p")) == ["To the hub · 100 m"]
+}
+
+test "the town starts paused for someone who has asked for less motion" {
+  tab = open_blank_tab()
+  is_reduced = each(false, true)
+  tab.set_reduced_motion(is_reduced)
+  tab.visit("/")
+  expect tab.attribute("Pause", "aria-pressed") == "{is_reduced}"
 }

@@ -11,6 +11,8 @@ pub table Command | label: Str                      | keys: Str {
   cross_over      | "Come down the far side"        | "f"
   stop            | "Stop"                          | "escape"
   look_up         | "Look up"                       | "u"
+  switch_view     | "View from outside"             | "v"
+  pause           | "Pause"                         | "p"
 }
 
 pub const all_shortcuts: List<shortcuts.Command<Command>> =
@@ -24,7 +26,7 @@ pub fn is_available(command: Command) -> Bool {
     :ride => not visitor.place.is_at_hub()
     :cross_over => visitor.place.is_at_hub()
     :stop => visitor.errand != :resting
-    :look_up => true
+    :look_up | :switch_view | :pause => true
   }
 }
 
@@ -43,5 +45,7 @@ pub fn run(command: Command) {
     }
     :stop => state.stop()
     :look_up => state.toggle_looking_up()
+    :switch_view => state.switch_view()
+    :pause => state.toggle_pause()
   }
 }

@@ -3,9 +3,10 @@ import ./rules/place { Destination }
 import ./rules/ring { Direction }
 import ./rules/visit { Visit }
 
-pub var visit = Visit {}
+pub var visit = Visit { is_paused: Window.matches_media("(prefers-reduced-motion: reduce)") }
 
-pub live is_looking_up = @visit.zoom > 0.5
+pub live is_outside = @visit.viewpoint == :outside
+pub live is_looking_up = @visit.zoom > 0.5 and not @is_outside
 
 // The directions whose keys or buttons are down. The latest one wins.
 var held: List<Direction> = []
@@ -22,6 +23,7 @@ pub fn advance(seconds: F64) {
 pub fn hold(direction: Direction) {
   if @held.has(direction) { return }
   @held.push(direction)
+  @visit.is_paused = false
   @visit.visitor.stroll(direction)
 }
 
@@ -37,13 +39,23 @@ pub fn take_a_few_paces(direction: Direction) {
   head_for(Destination { street: place.nearest_street(), spot })
 }
 
-pub fn head_for(goal: Destination) { @visit.visitor.head_for(goal) }
+pub fn head_for(goal: Destination) {
+  @visit.is_paused = false
+  @visit.visitor.head_for(goal)
+}
 
 pub fn stop() { @visit.visitor.stop() }
 
 pub fn toggle_looking_up() {
   @visit.zoom = if @is_looking_up { 0.0 } else { 1.0 }
+  @visit.viewpoint = :inside
 }
+
+pub fn switch_view() {
+  @visit.viewpoint = if @is_outside { :inside } else { :outside }
+}
+
+pub fn toggle_pause() { @visit.is_paused = not @visit.is_paused }
 
 // A key that's let go in another window is never reported.
 task release_on_blur {

@@ -17,7 +17,18 @@ pub view Toolbar() {
       <Button command={:look_up} aria-pressed={state.is_looking_up}>
         <Icon name={icons.telescope}/>
       </Button>
+      <Button command={:switch_view} aria-pressed={state.is_outside}>
+        <Icon name={icons.orbit}/>
+      </Button>
     </div>
+  </div>
+}
+
+pub view Corner() {
+  live is_paused = state.visit.is_paused
+
+  <div class="corner panel">
+    <IconButton command={:pause} aria-pressed={@is_paused}><Icon name={icons.pause}/></IconButton>
   </div>
 }
 

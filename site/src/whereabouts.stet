@@ -44,8 +44,7 @@ pub view Journey() {
       <Button command={:stop}><Icon name={icons.hand}/></Button>
     </div>
   } else if @visitor.place.is_at_hub() {
-    <div class="journey panel">
-      <p>"Every way is down"</p>
+    <div class="offer panel">
       <Button command={:cross_over}><Icon name={icons.flip_vertical_2}/></Button>
     </div>
   }

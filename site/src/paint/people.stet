@@ -36,11 +36,19 @@ pub fn paint_visitor(easel: Easel, visit: Visit) {
   prop = easel.hang(hands + drum.point_at(angle, drum.radius - hand_height), angle, depth, 4.0)
     else return
   pose = visitor_pose(visit)
+  if visit.camera.zoom > 0.4 and not place.is_in_lift() { paint_halo(prop, visit.camera.zoom) }
   if not place.is_in_lift() { prop.shadow(0.8) }
   paint_person(prop, visitor_outfit, pose)
   prop.oval("#ffd45e", 0.0, 2.3, 0.66, 0.11)
   prop.oval("#ffd45e", 0.0, 2.4, 0.32, 0.24)
   prop.box("#e2432f", -0.32, 2.34, 0.64, 0.08)
+}
+
+// She's only a few pixels tall when the whole drum shows.
+fn paint_halo(prop: Prop, zoom: F64) {
+  opacity = (zoom - 0.4) / 0.6
+  prop.disc("rgb(226 67 47 / {opacity})", 0.0, hand_height, 2.5)
+  prop.disc("rgb(255 250 235 / {opacity})", 0.0, hand_height, 2.1)
 }
 
 fn visitor_pose(visit: Visit) -> Pose {

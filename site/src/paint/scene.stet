@@ -11,6 +11,7 @@ import ./land { strip_back, strip_front }
 import ./people
 import ./space
 import ./spokes
+import ./trails
 import ./trees
 import ./water
 
@@ -26,6 +27,7 @@ pub fn paint(easel: Easel, visit: Visit) {
   space.paint_window(easel, turned)
   for street in reverse 0..street_count { paint_street(easel, street, visit) }
   space.paint_hull(easel)
+  for cascade in Cascade.all { trails.paint_tracers(easel, cascade, visit) }
   people.paint_visitor(easel, visit)
 }
 
@@ -48,13 +50,14 @@ fn paint_street(easel: Easel, street: Street, visit: Visit) {
   land.paint_lanes(easel, depth + strip_front, depth + lanes_end)
   trees.paint_gardens(easel, street, depth)
   buildings.paint_houses(easel, houses.houses[street])
+  ahead = ((depth - easel.lens.depth) / drum.meters(street_spacing)).clamp(0.0, 1.0)
+  paint_haze(easel, depth + strip_front, 0.11 * visit.camera.stillness * (1.0 - ahead), visit)
   for cascade in Cascade.all {
     if cascade.street == street { water.paint_cascade(easel, cascade, visit) }
   }
 
   spokes.paint_spoke(easel, street, visit.visitor.place)
-  ahead = ((depth - easel.lens.depth) / drum.meters(street_spacing)).clamp(0.0, 1.0)
-  paint_haze(easel, depth + strip_front, 0.15 * ahead, visit)
+  paint_haze(easel, depth + strip_front, (0.15 - 0.04 * visit.camera.stillness) * ahead, visit)
 }
 
 // A veil over all that lies beyond this depth. From outside it's dusk, so that trails stand out.

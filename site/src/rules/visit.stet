@@ -12,12 +12,18 @@ pub data Visit {
   camera: Camera = Camera.on(Visitor(inn.door).place),
   viewpoint: Viewpoint = :inside,
   zoom: F64 = 0.0,
+  is_paused: Bool = false,
 }
 
+// The camera moves even in a pause, so that one moment can be seen from both sides.
 pub fn Visit.advance(edit self, elapsed: F64) {
   seconds = elapsed.clamp(0.0, longest_frame)
+  if not @is_paused { @let_time_pass(seconds) }
+  @camera.follow(@visitor.place, @viewpoint, @zoom, seconds)
+}
+
+fn Visit.let_time_pass(edit self, seconds: F64) {
   @seconds += seconds
   _ = @visitor.step((seconds * F64(pace)).round().to_int_clamped(1, 10_000))
   @camera.let_town_turn(seconds)
-  @camera.follow(@visitor.place, @viewpoint, @zoom, seconds)
 }

@@ -1,0 +1,49 @@
+// The paths of falling things, as the camera has seen them. The same trail is a curve while the
+// camera turns with the town, and straightens as the camera comes to rest.
+import ../rules/flight { Flight }
+import ../rules/visit { Visit }
+import ../rules/waterworks { Cascade }
+import ./easel { Easel }
+
+const points_in_trail = 60
+
+// A trail stays this many seconds after its drop has landed.
+const afterglow = 1.5
+
+// `flown` is how long the thing was in the air, and `now` how long ago it was let go.
+pub data Trail { flight: Flight, flown: F64, now: F64, depth: F64 }
+
+pub fn paint_trail(easel: Easel, trail: Trail, stillness: F64, color: Str, width: F64) {
+  points = List.filled_by(points_in_trail + 1, i => {
+    trail.flight.trail_at(trail.flown * F64(i) / F64(points_in_trail), trail.now, stillness)
+  })
+
+  easel.stroke("#1a224870", width + 2.0, () => easel.trace_line(points, trail.depth))
+  easel.stroke(color, width, () => easel.trace_line(points, trail.depth))
+}
+
+// A stream is curved from anywhere, since each of its drops set out in a different direction. So
+// from outside, a few drops are picked out and followed.
+pub fn paint_tracers(easel: Easel, cascade: Cascade, visit: Visit) {
+  (stream, depth) = (cascade.waterfall().middle_stream(), cascade.depth())
+  stillness = visit.camera.stillness
+  opacity =
+    stillness * easel.opacity_at(depth) * (easel.lens.scale_at(depth) / easel.lens.scale).powi(2)
+  if opacity == 0.0 { return }
+  color = if cascade == :windfalls { "#ffb09c" } else { "#8fe6ff" }
+  gap = max(stream.seconds / 5.0, 0.9)
+  var now = visit.seconds.floor_mod(gap)
+  while now < stream.seconds + afterglow {
+    flown = min(now, stream.seconds)
+    easel.use_pixels(opacity: min(opacity, 1.0) * (1.0 - (now - flown) / afterglow))
+    paint_trail(easel, Trail { flight: stream.flight, flown, now, depth }, stillness, color, 2.0)
+    if now == flown {
+      easel.fill(
+        "#fff",
+        () => easel.trace_dot(easel.lens.project(stream.flight.in_town(now), depth), 3.5),
+      )
+    }
+
+    now += gap
+  }
+}

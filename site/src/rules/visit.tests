@@ -1,0 +1,52 @@
+import ./drum
+import ./lens { Lens }
+import ./vector { Vector }
+import ./waterworks { Cascade }
+
+fn pass(edit visit: Visit, seconds: F64) {
+  for _ in 0..(seconds * 50.0).round().to_int_clamped() { visit.advance(0.02) }
+}
+
+// How far a drop of the falls strays from a straight line across the screen, in pixels.
+fn bend_on_screen(edit visit: Visit) -> F64 {
+  flight = Cascade.falls.waterfall().middle_stream().flight
+  var pixels = List<Vector>()
+  for i in 0..=10 {
+    pixels.push(Lens(visit.camera, 1280.0, 800.0).project(flight.in_town(F64(i) * 0.26), 4.4))
+    pass(edit visit, 0.26)
+  }
+
+  chord = pixels[10] - pixels[0]
+  pixels.map(pixel => (chord.cross(pixel - pixels[0]) / chord.length()).abs()).max() else 0.0
+}
+
+test "a falling drop crosses the screen in a straight line from outside, even while she walks" {
+  var visit = Visit { viewpoint: :outside }
+  if each(false, true) { visit.visitor.stroll(:spinward) }
+  pass(edit visit, 4.0)
+  expect bend_on_screen(edit visit) < 0.01
+}
+
+test "from inside, the same drop curves, and she's upright again" {
+  var visit = Visit { viewpoint: :outside }
+  pass(edit visit, 6.0)
+  visit.viewpoint = :inside
+  pass(edit visit, 4.0)
+  expect drum.shortest(visit.camera.down - drum.angle_of(15_000)).abs() < 1e-6
+  expect bend_on_screen(edit visit) > 20.0
+}
+
+test "a pause stops the drum and the visitor, but not the camera" {
+  var visit = Visit { is_paused: true, viewpoint: :outside }
+  visit.visitor.stroll(:spinward)
+  pass(edit visit, 2.0)
+  expect visit.seconds == 0.0 and visit.visitor.place.spot == 15_000
+  expect visit.camera.stillness == 1.0
+}
+
+test "a long gap between frames is a short one" {
+  var visit = Visit {}
+  visit.visitor.stroll(:spinward)
+  visit.advance(3600.0)
+  expect visit.visitor.place.spot == 17_000
+}
