@@ -126,3 +126,8 @@ canvas {
   display: grid;
   padding: 4px;
 }
+
+.note {
+  margin: 0;
+  padding: 10px 16px;
+}

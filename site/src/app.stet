@@ -6,7 +6,7 @@ import ./rules/ring { Direction }
 import ./stage { Stage }
 import ./state
 import ./toolbar { Corner, Toolbar }
-import ./whereabouts { Journey, Whereabouts }
+import ./whereabouts { AppleReport, Journey, Whereabouts }
 
 var listener = shortcuts.Listener()
 
@@ -16,6 +16,7 @@ view Page() {
     <div class="notices">
       <Whereabouts/>
       <Journey/>
+      <AppleReport/>
     </div>
     <Corner/>
     <div class="dock"><Toolbar/></div>

@@ -95,3 +95,28 @@ test "the town starts paused for someone who has asked for less motion" {
   tab.visit("/")
   expect tab.attribute("Pause", "aria-pressed") == "{is_reduced}"
 }
+
+fn apple_report(tab: BrowserTab) -> List<Text> { tab.texts(css(".apple-report p")) }
+
+// By hand, the toss leaves at (23.46, 16) from 56 m below the axis, and meets the ground after
+// 2.301 s, 1.229 radians on. The ground has turned 0.964, which leaves 15.2 m.
+test "a dropped apple lands against the spin, and a tossed one with it" {
+  tab = open_town()
+  expect apple_report(tab).is_empty()
+  tab.click("Drop an apple")
+  expect apple_report(tab) == ["Your apple is in the air."]
+  wait(1s)
+  expect apple_report(tab) == ["Your apple flew for 0.5 s and landed 19 cm against the spin."]
+  tab.press("t")
+  wait(3s)
+  expect apple_report(tab) == ["Your apple flew for 2.3 s and landed 15.2 m with the spin."]
+}
+
+test "there's no throwing in a lane" {
+  tab = open_town()
+  tab.press("up")
+  wait(3s)
+  expect tab.is_disabled("Drop an apple")
+  tab.press("t")
+  expect apple_report(tab).is_empty()
+}

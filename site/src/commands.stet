@@ -4,9 +4,14 @@ import ./rules/place { Destination }
 import ./state
 import ./rules/ring
 
+// In meters a second, straight up.
+const toss_speed = 16.0
+
 pub table Command | label: Str                      | keys: Str {
   go_up           | "Next street, or lift up"       | "up"
   go_down         | "Previous street, or lift down" | "down"
+  drop            | "Drop an apple"                 | "d"
+  toss            | "Toss an apple"                 | "t"
   ride            | "Ride a spoke"                  | "r"
   cross_over      | "Come down the far side"        | "f"
   stop            | "Stop"                          | "escape"
@@ -23,6 +28,7 @@ pub fn is_available(command: Command) -> Bool {
   match command {
     :go_up => visitor.place.way_up() is not none
     :go_down => visitor.place.way_down() is not none
+    :drop | :toss => not visitor.place.is_in_lane()
     :ride => not visitor.place.is_at_hub()
     :cross_over => visitor.place.is_at_hub()
     :stop => visitor.errand != :resting
@@ -36,6 +42,8 @@ pub fn run(command: Command) {
   match command {
     :go_up => state.head_for(place.way_up() else return)
     :go_down => state.head_for(place.way_down() else return)
+    :drop => state.toss_up(0.0)
+    :toss => state.toss_up(toss_speed)
     :ride => state.head_for(place.hub())
     :cross_over => {
       state.head_for(Destination {

@@ -46,6 +46,8 @@ pub fn head_for(goal: Destination) {
 
 pub fn stop() { @visit.visitor.stop() }
 
+pub fn toss_up(speed: F64) { @visit.toss_up(speed) }
+
 pub fn toggle_looking_up() {
   @visit.zoom = if @is_looking_up { 0.0 } else { 1.0 }
   @visit.viewpoint = :inside

@@ -13,6 +13,8 @@ pub view Toolbar() {
       <WalkButton direction={:spinward}><Icon name={icons.arrow_right}/></WalkButton>
     </div>
     <div class="deeds">
+      <Button command={:drop}><Icon name={icons.apple}/></Button>
+      <Button command={:toss}><Icon name={icons.arrow_up_from_dot}/></Button>
       <Button command={:ride}><Icon name={icons.cable_car}/></Button>
       <Button command={:look_up} aria-pressed={state.is_looking_up}>
         <Icon name={icons.telescope}/>

@@ -5,6 +5,7 @@ import ../rules/houses
 import ../rules/streets { Street, street_count, street_spacing }
 import ../rules/visit { Visit }
 import ../rules/waterworks { Cascade }
+import ./apples
 import ./buildings
 import ./easel { Easel }
 import ./land { strip_back, strip_front }
@@ -29,6 +30,7 @@ pub fn paint(easel: Easel, visit: Visit) {
   space.paint_hull(easel)
   for cascade in Cascade.all { trails.paint_tracers(easel, cascade, visit) }
   people.paint_visitor(easel, visit)
+  paint_apples(easel, visit.visitor.place.nearest_street(), visit)
 }
 
 fn paint_country(easel: Easel, visit: Visit) {
@@ -57,7 +59,14 @@ fn paint_street(easel: Easel, street: Street, visit: Visit) {
   }
 
   spokes.paint_spoke(easel, street, visit.visitor.place)
+  if street != visit.visitor.place.nearest_street() { paint_apples(easel, street, visit) }
   paint_haze(easel, depth + strip_front, (0.15 - 0.04 * visit.camera.stillness) * ahead, visit)
+}
+
+fn paint_apples(easel: Easel, street: Street, visit: Visit) {
+  for apple in visit.apples {
+    if apple.street == street { apples.paint_apple(easel, apple, visit) }
+  }
 }
 
 // A veil over all that lies beyond this depth. From outside it's dusk, so that trails stand out.

@@ -5,7 +5,8 @@ import ../rules/visit { Visit }
 import ../rules/waterworks { Cascade }
 import ./easel { Easel }
 
-const points_in_trail = 60
+// A slow apple can circle the town for minutes, so only this many seconds of its trail show.
+const longest_trail = 30.0
 
 // A trail stays this many seconds after its drop has landed.
 const afterglow = 1.5
@@ -14,8 +15,10 @@ const afterglow = 1.5
 pub data Trail { flight: Flight, flown: F64, now: F64, depth: F64 }
 
 pub fn paint_trail(easel: Easel, trail: Trail, stillness: F64, color: Str, width: F64) {
-  points = List.filled_by(points_in_trail + 1, i => {
-    trail.flight.trail_at(trail.flown * F64(i) / F64(points_in_trail), trail.now, stillness)
+  shown = min(trail.flown, longest_trail)
+  pieces = (shown * 10.0).to_int_clamped(20, 300)
+  points = List.filled_by(pieces + 1, i => {
+    trail.flight.trail_at(trail.flown - shown * F64(i) / F64(pieces), trail.now, stillness)
   })
 
   easel.stroke("#1a224870", width + 2.0, () => easel.trace_line(points, trail.depth))

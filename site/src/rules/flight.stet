@@ -39,6 +39,14 @@ pub fn Flight.age_at_radius(self, radius: F64) -> F64? {
   (half_chord - @start.dot(heading)) / speed
 }
 
+// How far it has moved round the town by this age, in meters of street with the spin. That can be
+// more than a lap.
+pub fn Flight.drift(self, age: F64) -> F64 {
+  end = @outside(age)
+  swept = @start.cross(end).atan2(@start.dot(end))
+  (swept - drum.spin * age) * drum.radius
+}
+
 // It starts inside the drum, and is slower than 100 meters a second each way.
 spec fn is_ordinary(flight: Flight) -> Bool {
   flight.start.x.abs() <= 58.0

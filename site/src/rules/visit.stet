@@ -1,10 +1,16 @@
 // Everything that changes during a visit, and how it changes as time passes.
+import ./apple { Apple }
 import ./camera { Camera, Viewpoint }
 import ./houses { inn }
+import ./drum
+import ./vector { Vector }
 import ./visitor { Visitor, pace }
 
 // A hidden tab gets no frames, so a long gap between two counts as this many seconds.
 const longest_frame = 0.25
+
+// Beyond this many, the oldest apple is tidied away.
+const most_apples = 12
 
 pub data Visit {
   seconds: F64 = 0.0,
@@ -13,6 +19,7 @@ pub data Visit {
   viewpoint: Viewpoint = :inside,
   zoom: F64 = 0.0,
   is_paused: Bool = false,
+  apples: List<Apple> = [],
 }
 
 // The camera moves even in a pause, so that one moment can be seen from both sides.
@@ -26,4 +33,16 @@ fn Visit.let_time_pass(edit self, seconds: F64) {
   @seconds += seconds
   _ = @visitor.step((seconds * F64(pace)).round().to_int_clamped(1, 10_000))
   @camera.let_town_turn(seconds)
+}
+
+// Lets go of an apple, with a push that's in the town's axes.
+pub fn Visit.throw(edit self, push: Vector) {
+  apple = Apple.from_hand(@visitor, push, @seconds) else return
+  if @apples.size >= most_apples { _ = @apples.remove(0) }
+  @apples.push(apple)
+  @is_paused = false
+}
+
+pub fn Visit.toss_up(edit self, speed: F64) {
+  @throw(Vector { y: speed }.turned(drum.angle_of(@visitor.place.spot)))
 }

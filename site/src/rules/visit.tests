@@ -1,6 +1,4 @@
-import ./drum
 import ./lens { Lens }
-import ./vector { Vector }
 import ./waterworks { Cascade }
 
 fn pass(edit visit: Visit, seconds: F64) {
@@ -49,4 +47,14 @@ test "a long gap between frames is a short one" {
   visit.visitor.stroll(:spinward)
   visit.advance(3600.0)
   expect visit.visitor.place.spot == 17_000
+}
+
+test "only the latest dozen apples are kept" {
+  var visit = Visit {}
+  for _ in 0..15 {
+    visit.toss_up(0.0)
+    visit.advance(0.25)
+  }
+
+  expect visit.apples.size == 12 and visit.apples[0].let_go_at == 0.75
 }

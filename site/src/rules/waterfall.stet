@@ -37,11 +37,4 @@ pub fn Waterfall.middle_stream(self) -> read Stream { @streams[@streams.size / 2
 
 pub fn Waterfall.spout(self) -> Vector { @middle_stream().flight.start }
 
-// How far the water lands from the spot below its spout, in meters with the spin. It may be more
-// than half a lap, so it's added up along the way.
-pub fn Waterfall.drift(self) -> F64 {
-  stream = @middle_stream()
-  (start, end) = (stream.flight.start, stream.flight.outside(stream.seconds))
-  swept = start.cross(end).atan2(start.dot(end))
-  (swept - drum.spin * stream.seconds) * drum.radius
-}
+pub fn Waterfall.drift(self) -> F64 { @middle_stream().flight.drift(@middle_stream().seconds) }

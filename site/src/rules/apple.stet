@@ -1,0 +1,48 @@
+// An apple that the visitor has dropped or thrown.
+import ./drum
+import ./flight { Flight }
+import ./place { hub_height }
+import ./streets { Street }
+import ./vector { Vector }
+import ./visitor { Visitor }
+
+pub type Apple {
+  pub readonly flight: Flight,
+  pub readonly street: Street,
+  pub readonly let_go_at: F64,
+  // How long it's in the air, unless it never lands.
+  pub readonly seconds: F64?,
+}
+
+// `push` is in the town's axes. The apple also keeps her own speed, if she's walking or riding.
+// There's no room to throw in a lane.
+pub fn Apple.from_hand(visitor: Visitor, push: Vector, now: F64) -> Apple? {
+  place = visitor.place
+  if place.is_in_lane() { return none }
+  angle = drum.angle_of(place.spot)
+  hand = Vector { y: -drum.meters(hub_height - place.height) }.turned(angle)
+  (along, up) = visitor.speeds()
+  own_speed = Vector { x: drum.meters(along), y: drum.meters(up) }.turned(angle)
+  flight = Flight.thrown(hand, push: own_speed + push)
+  seconds = flight.age_at_radius(drum.radius)
+  Apple { flight, street: place.nearest_street(), let_go_at: now, seconds }
+}
+
+pub fn Apple.age(self, now: F64) -> F64 { now - @let_go_at }
+
+pub fn Apple.time_in_air(self, now: F64) -> F64 { min(@age(now), @seconds else F64.infinity()) }
+
+pub fn Apple.has_landed(self, now: F64) -> Bool { @time_in_air(now) < @age(now) }
+
+// Once it has landed, it stays where it is in town.
+pub fn Apple.position(self, now: F64) -> Vector { @flight.in_town(@time_in_air(now)) }
+
+pub fn Apple.report(self, now: F64) -> Text {
+  seconds = @seconds else return "Your apple hangs right where you left it."
+  if not @has_landed(now) { return "Your apple is in the air." }
+  time = "Your apple flew for {seconds.to_fixed(1)} s"
+
+  // No one spot is below the axis, so there's nothing to measure from.
+  if @flight.start.length() == 0.0 { return "{time}, from the hub to the street." }
+  "{time} and landed {drum.describe_drift(@flight.drift(seconds))}."
+}
