@@ -83,6 +83,7 @@ canvas {
 .toolbar,
 .arrows,
 .deeds,
+.sought,
 .journey {
   display: flex;
   align-items: center;
@@ -130,4 +131,48 @@ canvas {
 .note {
   margin: 0;
   padding: 10px 16px;
+}
+
+.sought {
+  justify-content: space-between;
+  padding: 4px;
+}
+
+.blocks {
+  display: flex;
+  gap: 3px;
+  margin-top: 5px;
+}
+
+.blocks span {
+  flex: 1;
+  height: 7px;
+  border-radius: 3px;
+  background: #2f2a3a20;
+}
+
+.blocks .entered {
+  background: #4f8a45;
+}
+
+.blocks .here {
+  outline: 2px solid var(--ink);
+}
+
+.dock .note {
+  justify-self: start;
+  width: 20rem;
+  font-size: 0.875rem;
+  line-height: 1.4;
+}
+
+.note h2 {
+  margin: 0 0 3px;
+  font-size: 1.1rem;
+}
+
+.note h2 small {
+  margin-left: 8px;
+  font: 0.75rem var(--font-sans);
+  color: var(--muted-foreground);
 }

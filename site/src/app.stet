@@ -6,7 +6,7 @@ import ./rules/ring { Direction }
 import ./stage { Stage }
 import ./state
 import ./toolbar { Corner, Toolbar }
-import ./whereabouts { AppleReport, Journey, Whereabouts }
+import ./whereabouts { AppleReport, Doorstep, Journey, Whereabouts }
 
 var listener = shortcuts.Listener()
 
@@ -19,7 +19,10 @@ view Page() {
       <AppleReport/>
     </div>
     <Corner/>
-    <div class="dock"><Toolbar/></div>
+    <div class="dock">
+      <Doorstep/>
+      <Toolbar/>
+    </div>
     <tooltips.Tooltips/>
   </main>
 }

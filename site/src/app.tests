@@ -120,3 +120,55 @@ test "there's no throwing in a lane" {
   tab.press("t")
   expect apple_report(tab).is_empty()
 }
+
+test "she spots the house straight overhead, and walks half a lap to its door" {
+  tab = open_town()
+  expect tab.texts(css(".doorstep small")) == ["2 Fountain Street"]
+  tab.click("Spot a house")
+  expect tab.texts(css(".journey p")) == ["To 20 Fountain Street · 180 m"]
+  expect tab.count(css(".doorstep")) == 0
+  wait(23s)
+  expect tab.texts(css(".doorstep small")) == ["20 Fountain Street"]
+  expect tab.count(css(".sought")) == 0
+}
+
+test "a house stays pinned if she's interrupted, until she goes on or forgets it" {
+  tab = open_town()
+  tab.click("Spot a house")
+  wait(5s)
+  hold(tab, "left", 1s)
+  tab.click("On to 20 Fountain Street")
+  expect tab.texts(css(".journey p")) == ["To 20 Fountain Street · 148 m"]
+  tab.press("escape")
+  tab.click("Forget that house")
+  expect tab.count(css(".sought")) == 0 and tab.count(css(".journey")) == 0
+}
+
+test "a lap passes every block once, and ends at the same door" {
+  tab = open_town()
+  tab.click("Walk a lap")
+  var passed = List<Text>()
+  for i in 1..=12 {
+    wait(3750ms)
+    passed.append(tab.texts(css(".block")))
+    expect tab.count(css(".blocks .entered")) == i
+    if i == 4 {
+      expect tab.texts(css(".journey p")) == ["4 of 12 blocks · 240 m"]
+    }
+  }
+
+  expect passed.map(name => name.replace("’ Block", "")).join(" ")
+    == "Coopers Dyers Farriers Glaziers Hatters Joiners Masons Potters Ropers Tailors Weavers Bakers"
+  wait(1s)
+  expect tab.texts(css(".lap-done")) == ["One lap: all 12 blocks, and back where you began."]
+  expect tab.texts(css(".doorstep small")) == ["2 Fountain Street"]
+}
+
+test "a click on a house that's overhead sends her there" {
+  tab = open_town()
+  tab.resize(1280, 800)
+  tab.point_at(css("canvas"), 640.0, 125.0)
+  tab.pointer_down()
+  tab.pointer_up()
+  expect tab.texts(css(".journey p")) == ["To 20 Meadow End · 300 m"]
+}

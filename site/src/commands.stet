@@ -12,6 +12,8 @@ pub table Command | label: Str                      | keys: Str {
   go_down         | "Previous street, or lift down" | "down"
   drop            | "Drop an apple"                 | "d"
   toss            | "Toss an apple"                 | "t"
+  spot_house      | "Spot a house"                  | "h"
+  walk_lap        | "Walk a lap"                    | "l"
   ride            | "Ride a spoke"                  | "r"
   cross_over      | "Come down the far side"        | "f"
   stop            | "Stop"                          | "escape"
@@ -29,10 +31,11 @@ pub fn is_available(command: Command) -> Bool {
     :go_up => visitor.place.way_up() is not none
     :go_down => visitor.place.way_down() is not none
     :drop | :toss => not visitor.place.is_in_lane()
+    :walk_lap => visitor.place.is_on_street() and visitor.errand != :lapping
     :ride => not visitor.place.is_at_hub()
     :cross_over => visitor.place.is_at_hub()
     :stop => visitor.errand != :resting
-    :look_up | :switch_view | :pause => true
+    :spot_house | :look_up | :switch_view | :pause => true
   }
 }
 
@@ -44,6 +47,8 @@ pub fn run(command: Command) {
     :go_down => state.head_for(place.way_down() else return)
     :drop => state.toss_up(0.0)
     :toss => state.toss_up(toss_speed)
+    :spot_house => state.spot_house()
+    :walk_lap => state.start_lap()
     :ride => state.head_for(place.hub())
     :cross_over => {
       state.head_for(Destination {

@@ -1,23 +1,55 @@
 // The canvas, which fills the window and is painted on every frame.
 import browser
+import extra/gestures
 import ./paint/easel { Easel }
 import ./paint/scene
 import ./rules/lens { Lens }
+import ./rules/houses { House }
+import ./rules/pointing
+import ./rules/vector { Vector }
 import ./state
+
+var pointers = gestures.Pointers.new()
+
+// Where a mouse is resting. The town moves under it, so its house is found again on every frame.
+var mouse: Vector? = none
 
 pub view Stage() {
   <canvas
     role="img"
     aria-label="A town that lines the inside of a spinning drum"
     on.mount={await animate(element)}
+    on.pointerdown={@pointers.press(event)}
+    on.pointermove={move(event)}
+    on.pointerup={if @pointers.lift(event) { choose(event) }}
+    on.pointercancel={@pointers.cancel(event)}
+    on.pointerleave={@mouse = none}
   ></canvas>
+}
+
+fn move(event: PointerEvent) {
+  _ = @pointers.move(event)
+  @mouse = if event.touch { none } else { Vector { x: event.x, y: event.y } }
+}
+
+fn choose(event: PointerEvent) {
+  @mouse = none
+  match pointing.target_at(current_lens(), Vector { x: event.x, y: event.y }) {
+    :house(house) => state.seek(house)
+    :place(destination) => state.head_for(destination)
+  }
+}
+
+fn hovered_house() -> House? {
+  :house(house) = pointing.target_at(current_lens(), try @mouse) else return none
+  house
 }
 
 fn animate(canvas: HTMLCanvasElement) {
   pen = canvas.get_context("2d") else return
   var last_frame = await Window.next_frame()
   loop {
-    scene.paint(fitted_easel(canvas, pen), state.visit)
+    scene.paint(fitted_easel(canvas, pen), state.visit, hovered_house())
     now = await Window.next_frame()
     state.advance((now - last_frame) / 1000.0)
     last_frame = now

@@ -1,4 +1,5 @@
 // The visit that's on the page, and everything that a person can do to it.
+import ./rules/houses { House }
 import ./rules/place { Destination }
 import ./rules/ring { Direction }
 import ./rules/visit { Visit }
@@ -39,9 +40,22 @@ pub fn take_a_few_paces(direction: Direction) {
   head_for(Destination { street: place.nearest_street(), spot })
 }
 
-pub fn head_for(goal: Destination) {
+pub fn head_for(goal: Destination) { @visit.head_for(goal) }
+
+pub fn seek(house: House) { @visit.seek(house) }
+
+pub fn forget_house() { @visit.sought = none }
+
+// Picks the house that's most nearly straight up, and stands back so that it shows.
+pub fn spot_house() {
+  place = @visit.visitor.place
+  seek(houses.nearest(place.nearest_street(), ring.opposite(place.spot)))
+  @visit.zoom = 1.0
+}
+
+pub fn start_lap() {
   @visit.is_paused = false
-  @visit.visitor.head_for(goal)
+  @visit.visitor.start_lap()
 }
 
 pub fn stop() { @visit.visitor.stop() }

@@ -15,6 +15,8 @@ pub view Toolbar() {
     <div class="deeds">
       <Button command={:drop}><Icon name={icons.apple}/></Button>
       <Button command={:toss}><Icon name={icons.arrow_up_from_dot}/></Button>
+      <Button command={:spot_house}><Icon name={icons.house}/></Button>
+      <Button command={:walk_lap}><Icon name={icons.rotate_ccw}/></Button>
       <Button command={:ride}><Icon name={icons.cable_car}/></Button>
       <Button command={:look_up} aria-pressed={state.is_looking_up}>
         <Icon name={icons.telescope}/>

@@ -1,9 +1,12 @@
 // The panels that say where the visitor is, and where she's going.
 import icons { Icon }
+import ./rules/doorsteps
 import ./rules/drum
+import ./rules/houses
 import ./rules/place { Destination, hub_height }
-import ./rules/ring
+import ./rules/ring { block_count, lap_length }
 import ./rules/streets
+import ./rules/visitor { Visitor }
 import ./state
 import ./toolbar { Button }
 
@@ -32,26 +35,68 @@ pub view Whereabouts() {
         if @weight == 0 { "Weightless" } else { "{@weight}% of your weight" }
       </span>
     </p>
+    <Blocks/>
   </header>
+}
+
+// One mark for each block of the street, which is filled in once this lap has entered the block.
+view Blocks() {
+  live here = ring.block_at(state.visit.visitor.place.spot)
+  live entered = state.visit.visitor.lap.blocks_entered()
+
+  <div class="blocks" role="img" aria-label="{@entered.size} of {block_count} blocks on this lap">
+    for block in 0..block_count {
+      <span class.entered={@entered.has(block)} class.here={block == @here}></span>
+    }
+  </div>
 }
 
 pub view Journey() {
   live visitor = state.visit.visitor
+  live sought = state.visit.sought
 
-  if @visitor.errand is :heading_for(goal) {
+  if progress_of(@visitor) is some(progress) {
     <div class="journey panel">
-      <p>"To {name_of(goal)} · {whole_meters(@visitor.place.distance_to(goal))}"</p>
+      <p>{progress}</p>
       <Button command={:stop}><Icon name={icons.hand}/></Button>
     </div>
   } else if @visitor.place.is_at_hub() {
     <div class="offer panel">
       <Button command={:cross_over}><Icon name={icons.flip_vertical_2}/></Button>
     </div>
+  } else if @visitor.lap.is_complete() and @visitor.errand == :resting {
+    <p class="lap-done note panel">
+      "One lap: all {block_count} blocks, and back where you began."
+    </p>
+  }
+
+  if @sought is some(house) and @visitor.errand != :heading_for(house.doorstep()) {
+    <div class="sought panel">
+      <button class="ghost" on.click={state.seek(house)}>
+        <Icon name={icons.map_pin}/>
+        "On to {house.address()}"
+      </button>
+      <button class="ghost icon" aria-label="Forget that house" on.click={state.forget_house()}>
+        <Icon name={icons.x}/>
+      </button>
+    </div>
+  }
+}
+
+fn progress_of(visitor: Visitor) -> Text? {
+  match visitor.errand {
+    :heading_for(goal) => "To {name_of(goal)} · {whole_meters(visitor.place.distance_to(goal))}"
+    :lapping => {
+      blocks = visitor.lap.blocks_entered().size
+      "{blocks} of {block_count} blocks · {whole_meters(lap_length - visitor.lap.walked)}"
+    }
+    :resting | :strolling(_) => none
   }
 }
 
 fn name_of(goal: Destination) -> Text {
-  if goal.height == hub_height { "the hub" } else { streets.street_name(goal.street) }
+  if goal.height == hub_height { return "the hub" }
+  houses.at(goal.place())?.address() else streets.street_name(goal.street)
 }
 
 fn whole_meters(millimeters: Int) -> Text { "{drum.meters(millimeters).to_fixed(0)} m" }
@@ -62,4 +107,16 @@ pub view AppleReport() {
   <div class="apple-report" role="status">
     if @report is some(report) { <p class="note panel">{report}</p> }
   </div>
+}
+
+pub view Doorstep() {
+  live visitor = state.visit.visitor
+  live house = if @visitor.errand == :resting { houses.at(@visitor.place) } else { none }
+
+  if @house is some(house) {
+    <section class="doorstep note panel">
+      <h2>{doorsteps.name_of(house)} <small>{house.address()}</small></h2>
+      <p>{doorsteps.saying_at(house)}</p>
+    </section>
+  }
 }

@@ -1,7 +1,7 @@
 // The whole picture, painted from the far end of the drum toward the eye.
 import browser
 import ../rules/drum
-import ../rules/houses
+import ../rules/houses { House }
 import ../rules/streets { Street, street_count, street_spacing }
 import ../rules/visit { Visit }
 import ../rules/waterworks { Cascade }
@@ -10,6 +10,7 @@ import ./buildings
 import ./easel { Easel }
 import ./land { strip_back, strip_front }
 import ./people
+import ./pins
 import ./space
 import ./spokes
 import ./trails
@@ -18,7 +19,7 @@ import ./water
 
 const field_rows = 5
 
-pub fn paint(easel: Easel, visit: Visit) {
+pub fn paint(easel: Easel, visit: Visit, hovered: House?) {
   easel.pen.line_cap = :round
   easel.pen.line_join = :round
   turned = drum.spin * visit.seconds
@@ -31,6 +32,8 @@ pub fn paint(easel: Easel, visit: Visit) {
   for cascade in Cascade.all { trails.paint_tracers(easel, cascade, visit) }
   people.paint_visitor(easel, visit)
   paint_apples(easel, visit.visitor.place.nearest_street(), visit)
+  if hovered is some(house) { pins.paint_pin(easel, house, "#2f2a3a") }
+  if visit.sought is some(house) { pins.paint_pin(easel, house, "#c2402a") }
 }
 
 fn paint_country(easel: Easel, visit: Visit) {

@@ -1,6 +1,6 @@
 // The houses. They come from a fixed seed, so the town is the same on every visit.
 import random
-import ./place { Destination }
+import ./place { Destination, Place }
 import ./ring { Block, Spot, block_count, lap_length }
 import ./streets { Street, street_count }
 
@@ -77,4 +77,10 @@ pub fn House.is_overhead(self, from: Spot) -> Bool {
 pub fn nearest(street: Street, spot: Spot) -> House {
   houses[street].min_by(house => ring.distance(spot, house.door))
     else panic("every street has houses")
+}
+
+// The house whose door she's standing at, give or take a pace or two.
+pub fn at(place: Place) -> House? {
+  house = nearest(place.nearest_street(), place.spot)
+  if place.is_on_street() and ring.distance(place.spot, house.door) <= 2_000 { house } else { none }
 }

@@ -1,8 +1,9 @@
 // Everything that changes during a visit, and how it changes as time passes.
 import ./apple { Apple }
 import ./camera { Camera, Viewpoint }
-import ./houses { inn }
+import ./houses { House, inn }
 import ./drum
+import ./place { Destination }
 import ./vector { Vector }
 import ./visitor { Visitor, pace }
 
@@ -20,6 +21,7 @@ pub data Visit {
   zoom: F64 = 0.0,
   is_paused: Bool = false,
   apples: List<Apple> = [],
+  sought: House? = none,
 }
 
 // The camera moves even in a pause, so that one moment can be seen from both sides.
@@ -33,6 +35,18 @@ fn Visit.let_time_pass(edit self, seconds: F64) {
   @seconds += seconds
   _ = @visitor.step((seconds * F64(pace)).round().to_int_clamped(1, 10_000))
   @camera.let_town_turn(seconds)
+  if houses.at(@visitor.place) == @sought { @sought = none }
+}
+
+pub fn Visit.head_for(edit self, goal: Destination) {
+  @visitor.head_for(goal)
+  @is_paused = false
+}
+
+// The house stays pinned until she gets there, by whatever way she likes.
+pub fn Visit.seek(edit self, house: House) {
+  @sought = house
+  @head_for(house.doorstep())
 }
 
 // Lets go of an apple, with a push that's in the town's axes.
