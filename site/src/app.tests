@@ -172,3 +172,35 @@ test "a click on a house that's overhead sends her there" {
   tab.pointer_up()
   expect tab.texts(css(".journey p")) == ["To 20 Meadow End · 300 m"]
 }
+
+// A drag of 128 pixels is 16 meters a second, which is the same as a toss.
+test "a drag throws an apple when it's let go, and doesn't send her anywhere" {
+  tab = open_town()
+  tab.point_at(css("canvas"), 500.0, 400.0)
+  tab.pointer_down()
+  tab.point_at(css("canvas"), 520.0, 350.0)
+  tab.point_at(css("canvas"), 500.0, 272.0)
+  expect apple_report(tab).is_empty()
+  tab.pointer_up()
+  expect tab.count(css(".journey")) == 0
+  wait(3s)
+  expect apple_report(tab) == ["Your apple flew for 2.3 s and landed 15.2 m with the spin."]
+}
+
+test "a touch that's canceled throws nothing, and nor does a pinch, which zooms" {
+  tab = open_blank_tab()
+  tab.add_touch_screen()
+  tab.visit("/")
+  tab.finger_down(css("canvas"), 400.0, 300.0)
+  tab.finger_move(css("canvas"), 400.0, 200.0)
+  tab.cancel_touch()
+  tab.finger_down(css("canvas"), 400.0, 300.0)
+  tab.finger_move(css("canvas"), 350.0, 300.0)
+  tab.finger_down(css("canvas"), 750.0, 300.0, finger: 2)
+  tab.finger_move(css("canvas"), 450.0, 300.0, finger: 2)
+  tab.finger_up(finger: 2)
+  tab.finger_move(css("canvas"), 350.0, 200.0)
+  tab.finger_up()
+  expect apple_report(tab).is_empty() and tab.count(css(".journey")) == 0
+  expect tab.attribute("Look up", "aria-pressed") == "true"
+}

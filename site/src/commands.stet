@@ -18,6 +18,8 @@ pub table Command | label: Str                      | keys: Str {
   cross_over      | "Come down the far side"        | "f"
   stop            | "Stop"                          | "escape"
   look_up         | "Look up"                       | "u"
+  zoom_in         | "Come closer"                   | "z"
+  zoom_out        | "Stand back"                    | "x"
   switch_view     | "View from outside"             | "v"
   pause           | "Pause"                         | "p"
 }
@@ -32,6 +34,7 @@ pub fn is_available(command: Command) -> Bool {
     :go_down => visitor.place.way_down() is not none
     :drop | :toss => not visitor.place.is_in_lane()
     :walk_lap => visitor.place.is_on_street() and visitor.errand != :lapping
+    :zoom_in | :zoom_out => not state.is_outside
     :ride => not visitor.place.is_at_hub()
     :cross_over => visitor.place.is_at_hub()
     :stop => visitor.errand != :resting
@@ -58,6 +61,8 @@ pub fn run(command: Command) {
     }
     :stop => state.stop()
     :look_up => state.toggle_looking_up()
+    :zoom_in => state.zoom_by(1.3)
+    :zoom_out => state.zoom_by(1.0 / 1.3)
     :switch_view => state.switch_view()
     :pause => state.toggle_pause()
   }

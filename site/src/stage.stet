@@ -11,6 +11,9 @@ import ./state
 
 var pointers = gestures.Pointers.new()
 
+// Once a second finger has come down, the gesture can't end in a throw.
+var is_pinching = false
+
 // Where a mouse is resting. The town moves under it, so its house is found again on every frame.
 var mouse: Vector? = none
 
@@ -19,17 +22,40 @@ pub view Stage() {
     role="img"
     aria-label="A town that lines the inside of a spinning drum"
     on.mount={await animate(element)}
-    on.pointerdown={@pointers.press(event)}
+    on.pointerdown={press(event)}
     on.pointermove={move(event)}
-    on.pointerup={if @pointers.lift(event) { choose(event) }}
-    on.pointercancel={@pointers.cancel(event)}
+    on.pointerup={lift(event)}
+    on.pointercancel={cancel(event)}
+    on.wheel.prevent={state.zoom_by(gestures.wheel(event, always_zooms: true).scale)}
     on.pointerleave={@mouse = none}
   ></canvas>
 }
 
+fn press(event: PointerEvent) {
+  if event.button != 0 { return }
+  @pointers.press(event)
+  @is_pinching = @pointers.count() > 1
+  state.cancel_aim()
+}
+
 fn move(event: PointerEvent) {
-  _ = @pointers.move(event)
-  @mouse = if event.touch { none } else { Vector { x: event.x, y: event.y } }
+  is_hovering = not event.touch and @pointers.count() == 0
+  @mouse = if is_hovering { Vector { x: event.x, y: event.y } } else { none }
+  motion = @pointers.move(event) else return
+  if @is_pinching {
+    state.zoom_by(motion.scale)
+  } else {
+    state.aim_further(Vector { x: motion.dx, y: -motion.dy })
+  }
+}
+
+fn lift(event: PointerEvent) {
+  if @pointers.lift(event) { choose(event) } else { state.throw_as_aimed() }
+}
+
+fn cancel(event: PointerEvent) {
+  @pointers.cancel(event)
+  state.cancel_aim()
 }
 
 fn choose(event: PointerEvent) {

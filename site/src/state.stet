@@ -2,6 +2,7 @@
 import ./rules/houses { House }
 import ./rules/place { Destination }
 import ./rules/ring { Direction }
+import ./rules/vector { Vector }
 import ./rules/visit { Visit }
 
 pub var visit = Visit { is_paused: Window.matches_media("(prefers-reduced-motion: reduce)") }
@@ -61,6 +62,14 @@ pub fn start_lap() {
 pub fn stop() { @visit.visitor.stop() }
 
 pub fn toss_up(speed: F64) { @visit.toss_up(speed) }
+
+pub fn aim_further(drag: Vector) { @visit.aim = (@visit.aim else Vector {}) + drag }
+
+pub fn throw_as_aimed() { @visit.throw_as_aimed() }
+
+pub fn cancel_aim() { @visit.aim = none }
+
+pub fn zoom_by(factor: F64) { @visit.zoom_by(factor) }
 
 pub fn toggle_looking_up() {
   @visit.zoom = if @is_looking_up { 0.0 } else { 1.0 }

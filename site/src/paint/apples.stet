@@ -1,7 +1,6 @@
 // The visitor's apples, and their trails.
-import ../rules/apple { Apple }
 import ../rules/drum
-import ../rules/streets { street_spacing }
+import ../rules/streets { Street, street_spacing }
 import ../rules/vector { Vector }
 import ../rules/visit { Visit }
 import ./easel { Easel }
@@ -10,18 +9,39 @@ import ./trails { Trail }
 // A trail stays this many seconds after its apple has landed, which is time to switch views.
 const afterglow = 20.0
 
-pub fn paint_apple(easel: Easel, apple: Apple, visit: Visit) {
-  depth = drum.meters(apple.street * street_spacing)
-  if easel.opacity_at(depth) == 0.0 { return }
-  (flown, now) = (apple.time_in_air(visit.seconds), apple.age(visit.seconds))
-  glow = ((afterglow - (now - flown)) / 4.0).clamp(0.0, 1.0)
-  if glow > 0.0 {
-    easel.use_pixels(opacity: glow * easel.opacity_at(depth))
+// A throw that's being aimed shows a dot for each tenth of a second, up to this many.
+const most_dots = 160
+
+pub fn paint_trails(easel: Easel, street: Street, visit: Visit) {
+  depth = drum.meters(street * street_spacing)
+  for apple in visit.apples {
+    (flown, now) = (apple.time_in_air(visit.seconds), apple.age(visit.seconds))
+    glow = ((afterglow - (now - flown)) / 4.0).clamp(0.0, 1.0) * easel.opacity_at(depth)
+    if apple.street != street or glow == 0.0 { continue }
+    easel.use_pixels(opacity: glow)
     trail = Trail { flight: apple.flight, flown, now, depth }
     trails.paint_trail(easel, trail, visit.camera.stillness, "#ffd45e", 3.0)
   }
+}
 
-  paint_fruit(easel, apple.position(visit.seconds), depth)
+pub fn paint_apples(easel: Easel, street: Street, visit: Visit) {
+  depth = drum.meters(street * street_spacing)
+  for apple in visit.apples {
+    if apple.street == street { paint_fruit(easel, apple.position(visit.seconds), depth) }
+  }
+}
+
+pub fn paint_aim(easel: Easel, visit: Visit) {
+  apple = visit.aimed_apple() else return
+  depth = drum.meters(apple.street * street_spacing)
+  if easel.opacity_at(depth) == 0.0 { return }
+  dots = List.filled_by(((apple.seconds else 0.0) * 10.0).to_int_clamped(0, most_dots), i => {
+    easel.lens.project(apple.flight.trail_at(F64(i + 1) / 10.0, 0.0, visit.camera.stillness), depth)
+  })
+
+  easel.use_pixels()
+  easel.fill("#2f2a3a", () => for dot in dots { easel.trace_dot(dot, 4.0) })
+  easel.fill("#ffd45e", () => for dot in dots { easel.trace_dot(dot, 2.7) })
 }
 
 // However far off it is, it's big enough to follow.

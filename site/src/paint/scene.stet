@@ -30,10 +30,18 @@ pub fn paint(easel: Easel, visit: Visit, hovered: House?) {
   for street in reverse 0..street_count { paint_street(easel, street, visit) }
   space.paint_hull(easel)
   for cascade in Cascade.all { trails.paint_tracers(easel, cascade, visit) }
-  people.paint_visitor(easel, visit)
-  paint_apples(easel, visit.visitor.place.nearest_street(), visit)
+  paint_foreground(easel, visit)
   if hovered is some(house) { pins.paint_pin(easel, house, "#2f2a3a") }
   if visit.sought is some(house) { pins.paint_pin(easel, house, "#c2402a") }
+}
+
+// The visitor and her apples go over the hull, so that an apple that has just landed isn't hidden.
+fn paint_foreground(easel: Easel, visit: Visit) {
+  street = visit.visitor.place.nearest_street()
+  apples.paint_trails(easel, street, visit)
+  apples.paint_aim(easel, visit)
+  people.paint_visitor(easel, visit)
+  apples.paint_apples(easel, street, visit)
 }
 
 fn paint_country(easel: Easel, visit: Visit) {
@@ -62,14 +70,12 @@ fn paint_street(easel: Easel, street: Street, visit: Visit) {
   }
 
   spokes.paint_spoke(easel, street, visit.visitor.place)
-  if street != visit.visitor.place.nearest_street() { paint_apples(easel, street, visit) }
-  paint_haze(easel, depth + strip_front, (0.15 - 0.04 * visit.camera.stillness) * ahead, visit)
-}
-
-fn paint_apples(easel: Easel, street: Street, visit: Visit) {
-  for apple in visit.apples {
-    if apple.street == street { apples.paint_apple(easel, apple, visit) }
+  if street != visit.visitor.place.nearest_street() {
+    apples.paint_trails(easel, street, visit)
+    apples.paint_apples(easel, street, visit)
   }
+
+  paint_haze(easel, depth + strip_front, (0.15 - 0.04 * visit.camera.stillness) * ahead, visit)
 }
 
 // A veil over all that lies beyond this depth. From outside it's dusk, so that trails stand out.

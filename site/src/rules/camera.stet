@@ -40,7 +40,7 @@ pub fn Camera.follow(edit self, place: Place, viewpoint: Viewpoint, zoom: F64, s
   @rise += (F64(place.height) / F64(hub_height) - @rise) * share(seconds, 8.0)
 
   // The higher she rides, the more of the drum she needs to see.
-  wanted = if viewpoint == :outside { 1.0 } else { min(zoom + @rise, 1.0) }
+  wanted = if viewpoint == :outside { 1.0 } else { (zoom + @rise).clamp(closest_zoom, 1.0) }
   @zoom += (wanted - @zoom) * share(seconds, 4.0)
 }
 

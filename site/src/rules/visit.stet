@@ -1,6 +1,6 @@
 // Everything that changes during a visit, and how it changes as time passes.
 import ./apple { Apple }
-import ./camera { Camera, Viewpoint }
+import ./camera { Camera, Viewpoint, closest_zoom }
 import ./houses { House, inn }
 import ./drum
 import ./place { Destination }
@@ -13,6 +13,10 @@ const longest_frame = 0.25
 // Beyond this many, the oldest apple is tidied away.
 const most_apples = 12
 
+// A throw gains a meter a second for each few pixels of drag, up to a limit.
+const pixels_for_speed = 8.0
+const hardest_throw = 32.0
+
 pub data Visit {
   seconds: F64 = 0.0,
   visitor: Visitor = Visitor(inn.door),
@@ -22,6 +26,8 @@ pub data Visit {
   is_paused: Bool = false,
   apples: List<Apple> = [],
   sought: House? = none,
+  // How far a drag has gone across and up the screen, in pixels, while a throw is being aimed.
+  aim: Vector? = none,
 }
 
 // The camera moves even in a pause, so that one moment can be seen from both sides.
@@ -59,4 +65,24 @@ pub fn Visit.throw(edit self, push: Vector) {
 
 pub fn Visit.toss_up(edit self, speed: F64) {
   @throw(Vector { y: speed }.turned(drum.angle_of(@visitor.place.spot)))
+}
+
+// The apple that she'd throw if the drag ended now.
+pub fn Visit.aimed_apple(self) -> Apple? { Apple.from_hand(@visitor, try @aimed_push(), @seconds) }
+
+pub fn Visit.throw_as_aimed(edit self) {
+  if @aimed_push() is some(push) { @throw(push) }
+  @aim = none
+}
+
+fn Visit.aimed_push(self) -> Vector? {
+  ((try @aim) / pixels_for_speed).limited_to(hardest_throw).turned(@camera.down)
+}
+
+// A factor above 1 comes closer. The view from outside always shows the whole drum.
+pub fn Visit.zoom_by(edit self, factor: F64) {
+  if @viewpoint == :outside or not factor.is_finite() or factor <= 0.0 { return }
+
+  // In a lift the camera stands back by itself, so it takes more to come as close.
+  @zoom = (@zoom - factor.ln()).clamp(closest_zoom - @camera.rise, 1.0)
 }

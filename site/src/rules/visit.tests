@@ -58,3 +58,23 @@ test "only the latest dozen apples are kept" {
 
   expect visit.apples.size == 12 and visit.apples[0].let_go_at == 0.75
 }
+
+test "a throw goes the way of the drag, wherever she stands, and can only be so hard" {
+  var visit = Visit { visitor: Visitor(90_000), aim: Vector { x: -8_000.0 } }
+  visit.camera = Camera.on(visit.visitor.place)
+  preview = visit.aimed_apple()
+  visit.throw_as_aimed()
+  expect visit.aim is none and visit.apples.last() == preview
+
+  // Her hand is moving at 23.457 meters a second, up the town's y axis.
+  expect (visit.apples[0].flight.velocity - Vector { y: 23.457 - 32.0 }).length() < 0.001
+}
+
+test "no gesture zooms past the limits" (factors: List<F64>) {
+  var visit = Visit {}
+  for factor in factors {
+    visit.zoom_by(factor)
+    visit.advance(0.25)
+    expect -0.5 <= visit.camera.zoom <= 1.0
+  }
+}
