@@ -85,6 +85,11 @@ pub fn Easel.trace_dot(self, pixel: Vector, radius: F64) {
   @pen.arc(pixel.x, pixel.y, radius, 0.0, tau)
 }
 
+pub fn Easel.trace_to(self, point: Vector, depth: F64) {
+  pixel = @lens.project(point, depth)
+  @pen.line_to(pixel.x, pixel.y)
+}
+
 pub fn Easel.trace_line(self, points: [Vector], depth: F64) {
   for i, point in points {
     pixel = @lens.project(point, depth)

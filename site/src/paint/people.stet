@@ -12,17 +12,42 @@ pub data Pose { facing: F64 = 0.0, stride: F64 = 0.0, arms_out: F64 = 0.0 }
 
 const visitor_outfit = Outfit { coat: "#e2432f", skin: "#b9794f", hair: "#3a2620" }
 
-pub fn paint_person(prop: Prop, outfit: Outfit, pose: Pose) {
+const coats: List<Text> = ["#3d6fc2", "#f2a23a", "#2f8f7f", "#8a56b8", "#4a5568"]
+const skins: List<Text> = ["#f2c9a5", "#8a5636", "#d9a273", "#5f3b28"]
+const hairs: List<Text> = ["#3a2620", "#1f1a24", "#b5652e"]
+
+pub fn outfit(person: Int) -> Outfit {
+  Outfit {
+    coat: coats[person % coats.size],
+    skin: skins[person % skins.size],
+    hair: hairs[person % hairs.size],
+  }
+}
+
+// A few neighbors on each street, going round and round at their own speeds.
+pub fn paint_townsfolk(easel: Easel, street: Int, depth: F64, seconds: F64) {
+  for i in 0..6 {
+    facing = if i % 2 == 0 { 1.0 } else { -1.0 }
+    along = F64(i * 62 + street * 23 + 38) + facing * (1.1 + 0.1 * F64(i)) * seconds
+    prop = easel.stand(along / drum.radius, depth + 1.3, 3.0) else continue
+    paint_person(prop, outfit(street + i), Pose {
+      facing,
+      stride: 0.6 * (seconds * 4.5 + F64(i)).sin(),
+    })
+  }
+}
+
+pub fn paint_person(prop: Prop, clothes: Outfit, pose: Pose) {
   for side in [-1.0, 1.0] {
     foot = side * (0.16 * (1.0 - pose.facing.abs()) + 0.45 * pose.stride + 0.2 * pose.arms_out)
     prop.line("#34304a", 0.2, [(side * 0.1, 0.9), (foot, 0.1)])
     hand = side * (0.5 - 0.3 * pose.facing.abs() - 0.5 * pose.stride + 0.45 * pose.arms_out)
-    prop.line(outfit.coat, 0.18, [(side * 0.15, 1.62), (hand, 1.05 + 0.75 * pose.arms_out)])
+    prop.line(clothes.coat, 0.18, [(side * 0.15, 1.62), (hand, 1.05 + 0.75 * pose.arms_out)])
   }
 
-  prop.shape(outfit.coat, [(-0.44, 0.7), (-0.22, 1.76), (0.22, 1.76), (0.44, 0.7)])
-  prop.disc(outfit.hair, -0.06 * pose.facing, 2.07, 0.36)
-  prop.disc(outfit.skin, 0.08 * pose.facing, 2.0, 0.28)
+  prop.shape(clothes.coat, [(-0.44, 0.7), (-0.22, 1.76), (0.22, 1.76), (0.44, 0.7)])
+  prop.disc(clothes.hair, -0.06 * pose.facing, 2.07, 0.36)
+  prop.disc(clothes.skin, 0.08 * pose.facing, 2.0, 0.28)
 }
 
 pub fn paint_visitor(easel: Easel, visit: Visit) {
@@ -60,5 +85,6 @@ fn visitor_pose(visit: Visit) -> Pose {
 
   if visitor.errand == :resting { return Pose {} }
   (along, _) = visitor.speeds()
-  Pose { facing: F64(along.clamp(-1, 1)), stride: (visit.seconds * 13.0).sin() }
+  reach = if visitor.place.is_in_lane() { 0.25 } else { 1.0 }
+  Pose { facing: F64(along.clamp(-1, 1)), stride: reach * (visit.seconds * 13.0).sin() }
 }

@@ -1,8 +1,10 @@
 // The whole picture, painted from the far end of the drum toward the eye.
 import browser
 import ../rules/drum
+import ../rules/games { games_street }
 import ../rules/houses { House }
 import ../rules/streets { Street, street_count, street_spacing }
+import ../rules/swing { swing_street }
 import ../rules/visit { Visit }
 import ../rules/waterworks { Cascade }
 import ./apples
@@ -11,6 +13,7 @@ import ./easel { Easel }
 import ./land { strip_back, strip_front }
 import ./people
 import ./pins
+import ./playground
 import ./space
 import ./spokes
 import ./trails
@@ -65,17 +68,25 @@ fn paint_street(easel: Easel, street: Street, visit: Visit) {
   buildings.paint_houses(easel, houses.houses[street])
   ahead = ((depth - easel.lens.depth) / drum.meters(street_spacing)).clamp(0.0, 1.0)
   paint_haze(easel, depth + strip_front, 0.11 * visit.camera.stillness * (1.0 - ahead), visit)
-  for cascade in Cascade.all {
-    if cascade.street == street { water.paint_cascade(easel, cascade, visit) }
-  }
-
-  spokes.paint_spoke(easel, street, visit.visitor.place)
+  paint_sights(easel, street, visit)
   if street != visit.visitor.place.nearest_street() {
     apples.paint_trails(easel, street, visit)
     apples.paint_apples(easel, street, visit)
   }
 
   paint_haze(easel, depth + strip_front, (0.15 - 0.04 * visit.camera.stillness) * ahead, visit)
+}
+
+fn paint_sights(easel: Easel, street: Street, visit: Visit) {
+  if street == swing_street { playground.paint_swings(easel, visit.seconds) }
+  for cascade in Cascade.all {
+    if cascade.street == street { water.paint_cascade(easel, cascade, visit) }
+  }
+
+  if street == games_street { playground.paint_catch(easel, visit) }
+  people.paint_townsfolk(easel, street, drum.meters(street * street_spacing), visit.seconds)
+  spokes.paint_spoke(easel, street, visit.visitor.place)
+  if street == games_street { playground.paint_moon(easel, visit) }
 }
 
 // A veil over all that lies beyond this depth. From outside it's dusk, so that trails stand out.

@@ -5,6 +5,7 @@ import ../rules/drum
 import ../rules/houses
 import ../rules/ring { block_count }
 import ../rules/streets { Street, street_count }
+import ../rules/swing
 import ./easel { Easel }
 import ./prop { Prop }
 
@@ -22,6 +23,7 @@ const woods: List<Tree> = plant_woods()
 fn plant_street(street: Street) -> List<Tree> {
   var dice = random.new(street), trees = List<Tree>()
   for block in 0..block_count {
+    if street == swing.swing_street and block == ring.block_at(swing.swing_spot) { continue }
     nearest = if houses.is_green(street, block) { 12.0 } else { 15.5 }
     for _ in 0..3 {
       along = drum.meters(ring.middle_of(block)) + 22.0 * (dice.float() - 0.5)

@@ -16,3 +16,8 @@ test "there's a house overhead wherever she stands" (street: Street, spot: Spot)
 }
 
 expect inn.door == 15_000 and inn.address() == "2 Fountain Street"
+
+test "no spoke stands in front of a sight" (street: Street) {
+  foot = streets.spoke_foot(street)
+  expect not is_green(street, foot / 30_000) and not is_green(street, ring.opposite(foot) / 30_000)
+}

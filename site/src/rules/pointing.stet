@@ -41,7 +41,10 @@ fn landmark_at(lens: Lens, pixel: Vector, street: Street) -> Destination? {
   if depth <= lens.cut_depth() { return none }
   point = lens.point_under(pixel, depth)
   foot = streets.nearest_spoke(street, drum.spot_below(point))
-  if is_in_upright(point, foot, 2.4, drum.radius) {
+
+  // The farther spokes are thin lattices, so a click goes through them to the houses behind.
+  is_her_street = (depth - lens.depth).abs() < drum.meters(street_spacing) / 2.0
+  if is_her_street and is_in_upright(point, foot, 2.4, drum.radius) {
     return Destination { street, spot: foot, height: hub_height }
   }
 

@@ -27,9 +27,9 @@ pub fn block_name(block: Block) -> Text { "{block_names[block]}’ Block" }
 // One foot of the street's spoke. The other is opposite it.
 pub table spoke_foot(street: Street) -> Spot {
   0    => 75_000
-  1    => 135_000
+  1    => 105_000
   2    => 45_000
-  3    => 105_000
+  3    => 135_000
   else => 165_000
 }
 
