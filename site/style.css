@@ -176,3 +176,7 @@ canvas {
   font: 0.75rem var(--font-sans);
   color: var(--muted-foreground);
 }
+
+.toasts {
+  --toasts-inset: auto 12px 76px auto;
+}

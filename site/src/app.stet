@@ -1,12 +1,14 @@
 // The page: a canvas, with the controls laid over it.
 import widgets/shortcuts
+import widgets/toasts
 import widgets/tooltips
 import ./commands
+import ./plaque { Plaque }
 import ./rules/ring { Direction }
 import ./stage { Stage }
 import ./state
 import ./toolbar { Corner, Toolbar }
-import ./whereabouts { AppleReport, Doorstep, Journey, Whereabouts }
+import ./whereabouts { AppleReport, Journey, Whereabouts }
 
 var listener = shortcuts.Listener()
 
@@ -20,9 +22,10 @@ view Page() {
     </div>
     <Corner/>
     <div class="dock">
-      <Doorstep/>
+      <Plaque/>
       <Toolbar/>
     </div>
+    <toasts.ToastList/>
     <tooltips.Tooltips/>
   </main>
 }

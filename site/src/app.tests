@@ -204,3 +204,17 @@ test "a touch that's canceled throws nothing, and nor does a pinch, which zooms"
   expect apple_report(tab).is_empty() and tab.count(css(".journey")) == 0
   expect tab.attribute("Look up", "aria-pressed") == "true"
 }
+
+test "walking up to a sight shows its story, and collects it just once" {
+  tab = open_town()
+  hold(tab, "left", 3750ms)
+  expect tab.texts(css(".plaque h2")) == ["Slantwise Falls"]
+  expect tab.has_text(css(".plaque p"), "spout is 20 m up")
+  expect tab.has_text(css(".plaque p"), "lands 16.7 m against the spin.")
+  expect tab.count(css(".toast")) == 1
+  expect tab.is_visible("New in your guidebook: Slantwise Falls")
+  hold(tab, "right", 10s)
+  hold(tab, "left", 10s)
+  expect tab.texts(css(".plaque h2")) == ["Slantwise Falls"]
+  expect not tab.is_visible("New in your guidebook: Slantwise Falls")
+}

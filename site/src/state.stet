@@ -1,4 +1,5 @@
 // The visit that's on the page, and everything that a person can do to it.
+import ./collection
 import ./rules/houses { House }
 import ./rules/place { Destination }
 import ./rules/ring { Direction }
@@ -19,7 +20,7 @@ pub fn advance(seconds: F64) {
     @visit.visitor.stroll(direction)
   }
 
-  @visit.advance(seconds)
+  for oddity in @visit.advance(seconds) { collection.collect(oddity) }
 }
 
 pub fn hold(direction: Direction) {

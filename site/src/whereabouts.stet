@@ -1,6 +1,5 @@
 // The panels that say where the visitor is, and where she's going.
 import icons { Icon }
-import ./rules/doorsteps
 import ./rules/drum
 import ./rules/houses
 import ./rules/place { Destination, hub_height }
@@ -46,7 +45,7 @@ view Blocks() {
 
   <div class="blocks" role="img" aria-label="{@entered.size} of {block_count} blocks on this lap">
     for block in 0..block_count {
-      <span class.entered={@entered.has(block)} class.here={block == @here}></span>
+      <span class.entered={@entered.has(ring.Block(block))} class.here={block == @here}></span>
     }
   </div>
 }
@@ -107,16 +106,4 @@ pub view AppleReport() {
   <div class="apple-report" role="status">
     if @report is some(report) { <p class="note panel">{report}</p> }
   </div>
-}
-
-pub view Doorstep() {
-  live visitor = state.visit.visitor
-  live house = if @visitor.errand == :resting { houses.at(@visitor.place) } else { none }
-
-  if @house is some(house) {
-    <section class="doorstep note panel">
-      <h2>{doorsteps.name_of(house)} <small>{house.address()}</small></h2>
-      <p>{doorsteps.saying_at(house)}</p>
-    </section>
-  }
 }

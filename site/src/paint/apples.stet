@@ -6,9 +6,6 @@ import ../rules/visit { Visit }
 import ./easel { Easel }
 import ./trails { Trail }
 
-// A trail stays this many seconds after its apple has landed, which is time to switch views.
-const afterglow = 20.0
-
 // A throw that's being aimed shows a dot for each tenth of a second, up to this many.
 const most_dots = 160
 
@@ -16,7 +13,7 @@ pub fn paint_trails(easel: Easel, street: Street, visit: Visit) {
   depth = drum.meters(street * street_spacing)
   for apple in visit.apples {
     (flown, now) = (apple.time_in_air(visit.seconds), apple.age(visit.seconds))
-    glow = ((afterglow - (now - flown)) / 4.0).clamp(0.0, 1.0) * easel.opacity_at(depth)
+    glow = apple.glow(visit.seconds) * easel.opacity_at(depth)
     if apple.street != street or glow == 0.0 { continue }
     easel.use_pixels(opacity: glow)
     trail = Trail { flight: apple.flight, flown, now, depth }

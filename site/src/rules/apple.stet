@@ -6,6 +6,9 @@ import ./streets { Street }
 import ./vector { Vector }
 import ./visitor { Visitor }
 
+// A trail stays this many seconds after its apple has landed, which is time to switch views.
+const afterglow = 20.0
+
 pub type Apple {
   pub readonly flight: Flight,
   pub readonly street: Street,
@@ -33,6 +36,11 @@ pub fn Apple.age(self, now: F64) -> F64 { now - @let_go_at }
 pub fn Apple.time_in_air(self, now: F64) -> F64 { min(@age(now), @seconds else F64.infinity()) }
 
 pub fn Apple.has_landed(self, now: F64) -> Bool { @time_in_air(now) < @age(now) }
+
+// How strongly its trail shows, from 1 down to 0.
+pub fn Apple.glow(self, now: F64) -> F64 {
+  ((afterglow - (@age(now) - @time_in_air(now))) / 4.0).clamp(0.0, 1.0)
+}
 
 // Once it has landed, it stays where it is in town.
 pub fn Apple.position(self, now: F64) -> Vector { @flight.in_town(@time_in_air(now)) }

@@ -3,6 +3,7 @@ import ./apple { Apple }
 import ./camera { Camera, Viewpoint, closest_zoom }
 import ./houses { House, inn }
 import ./drum
+import ./oddity { Oddity }
 import ./place { Destination }
 import ./vector { Vector }
 import ./visitor { Visitor, pace }
@@ -25,23 +26,43 @@ pub data Visit {
   zoom: F64 = 0.0,
   is_paused: Bool = false,
   apples: List<Apple> = [],
+  // The house that's pinned, and whether it was overhead when she picked it.
   sought: House? = none,
+  was_overhead: Bool = false,
   // How far a drag has gone across and up the screen, in pixels, while a throw is being aimed.
   aim: Vector? = none,
 }
 
-// The camera moves even in a pause, so that one moment can be seen from both sides.
-pub fn Visit.advance(edit self, elapsed: F64) {
+// Returns the oddities that she's witnessing. The camera moves even in a pause, so that one moment
+// can be seen from both sides.
+pub fn Visit.advance(edit self, elapsed: F64) -> ignorable List<Oddity> {
   seconds = elapsed.clamp(0.0, longest_frame)
-  if not @is_paused { @let_time_pass(seconds) }
+  var witnessed = if @is_paused { List<Oddity>() } else { @let_time_pass(seconds) }
   @camera.follow(@visitor.place, @viewpoint, @zoom, seconds)
+  if oddity.at(@visitor.place) is some(sight) { witnessed.push(sight) }
+  if @camera.stillness == 1.0 and @apples.any(apple => @shows_line_of(apple)) {
+    witnessed.push(:straight_line)
+  }
+
+  witnessed
 }
 
-fn Visit.let_time_pass(edit self, seconds: F64) {
+fn Visit.let_time_pass(edit self, seconds: F64) -> List<Oddity> {
+  var done = List<Oddity>()
   @seconds += seconds
-  _ = @visitor.step((seconds * F64(pace)).round().to_int_clamped(1, 10_000))
   @camera.let_town_turn(seconds)
-  if houses.at(@visitor.place) == @sought { @sought = none }
+  if @visitor.step((seconds * F64(pace)).round().to_int_clamped(1, 10_000)) { done.push(:lap) }
+  if @sought is some(house) and houses.at(@visitor.place) == house {
+    if @was_overhead { done.push(:house_overhead) }
+    @sought = none
+  }
+
+  done
+}
+
+fn Visit.shows_line_of(self, apple: Apple) -> Bool {
+  length = apple.flight.velocity.length() * apple.time_in_air(@seconds)
+  apple.street == @visitor.place.nearest_street() and length > 5.0 and apple.glow(@seconds) > 0.5
 }
 
 pub fn Visit.head_for(edit self, goal: Destination) {
@@ -51,6 +72,7 @@ pub fn Visit.head_for(edit self, goal: Destination) {
 
 // The house stays pinned until she gets there, by whatever way she likes.
 pub fn Visit.seek(edit self, house: House) {
+  if @sought != house { @was_overhead = house.is_overhead(@visitor.place.spot) }
   @sought = house
   @head_for(house.doorstep())
 }

@@ -78,3 +78,39 @@ test "no gesture zooms past the limits" (factors: List<F64>) {
     expect -0.5 <= visit.camera.zoom <= 1.0
   }
 }
+
+// Plays until she rests, and returns each oddity that she witnessed.
+fn play_out(edit visit: Visit) -> Set<Oddity> {
+  var witnessed = Set<Oddity>()
+  while visit.visitor.errand != :resting {
+    for sight in visit.advance(0.25) { witnessed.add(sight) }
+  }
+
+  witnessed
+}
+
+test "a house counts as overhead only if it was so when she first picked it" {
+  var visit = Visit {}
+  visit.seek(houses.nearest(0, 135_000))
+  expect not play_out(edit visit).has(:house_overhead)
+
+  far_house = houses.nearest(2, 315_000)
+  visit.seek(far_house)
+  pass(edit visit, 20.0)
+  visit.seek(far_house)
+  expect play_out(edit visit).has(:house_overhead) and visit.sought is none
+}
+
+test "the straight truth takes an apple's trail, seen from outside" {
+  var visit = Visit {}
+  visit.toss_up(0.0)
+  pass(edit visit, 30.0)
+  visit.viewpoint = :outside
+  pass(edit visit, 2.0)
+  expect visit.advance(0.1).is_empty()
+  visit.toss_up(0.0)
+  pass(edit visit, 1.0)
+  expect visit.advance(0.1) == [:straight_line]
+  visit.viewpoint = :inside
+  expect visit.advance(0.1).is_empty()
+}

@@ -1,0 +1,24 @@
+// The oddities that she has visited, in the order that she found them.
+import json { Json }
+import ./oddity { Oddity }
+
+pub type Guidebook { pub readonly entries: List<Oddity> }
+  // allow(slow-guard): with a dozen oddities, the thirteenth entry is sure to be a repeat.
+  claim every later in 0..@entries.size {
+    every earlier in 0..later { @entries[earlier] != @entries[later] }
+  }
+
+pub Guidebook is Json
+
+pub fn Guidebook.new() -> Guidebook { Guidebook { entries: [] } }
+
+pub fn Guidebook.has(self, oddity: Oddity) -> Bool { @entries.has(oddity) }
+
+pub fn Guidebook.is_full(self) -> Bool { Oddity.all.all(oddity => @has(oddity)) }
+
+pub fn Guidebook.collect(edit self, oddity: Oddity) {
+  // It gains that oddity, loses none, and gains no other.
+  claim every other: Oddity { @has(other) == (other == oddity or old @has(other)) }
+
+  if not @has(oddity) { @entries.push(oddity) }
+}

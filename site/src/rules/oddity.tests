@@ -1,0 +1,16 @@
+import ./houses
+
+test "each sight is seen from its own site, which is on a green" {
+  for oddity in Oddity.all {
+    site = oddity.site() else continue
+    expect at(site.place()) == oddity
+    expect houses.is_green(site.street, site.spot / 30_000)
+  }
+}
+
+test "a sight isn't seen from too far off, or from another street" {
+  expect at(Place { spot: 305_000, depth: 30_000 }) == :swings
+  expect at(Place { spot: 304_999, depth: 30_000 }) is none
+  expect at(Place { spot: 315_000, depth: 60_000 }) is none
+  expect at(Place { spot: 75_000, height: 55_999 }) is none
+}
