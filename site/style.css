@@ -180,3 +180,108 @@ canvas {
 .toasts {
   --toasts-inset: auto 12px 76px auto;
 }
+
+dialog {
+  background: var(--paper);
+}
+
+dialog > header {
+  display: flex;
+  align-items: start;
+  justify-content: space-between;
+  gap: 12px;
+}
+
+dialog.book {
+  width: min(68rem, 100vw - 24px);
+  max-width: none;
+}
+
+.book h2 {
+  font-size: 1.6rem;
+}
+
+.entries {
+  display: grid;
+  grid-template-columns: repeat(auto-fill, minmax(15rem, 1fr));
+  gap: 12px;
+  margin: 16px 0;
+  padding: 0;
+  list-style: none;
+}
+
+.entries li {
+  display: flex;
+  flex-direction: column;
+  gap: 8px;
+  margin: 0;
+  padding: 14px;
+  border: 1.5px dashed #2f2a3a38;
+  border-radius: 12px;
+  font-size: 0.85rem;
+  line-height: 1.4;
+}
+
+.entries .seen {
+  border: 1.5px solid #2f2a3a22;
+  background: #fffefa;
+}
+
+.entries :is(h3, p, figure) {
+  margin: 0;
+}
+
+.entries h3 {
+  font-family: var(--font-heading);
+  font-size: 1.1rem;
+}
+
+.entries button {
+  align-self: start;
+  margin-top: auto;
+}
+
+.sketches {
+  display: flex;
+  justify-content: center;
+  gap: 6px;
+}
+
+.sketches figure {
+  width: calc(50% - 3px);
+  text-align: center;
+}
+
+.sketches svg {
+  display: block;
+  border-radius: 8px;
+  background: #1c2750;
+}
+
+.sketches .sand {
+  background: #f3dc9c;
+}
+
+.sketches figcaption {
+  margin-top: 2px;
+  font-size: 0.72rem;
+  color: var(--muted-foreground);
+}
+
+.sketches :is(.ground, polyline) {
+  fill: none;
+  stroke: #d8402c;
+  stroke-width: 2;
+  stroke-linecap: round;
+  vector-effect: non-scaling-stroke;
+}
+
+.sketches .ground {
+  fill: #e4f2f6;
+  stroke: #6fae55;
+  stroke-width: 4;
+}
+
+.sketches .start {
+  fill: var(--ink);
+}

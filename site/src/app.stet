@@ -1,7 +1,10 @@
 // The page: a canvas, with the controls laid over it.
+import widgets/dialog
 import widgets/shortcuts
 import widgets/toasts
 import widgets/tooltips
+import ./book { Book }
+import ./collection
 import ./commands
 import ./plaque { Plaque }
 import ./rules/ring { Direction }
@@ -9,6 +12,9 @@ import ./stage { Stage }
 import ./state
 import ./toolbar { Corner, Toolbar }
 import ./whereabouts { AppleReport, Journey, Whereabouts }
+
+// A guidebook is never erased without asking.
+claim before collection.erase() { dialog.confirm returned true }
 
 var listener = shortcuts.Listener()
 
@@ -25,6 +31,8 @@ view Page() {
       <Plaque/>
       <Toolbar/>
     </div>
+    if state.sheet == :guidebook { <Book/> }
+    <dialog.ConfirmDialog/>
     <toasts.ToastList/>
     <tooltips.Tooltips/>
   </main>

@@ -1,18 +1,7 @@
-import test_tabs { BrowserTab, css, open_blank_tab, open_tab, wait }
+import test_tabs { BrowserTab, css, open_blank_tab, wait }
+import ./driver { hold, open_town }
 
 with test_tabs
-
-fn open_town() -> BrowserTab {
-  tab = open_tab("/")
-  tab.set_frame_rate(4)
-  tab
-}
-
-fn hold(tab: BrowserTab, key: Str, time: Duration) {
-  tab.key_down(key)
-  wait(time)
-  tab.key_up(key)
-}
 
 test "she walks while an arrow key is held, over the seam too, and stops when it's let go" {
   tab = open_town()

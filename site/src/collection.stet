@@ -1,5 +1,6 @@
 // The guidebook that's kept in this browser.
 import storage
+import widgets/dialog
 import widgets/toasts
 import ./rules/guidebook { Guidebook }
 import ./rules/oddity { Oddity }
@@ -16,3 +17,19 @@ pub fn collect(oddity: Oddity) {
     toasts.show("That’s every oddity in town. You’re practically a local.")
   }
 }
+
+pub action ask_to_erase() {
+  skip if running
+
+  detail = "The oddities that you’ve collected will be forgotten."
+  if await dialog.confirm(
+    "Start a fresh guidebook?",
+    detail: detail,
+    accept: "Start fresh",
+    is_destructive: true,
+  ) {
+    erase()
+  }
+}
+
+pub fn erase() { @saved.set(Guidebook()) }

@@ -1,5 +1,6 @@
 // One list of commands feeds the buttons, the keys and the help, so that they can't disagree.
 import widgets/shortcuts
+import ./rules/oddity { Oddity }
 import ./rules/place { Destination }
 import ./state
 import ./rules/ring
@@ -21,6 +22,7 @@ pub table Command | label: Str                      | keys: Str {
   zoom_in         | "Come closer"                   | "z"
   zoom_out        | "Stand back"                    | "x"
   switch_view     | "View from outside"             | "v"
+  guidebook       | "Guidebook"                     | "g"
   pause           | "Pause"                         | "p"
 }
 
@@ -38,7 +40,7 @@ pub fn is_available(command: Command) -> Bool {
     :ride => not visitor.place.is_at_hub()
     :cross_over => visitor.place.is_at_hub()
     :stop => visitor.errand != :resting
-    :spot_house | :look_up | :switch_view | :pause => true
+    :spot_house | :look_up | :switch_view | :guidebook | :pause => true
   }
 }
 
@@ -64,6 +66,30 @@ pub fn run(command: Command) {
     :zoom_in => state.zoom_by(1.3)
     :zoom_out => state.zoom_by(1.0 / 1.3)
     :switch_view => state.switch_view()
+    :guidebook => state.open_sheet(:guidebook)
     :pause => state.toggle_pause()
+  }
+}
+
+pub fn can_go_to(oddity: Oddity) -> Bool {
+  match oddity {
+    :lap => is_available(:walk_lap)
+    :straight_line => is_available(:toss)
+    else => true
+  }
+}
+
+// Closes the guidebook, and sets off for a sight or does the deed.
+pub fn go_to(oddity: Oddity) {
+  state.close_sheet()
+  match oddity {
+    :hub => run(:ride)
+    :house_overhead => run(:spot_house)
+    :lap => run(:walk_lap)
+    :straight_line => {
+      if not state.is_outside { run(:switch_view) }
+      run(:toss)
+    }
+    else => state.head_for(oddity.site() else panic("every sight has a site"))
   }
 }

@@ -8,6 +8,11 @@ import ./rules/visit { Visit }
 
 pub var visit = Visit { is_paused: Window.matches_media("(prefers-reduced-motion: reduce)") }
 
+pub type Sheet = guidebook
+
+// The dialog that's open over the town.
+pub var sheet: Sheet? = none
+
 pub live is_outside = @visit.viewpoint == :outside
 pub live is_looking_up = @visit.zoom > 0.5 and not @is_outside
 
@@ -83,10 +88,22 @@ pub fn switch_view() {
 
 pub fn toggle_pause() { @visit.is_paused = not @visit.is_paused }
 
+pub fn open_sheet(wanted: Sheet) {
+  let_go()
+  @sheet = wanted
+}
+
+pub fn close_sheet() { @sheet = none }
+
+fn let_go() {
+  for direction in Direction.all { release(direction) }
+  cancel_aim()
+}
+
 // A key that's let go in another window is never reported.
 task release_on_blur {
   loop {
     await Window.wait_for(["blur"])
-    for direction in Direction.all { release(direction) }
+    let_go()
   }
 }

@@ -1,6 +1,8 @@
 // The buttons along the bottom of the window.
 import icons { Icon }
+import ./collection
 import ./commands { Command }
+import ./rules/oddity { Oddity }
 import ./rules/ring { Direction }
 import ./state
 
@@ -32,6 +34,11 @@ pub view Corner() {
   live is_paused = state.visit.is_paused
 
   <div class="corner panel">
+    <button class="ghost" aria-label="Guidebook" on.click={commands.run(:guidebook)}>
+      <Icon name={icons.book_open}/>
+      <span class="wide-only">"Guidebook"</span>
+      <span class="badge tally">"{collection.book.entries.size}/{Oddity.all.size}"</span>
+    </button>
     <IconButton command={:pause} aria-pressed={@is_paused}><Icon name={icons.pause}/></IconButton>
   </div>
 }

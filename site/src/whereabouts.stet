@@ -2,6 +2,7 @@
 import icons { Icon }
 import ./rules/drum
 import ./rules/houses
+import ./rules/oddity
 import ./rules/place { Destination, hub_height }
 import ./rules/ring { block_count, lap_length }
 import ./rules/streets
@@ -95,6 +96,7 @@ fn progress_of(visitor: Visitor) -> Text? {
 
 fn name_of(goal: Destination) -> Text {
   if goal.height == hub_height { return "the hub" }
+  if oddity.at(goal.place()) is some(sight) { return sight.title }
   houses.at(goal.place())?.address() else streets.street_name(goal.street)
 }
 

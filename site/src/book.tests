@@ -1,0 +1,77 @@
+import test_tabs { BrowserTab, becomes_true, css, wait }
+import ./driver { hold, open_town }
+
+with test_tabs
+
+fn tally(tab: BrowserTab) -> List<Text> { tab.texts(css(".tally")) }
+
+test "the guidebook leads to each of its oddities, and collects it on arrival" {
+  set_time_limit(3m)
+  oddity = each(Oddity.all)
+  tab = open_town()
+  tab.click("Guidebook")
+  expect tab.is_visible("You have seen 0 of its 12 oddities.") and tab.count(css(".seen")) == 0
+  tab.click("Take me there: {oddity.title}")
+  expect becomes_true(46s, () => tab.is_visible("New in your guidebook: {oddity.title}"))
+  tab.press("g")
+  expect tab.texts(css(".seen h3")).has(oddity.title)
+  expect tab.is_visible("Go again: {oddity.title}")
+}
+
+test "the guidebook outlasts a reload, and is erased only after a yes" {
+  tab = open_town()
+  hold(tab, "right", 4s)
+  tab.reload()
+  expect tally(tab) == ["1/12"]
+  tab.click("Guidebook")
+  expect tab.texts(css(".seen h3")) == ["The Leaning Fountain"]
+  expect tab.is_visible("In Tailors’ Block, on Orchard Row.")
+  tab.click("Start a fresh guidebook")
+  tab.click("Cancel")
+  expect tally(tab) == ["1/12"]
+  tab.click("Start a fresh guidebook")
+  tab.click("Start fresh")
+  tab.reload()
+  expect tally(tab) == ["0/12"]
+}
+
+test "two tabs that walk at the same time fill one guidebook" {
+  (first, second) = (open_town(), open_town())
+  first.key_down("right")
+  second.key_down("left")
+  wait(4s)
+  expect tally(first) == ["2/12"] and tally(second) == ["2/12"]
+}
+
+test "a guidebook that can't be read starts empty, and one that can't be saved still works" {
+  tab = open_town()
+  tab.store(:local, "guidebook", each(`{"entries":["moon","moon"]}`, "nonsense"))
+  tab.reload()
+  expect tally(tab) == ["0/12"]
+  tab.set_storage_full(true)
+  hold(tab, "right", 4s)
+  expect tally(tab) == ["1/12"]
+  expect tab.count(css(".toast", text: "New in your guidebook: The Leaning Fountain")) <= 1
+}
+
+test "opening the guidebook lets go of a key that's held" {
+  tab = open_town()
+  tab.key_down("right")
+  tab.press("g")
+  wait(5s)
+  tab.click("Close")
+  expect tab.texts(css(".block")) == ["Bakers’ Block"]
+}
+
+test "an entry's sketches show the falls veering left in town, and going right from outside" {
+  tab = open_town()
+  hold(tab, "left", 4s)
+  tab.press("g")
+  expect tab.texts(css("figcaption")) == ["In town", "From outside"]
+  curve = tab.attribute(css("figure:first-child polyline"), "points") else ""
+  line = tab.attribute(css("figure:last-child polyline"), "points") else ""
+
+  // By hand, it starts 37.30 m from the axis and ends 56.70 m from it, 0.292 radians behind.
+  expect curve.contains("0.00,37.30 ") and curve.ends_with(" -16.33,54.29")
+  expect line.contains("0.00,37.30 ") and line.ends_with(" 42.70,37.30")
+}
