@@ -22,6 +22,7 @@ canvas {
   inset: 0;
   width: 100%;
   height: 100%;
+  cursor: pointer;
   touch-action: none;
 }
 
@@ -167,12 +168,13 @@ canvas {
 }
 
 .note h2 {
+  font-family: var(--font-heading);
   margin: 0 0 3px;
   font-size: 1.1rem;
 }
 
 .note h2 small {
-  margin-left: 8px;
+  margin-left: 4px;
   font: 0.75rem var(--font-sans);
   color: var(--muted-foreground);
 }
@@ -187,6 +189,7 @@ dialog {
 
 dialog > header {
   display: flex;
+  flex-wrap: nowrap;
   align-items: start;
   justify-content: space-between;
   gap: 12px;
@@ -197,7 +200,8 @@ dialog.book {
   max-width: none;
 }
 
-.book h2 {
+dialog > header h2 {
+  font-family: var(--font-heading);
   font-size: 1.6rem;
 }
 
@@ -284,4 +288,119 @@ dialog.book {
 
 .sketches .start {
   fill: var(--ink);
+}
+
+.blank {
+  display: grid;
+  place-content: center;
+  flex: 1;
+  min-height: 2.6rem;
+  border-radius: 8px;
+  background: #2f2a3a0c;
+  font: 1.6rem var(--font-heading);
+  color: #2f2a3a55;
+}
+
+dialog.help {
+  width: min(42rem, 100vw - 24px);
+  max-width: none;
+}
+
+.help dl.shortcuts {
+  columns: 2;
+}
+
+/* Where a row of labels won't fit, each goes under its icon. */
+@media (width < 1120px) {
+  .deeds button {
+    flex-direction: column;
+    justify-content: start;
+    gap: 2px;
+    width: 4.6rem;
+    height: auto;
+    padding: 4px 8px;
+    font-size: 0.7rem;
+    line-height: 1.1;
+    white-space: normal;
+  }
+
+  .deeds {
+    align-items: stretch;
+  }
+}
+
+@media (width < 760px) {
+  .notices {
+    width: min(18rem, 100vw - 128px);
+    font-size: 0.78rem;
+  }
+
+  .whereabouts {
+    padding: 8px 12px 10px;
+  }
+
+  .whereabouts h1 {
+    font-size: 1.1rem;
+  }
+
+  .corner {
+    flex-wrap: wrap;
+    justify-content: center;
+    width: 96px;
+  }
+
+  .toolbar,
+  .deeds {
+    width: 100%;
+  }
+
+  .deeds button {
+    flex: 1;
+    width: 0;
+    padding-inline: 0;
+    font-size: 0.62rem;
+  }
+}
+
+/* A phone that's held upright. rules/lens.stet leaves room for this. */
+@media (width < 760px) and (height > 480px) {
+  .toolbar {
+    flex-direction: column;
+  }
+
+  .toolbar .arrows,
+  .dock .note {
+    width: 100%;
+  }
+
+  .toolbar .arrows button {
+    flex: 1;
+  }
+
+  .dock .note {
+    padding: 8px 12px;
+    font-size: 0.78rem;
+  }
+
+  .toasts {
+    --toasts-inset: 12px 12px auto auto;
+  }
+}
+
+/* A phone that's on its side. */
+@media (height <= 480px) {
+  .dock {
+    bottom: 6px;
+  }
+
+  .dock .note {
+    justify-self: end;
+    width: min(18rem, 42vw);
+    padding: 8px 12px;
+    font-size: 0.75rem;
+  }
+
+  .toasts {
+    --toasts-inset: 4.2rem 12px auto auto;
+  }
 }

@@ -6,6 +6,7 @@ import widgets/tooltips
 import ./book { Book }
 import ./collection
 import ./commands
+import ./help { Help }
 import ./plaque { Plaque }
 import ./rules/ring { Direction }
 import ./stage { Stage }
@@ -32,6 +33,7 @@ view Page() {
       <Toolbar/>
     </div>
     if state.sheet == :guidebook { <Book/> }
+    if state.sheet == :help { <Help/> }
     <dialog.ConfirmDialog/>
     <toasts.ToastList/>
     <tooltips.Tooltips/>

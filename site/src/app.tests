@@ -99,6 +99,8 @@ test "a dropped apple lands against the spin, and a tossed one with it" {
   tab.press("t")
   wait(3s)
   expect apple_report(tab) == ["Your apple flew for 2.3 s and landed 15.2 m with the spin."]
+  wait(20s)
+  expect apple_report(tab).is_empty()
 }
 
 test "there's no throwing in a lane" {
@@ -206,4 +208,34 @@ test "walking up to a sight shows its story, and collects it just once" {
   hold(tab, "left", 10s)
   expect tab.texts(css(".plaque h2")) == ["Slantwise Falls"]
   expect not tab.is_visible("New in your guidebook: Slantwise Falls")
+}
+
+test "the help lists the keys, which do nothing while it's open" {
+  tab = open_town()
+  tab.press("?")
+  expect tab.has_text(css("dl.shortcuts"), "Drop an apple")
+  tab.press("d")
+  tab.press("escape")
+  expect tab.count(css("dialog")) == 0 and apple_report(tab).is_empty()
+  tab.press("d")
+  expect apple_report(tab).size == 1
+}
+
+test "the controls fit the window, and don't cover each other" {
+  (width, height) = each((360, 700), (667, 375), (844, 390), (768, 1024), (1121, 700))
+  tab = open_town()
+  tab.resize(width, height)
+  panels = tab.bounding_boxes(css(".panel"))
+  expect panels.size == 4
+  for i, box in panels {
+    expect box.x >= 0.0 and box.x + box.width <= F64(width) and box.y + box.height <= F64(height)
+    expect not panels[..i].any(other => other.overlaps(box))
+  }
+
+  expect not tab.overflows_horizontally(css(".toolbar"))
+}
+
+test "a session of random clicks and keys doesn't break the page" {
+  set_time_limit(3m)
+  open_town().run_random_steps(60)
 }

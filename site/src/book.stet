@@ -43,6 +43,7 @@ view Entry(oddity: Oddity, is_seen: Bool) {
       </div>
       <p>{entries.story_of(oddity)}</p>
     } else {
+      <div class="blank" aria-hidden="true">"?"</div>
       <p>{entries.hint_for(oddity)}</p>
     }
     <button

@@ -23,6 +23,7 @@ pub table Command | label: Str                      | keys: Str {
   zoom_out        | "Stand back"                    | "x"
   switch_view     | "View from outside"             | "v"
   guidebook       | "Guidebook"                     | "g"
+  help            | "Help"                          | "?"
   pause           | "Pause"                         | "p"
 }
 
@@ -40,7 +41,7 @@ pub fn is_available(command: Command) -> Bool {
     :ride => not visitor.place.is_at_hub()
     :cross_over => visitor.place.is_at_hub()
     :stop => visitor.errand != :resting
-    :spot_house | :look_up | :switch_view | :guidebook | :pause => true
+    :spot_house | :look_up | :switch_view | :guidebook | :help | :pause => true
   }
 }
 
@@ -67,6 +68,7 @@ pub fn run(command: Command) {
     :zoom_out => state.zoom_by(1.0 / 1.3)
     :switch_view => state.switch_view()
     :guidebook => state.open_sheet(:guidebook)
+    :help => state.open_sheet(:help)
     :pause => state.toggle_pause()
   }
 }

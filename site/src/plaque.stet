@@ -1,4 +1,4 @@
-// The card that tells of the oddity or the house where she's standing.
+// The card that tells of the oddity or the house where she's standing, or of the view.
 import ./rules/doorsteps
 import ./rules/entries
 import ./rules/houses
@@ -10,7 +10,15 @@ pub view Plaque() {
   live sight = oddity.at(@visitor.place)
   live house = if @visitor.errand == :resting { houses.at(@visitor.place) } else { none }
 
-  if @sight is some(sight) {
+  if state.is_outside {
+    <section class="outside note panel">
+      <h2>"From outside"</h2>
+      <p>
+        "Now you’re at rest, and the drum turns. Each line is the path of one drop or one apple. "
+        "They were straight all along."
+      </p>
+    </section>
+  } else if @sight is some(sight) {
     <section class="plaque note panel">
       <h2>{sight.title}</h2>
       <p>{entries.story_of(sight)}</p>

@@ -8,7 +8,7 @@ import ./rules/visit { Visit }
 
 pub var visit = Visit { is_paused: Window.matches_media("(prefers-reduced-motion: reduce)") }
 
-pub type Sheet = guidebook
+pub type Sheet = guidebook | help
 
 // The dialog that's open over the town.
 pub var sheet: Sheet? = none

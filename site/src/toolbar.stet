@@ -40,13 +40,15 @@ pub view Corner() {
       <span class="badge tally">"{collection.book.entries.size}/{Oddity.all.size}"</span>
     </button>
     <IconButton command={:pause} aria-pressed={@is_paused}><Icon name={icons.pause}/></IconButton>
+    <IconButton command={:help}><Icon name={icons.circle_question_mark}/></IconButton>
   </div>
 }
 
+// A button that doesn't apply keeps the focus, so that the keys go on working after it's pressed.
 pub view Button(command: Command, children: view(), ...button) {
   live is_available = commands.is_available(command)
 
-  <button class="ghost" disabled={not @is_available} on.click={commands.run(command)} ...>
+  <button class="ghost" aria-disabled={not @is_available} on.click={commands.run(command)} ...>
     children()
     <span>{command.label}</span>
   </button>
@@ -59,7 +61,7 @@ pub view IconButton(command: Command, children: view(), ...button) {
     class="ghost icon"
     aria-label={command.label}
     data-tip={command.label}
-    disabled={not @is_available}
+    aria-disabled={not @is_available}
     on.click={commands.run(command)}
     ...
   >

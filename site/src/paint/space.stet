@@ -71,4 +71,16 @@ pub fn paint_hull(easel: Easel) {
     girder = List.filled_by(145, i => drum.point_at(tau * F64(i) / 144.0, -1.85 - 1.6 * F64(i % 2)))
     easel.trace_line(girder, depth)
   })
+
+  for i in 0..12 { paint_arrow(easel, tau * (F64(i) + 0.5) / 12.0) }
+}
+
+// A plate on the hull that shows which way the drum turns.
+fn paint_arrow(easel: Easel, angle: F64) {
+  prop = easel.stand(angle, easel.lens.cut_depth() + 0.001, 6.0) else return
+  prop.pen.global_alpha = 1.0
+  prop.box("#39425e", -2.4, -3.55, 4.8, 1.8)
+  for x in [-1.2, 0.0, 1.2] {
+    prop.line("#ffd45e", 0.3, [(x - 0.3, -2.15), (x + 0.3, -2.65), (x - 0.3, -3.15)])
+  }
 }

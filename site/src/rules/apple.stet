@@ -45,6 +45,8 @@ pub fn Apple.glow(self, now: F64) -> F64 {
 // Once it has landed, it stays where it is in town.
 pub fn Apple.position(self, now: F64) -> Vector { @flight.in_town(@time_in_air(now)) }
 
+pub fn Apple.is_news(self, now: F64) -> Bool { @age(now) - (@seconds else 0.0) < afterglow }
+
 pub fn Apple.report(self, now: F64) -> Text {
   seconds = @seconds else return "Your apple hangs right where you left it."
   if not @has_landed(now) { return "Your apple is in the air." }

@@ -9,8 +9,11 @@ pub const cut_distance = 4.0
 // The ground and the hull together are this thick.
 pub const hull_thickness = 4.2
 
-// The buttons cover this many pixels at the bottom of the window.
-const toolbar_height = 76.0
+// How many pixels the controls cover at the bottom of the window. On a phone that's held upright,
+// they take two rows and the plaque is above them, as style.css says.
+fn dock_height(width: F64, height: F64) -> F64 {
+  if width < 760.0 and height > 480.0 { 220.0 } else { 76.0 }
+}
 
 pub data Lens {
   width: F64,
@@ -27,7 +30,7 @@ pub data Lens {
 }
 
 pub fn Lens.new(camera: Camera, width: F64, height: F64) -> Lens {
-  room = max(height - toolbar_height, 1.0)
+  room = max(height - dock_height(width, height), 1.0)
   wide = max(camera.zoom, 0.0)
   street_scale = (width * room).sqrt() / 66.0
   drum_scale = min(width, room) / (2.0 * drum.radius + 18.0)
@@ -37,11 +40,14 @@ pub fn Lens.new(camera: Camera, width: F64, height: F64) -> Lens {
   outward = Vector { y: -(1.0 - camera.rise) }.turned(camera.upright)
   lift = min(0.33 * room / scale, drum.radius)
   eye_height = min(14.0, lift * 0.9)
+
+  // In a tall window, the whole drum sits low, clear of the panels at the top.
+  drop = (room - width).clamp(0.0, 120.0) / 2.0 * wide
   Lens {
     width,
     height,
     focus: outward * ((drum.radius - lift) * (1.0 - wide.powi(3))),
-    center: Vector { x: width / 2.0, y: room / 2.0 },
+    center: Vector { x: width / 2.0, y: room / 2.0 + drop },
     scale,
     eye: outward * ((drum.radius - eye_height) * (1.0 - wide)),
     distance: 30.0 + 70.0 * wide * wide,

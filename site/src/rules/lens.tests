@@ -13,7 +13,7 @@ test "the visitor is upright and on the screen, at any zoom" (spot: Spot, zoom: 
   feet = lens.project(drum.point_above(spot, 0.0), 0.0)
   head = lens.project(drum.point_above(spot, 2.0), 0.0)
   expect feet.x.is_near(width / 2.0, 1e-6) and head.x.is_near(width / 2.0, 1e-6)
-  expect 0.0 < head.y < feet.y < height - toolbar_height
+  expect 0.0 < head.y < feet.y < height - dock_height(width, height)
 }
 
 test "a pixel leads back to its point" (spot: Spot, other: Spot, zoom: Tenths) {

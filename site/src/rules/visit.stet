@@ -108,3 +108,9 @@ pub fn Visit.zoom_by(edit self, factor: F64) {
   // In a lift the camera stands back by itself, so it takes more to come as close.
   @zoom = (@zoom - factor.ln()).clamp(closest_zoom - @camera.rise, 1.0)
 }
+
+// What became of her latest apple, until that's old news.
+pub fn Visit.apple_news(self) -> Text? {
+  apple = try @apples.last()
+  if apple.is_news(@seconds) { apple.report(@seconds) } else { none }
+}
