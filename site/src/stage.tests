@@ -1,0 +1,102 @@
+// These read pixels back from the canvas, at places that were worked out by hand.
+import test_tabs { BrowserTab, css, wait }
+import ./driver { open_town }
+import ./rules/camera { Camera }
+import ./rules/drum
+import ./rules/place { Place }
+import ./rules/ring
+
+with test_tabs
+
+const trail_yellow = (255, 212, 94)
+const basin_blue = (47, 159, 224)
+const apple_red = (226, 53, 42)
+
+fn open_window() -> BrowserTab {
+  tab = open_town()
+  tab.resize(1280, 800)
+  tab
+}
+
+fn has_color(tab: BrowserTab, pixel: Vector, wanted: (Int, Int, Int)) -> Bool {
+  color = tab.color_at(css("canvas"), pixel.x, pixel.y)
+  (color.r - wanted.0).abs() + (color.g - wanted.1).abs() + (color.b - wanted.2).abs() < 30
+}
+
+// The pixel on the first screen for a place in town.
+fn street_pixel(spot: ring.Spot, height: F64, depth: F64) -> Vector {
+  Lens(Camera.on(Place { spot: 15_000 }), 1280.0, 800.0)
+    .project(drum.point_above(spot, height), depth)
+}
+
+// While the whole drum shows, its axis is at (640, 362) and a meter is 5.46 pixels.
+fn drum_pixel(point: Vector) -> Vector {
+  Vector { x: 640.0 + 5.46 * point.x, y: 362.0 - 5.46 * point.y }
+}
+
+test "the basins are painted where the water comes down" {
+  tab = open_window()
+  wait(500ms)
+
+  // The falls land 16.7 m before their tower at 354 m, and the fountain 16 m past its nozzle at 36.
+  for landing in [337_300, 52_000] {
+    expect has_color(tab, street_pixel(landing, 0.6, 3.3), basin_blue)
+    expect not has_color(tab, street_pixel(landing - 3_500, 0.6, 3.3), basin_blue)
+    expect not has_color(tab, street_pixel(landing + 3_500, 0.6, 3.3), basin_blue)
+
+    // There's foam on the water there.
+    expect has_color(tab, street_pixel(landing, 0.75, 4.4), (242, 252, 255))
+  }
+}
+
+test "an apple is painted where its report says that it landed" {
+  tab = open_window()
+  tab.press("t")
+  wait(3s)
+  expect has_color(tab, street_pixel(30_200, 0.0, 0.0), apple_red)
+}
+
+// The toss leaves (0, -56) at (23.457, 16) meters a second, and the drum turns 0.4189 a second.
+fn tossed(age: F64, turned_for: F64) -> Vector {
+  Vector { x: 23.457 * age, y: -56.0 + 16.0 * age }.turned(-0.4189 * turned_for)
+}
+
+test "one trail is painted as a curve from inside, and as a straight line from outside" {
+  set_time_limit(2m)
+  tab = open_window()
+  tab.press("u")
+  wait(3s)
+  tab.press("t")
+  wait(2s)
+  tab.press("p")
+  wait(250ms)
+  for age in [0.5, 1.0, 1.5] {
+    expect has_color(tab, drum_pixel(tossed(age, age)), trail_yellow)
+    expect not has_color(tab, drum_pixel(tossed(age, 2.0)), trail_yellow)
+  }
+
+  tab.press("v")
+  wait(2s)
+  for age in [0.5, 1.0, 1.5] {
+    expect has_color(tab, drum_pixel(tossed(age, 2.0)), trail_yellow)
+    expect not has_color(tab, drum_pixel(tossed(age, age)), trail_yellow)
+  }
+
+  expect has_color(tab, drum_pixel(tossed(2.0, 2.0)), apple_red)
+}
+
+// Drops are picked out 0.9 s apart. Each leaves the spout, 37.3 m from the axis, at 15.62 meters a
+// second. The spout is 21 degrees behind her, and 4.4 m farther off, which shrinks it by 0.958.
+test "from outside, a drop of the falls is painted with a straight trail" {
+  set_time_limit(2m)
+  tab = open_window()
+  wait(2s)
+  tab.press("p")
+  tab.press("v")
+  wait(3s)
+  for age in [0.3, 0.7, 1.1, 1.5] {
+    point = Vector { x: 15.62 * age, y: -37.3 }.turned(-0.3665 - 0.4189 * 2.0) * 0.958
+    color = tab.color_at(css("canvas"), drum_pixel(point).x, drum_pixel(point).y)
+    expect color.b > 180 and color.g > 160
+  }
+}
