@@ -239,3 +239,18 @@ test "a session of random clicks and keys doesn't break the page" {
   set_time_limit(3m)
   open_town().run_random_steps(60)
 }
+
+test "a key that's held down does its thing once" {
+  tab = open_town()
+  tab.key_down("v")
+  tab.key_repeat("v")
+  tab.key_up("v")
+  expect tab.attribute("View from outside", "aria-pressed") == "true"
+}
+
+test "a walk button that's pressed by the keyboard takes her a few paces" {
+  tab = open_town()
+  tab.press_in("Walk with the spin", "enter")
+  wait(2s)
+  expect tab.texts(css(".doorstep small")) == ["3 Fountain Street"]
+}
