@@ -73,3 +73,27 @@ pub proof fn never_bends(flight: Flight, first: F64, last: F64) {
   spec found = flight.outside((first + last) / 2.0)
   claim (found.x - halfway.x).abs() <= 1e-7 and (found.y - halfway.y).abs() <= 1e-7
 }
+
+// The age that's given for its landing is one at which it's on the ground, within a millimeter.
+pub proof fn lands_on_the_ground(flight: Flight, radius: F64) {
+  require is_ordinary(flight), 50.0 <= radius <= 58.0
+  require flight.start.length() <= radius, flight.velocity.length() >= 0.1
+  claim flight.age_at_radius(radius) is some(age)
+    and (flight.outside(age).length() - radius).abs() <= 0.001
+
+  spec speed = flight.velocity.length()
+  spec heading = flight.velocity / speed
+  spec sideways = flight.start.cross(heading)
+  spec ahead = flight.start.dot(heading)
+  spec half_chord = max(radius * radius - sideways * sideways, 0.0).sqrt()
+  spec end = flight.outside((half_chord - ahead) / speed)
+  prove (heading.dot(heading) - 1.0).abs() <= 1e-13
+  prove heading.x.abs() <= 1.001 and heading.y.abs() <= 1.001
+  prove (sideways * sideways + ahead * ahead - flight.start.dot(flight.start)).abs() <= 1e-8
+  prove flight.start.dot(flight.start) <= radius * radius + 1e-8
+  prove (half_chord * half_chord + sideways * sideways - radius * radius).abs() <= 1e-7
+  prove 0.0 <= half_chord <= 59.0 and ahead.abs() <= 120.0
+  prove (end.x - (flight.start.x + heading.x * (half_chord - ahead))).abs() <= 1e-9
+  prove (end.y - (flight.start.y + heading.y * (half_chord - ahead))).abs() <= 1e-9
+  prove (end.dot(end) - radius * radius).abs() <= 1e-4
+}
