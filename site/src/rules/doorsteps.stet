@@ -33,5 +33,5 @@ pub fn name_of(house: House) -> Text {
 pub fn saying_at(house: House) -> Text {
   if house != inn { return sayings[house.look % sayings.size] }
   "“Welcome to the drum! Walk with the arrows, or pick any house you can see, even one overhead. "
-    + "And do take an apple. They never land where you’d think.”"
+    + "Drag to throw an apple. It won’t land where you think.”"
 }
