@@ -49,6 +49,24 @@ test "the basins are painted where the water comes down" {
   }
 }
 
+// A drop leaves the spout, 37.3 m from the axis and 6 degrees before the seam, at 15.62 m/s.
+fn falls_pixel(age: F64) -> Vector {
+  point = Vector { x: 15.622 * age, y: -37.296 }.turned(-0.10472 - 0.41888 * age)
+  street_pixel(drum.spot_below(point), drum.height_of(point), 4.4)
+}
+
+test "the falls are painted along their curve, as a blue sheet with white drops in it" {
+  tab = open_window()
+  wait(500ms)
+
+  // The drops are a seventh of a second apart, so some of these points are on one and some between.
+  colors = List
+    .filled_by(15, i => falls_pixel(2.0 + F64(i) / 100.0))
+    .map(pixel => tab.color_at(css("canvas"), pixel.x, pixel.y))
+  expect colors.all(color => color.b > 200 and color.b > color.r)
+  expect colors.any(color => color.r > 230) and colors.any(color => color.r < 140)
+}
+
 test "an apple is painted where its report says that it landed" {
   tab = open_window()
   tab.press("t")
