@@ -1,6 +1,7 @@
 // Free fall. Nothing pulls on a thing that's been let go, so from outside it just coasts. Every
 // apple, ball and drop of water is a Flight, and every curve in town is one of these lines, seen
 // from a floor that turns.
+import ./chord
 import ./drum
 import ./vector { Vector }
 
@@ -55,6 +56,11 @@ spec fn is_ordinary(flight: Flight) -> Bool {
     and flight.velocity.y.abs() <= 100.0
 }
 
+// It's an ordinary flight that starts on or above a ground that's `radius` from the axis.
+spec fn starts_inside(flight: Flight, radius: F64) -> Bool {
+  is_ordinary(flight) and 50.0 <= radius <= 58.0 and flight.start.length() <= radius
+}
+
 // For an hour, it's never a micron from the line that it set out on.
 pub proof fn stays_on_its_line(flight: Flight, age: F64) {
   require is_ordinary(flight), 0.0 <= age <= 3600.0
@@ -75,25 +81,63 @@ pub proof fn never_bends(flight: Flight, first: F64, last: F64) {
 }
 
 // The age that's given for its landing is one at which it's on the ground, within a millimeter.
+// Only a thing that's at rest has none.
 pub proof fn lands_on_the_ground(flight: Flight, radius: F64) {
-  require is_ordinary(flight), 50.0 <= radius <= 58.0
-  require flight.start.length() <= radius, flight.velocity.length() >= 0.1
-  claim flight.age_at_radius(radius) is some(age)
-    and (flight.outside(age).length() - radius).abs() <= 0.001
+  require starts_inside(flight, radius)
+  claim (flight.age_at_radius(radius) is none) == (flight.velocity.length() < 1e-9)
+  claim if flight.age_at_radius(radius) is some(age) {
+    (flight.outside(age).length() - radius).abs() <= 0.001
+  }
+
+  if flight.age_at_radius(radius) is some(age) {
+    spec heading = flight.velocity / flight.velocity.length()
+    spec way = flight.velocity.length() * age
+    landing_is_at_end_of_chord(flight, radius, age)
+    chord.follows_heading(flight.start, flight.velocity, age)
+    chord.end_is_on_circle(flight.start, heading, radius, way, flight.outside(age))
+  }
+}
+
+// The line meets the ground twice, and its landing is the time that's still to come. For a thing
+// that's let go right on the ground, rounding may put that a millimeter's travel ago.
+pub proof fn lands_in_the_future(flight: Flight, radius: F64, landing: F64) {
+  require starts_inside(flight, radius), identical(flight.age_at_radius(radius), some(landing))
+  claim if flight.start.length() <= radius - 0.01 { landing > 0.0 }
+  claim flight.velocity.length() * landing >= -0.001
+
+  landing_is_at_end_of_chord(flight, radius, landing)
+  chord.way_ends_on_circle(flight.start, flight.velocity / flight.velocity.length(), radius)
+}
+
+// Until it lands, it's never under the ground by more than a millimeter.
+pub proof fn stays_above_the_ground(flight: Flight, radius: F64, landing: F64, age: F64) {
+  require starts_inside(flight, radius), identical(flight.age_at_radius(radius), some(landing))
+  require 0.0 <= age <= landing
+  claim flight.outside(age).length() <= radius + 0.001
 
   spec speed = flight.velocity.length()
-  spec heading = flight.velocity / speed
-  spec sideways = flight.start.cross(heading)
-  spec ahead = flight.start.dot(heading)
-  spec half_chord = max(radius * radius - sideways * sideways, 0.0).sqrt()
-  spec end = flight.outside((half_chord - ahead) / speed)
-  prove (heading.dot(heading) - 1.0).abs() <= 1e-13
-  prove heading.x.abs() <= 1.001 and heading.y.abs() <= 1.001
-  prove (sideways * sideways + ahead * ahead - flight.start.dot(flight.start)).abs() <= 1e-8
-  prove flight.start.dot(flight.start) <= radius * radius + 1e-8
-  prove (half_chord * half_chord + sideways * sideways - radius * radius).abs() <= 1e-7
-  prove 0.0 <= half_chord <= 59.0 and ahead.abs() <= 120.0
-  prove (end.x - (flight.start.x + heading.x * (half_chord - ahead))).abs() <= 1e-9
-  prove (end.y - (flight.start.y + heading.y * (half_chord - ahead))).abs() <= 1e-9
-  prove (end.dot(end) - radius * radius).abs() <= 1e-4
+  landing_is_at_end_of_chord(flight, radius, landing)
+  prove 0.0 <= speed * age <= speed * landing
+  chord.follows_heading(flight.start, flight.velocity, age)
+  chord.part_is_inside(
+    flight.start,
+    flight.velocity / speed,
+    radius,
+    speed * age,
+    flight.outside(age),
+  )
+}
+
+proof fn landing_is_at_end_of_chord(flight: Flight, radius: F64, landing: F64) {
+  require starts_inside(flight, radius), identical(flight.age_at_radius(radius), some(landing))
+
+  spec speed = flight.velocity.length()
+  spec way = chord.way_to_circle(flight.start, flight.velocity / speed, radius)
+  claim 1e-9 <= speed <= 142.0 and chord.is_unit(flight.velocity / speed)
+  claim (speed * landing - way).abs() <= 1e-12
+  claim landing.abs() <= 1e12 and (speed * landing).abs() <= 181.0
+
+  chord.heading_is_unit(flight.velocity)
+  chord.way_ends_on_circle(flight.start, flight.velocity / speed, radius)
+  chord.time_for_way(way, speed)
 }
