@@ -16,6 +16,25 @@ pub type Apple {
   // How long it's in the air, unless it never lands.
   pub readonly seconds: F64?,
 }
+  // Her hand is found by sines and cosines, which the prover can't follow, so this is checked for
+  // each apple as it's made.
+  where flight.starts_above(drum.radius)
+  claim identical(@seconds, @flight.age_at_radius(drum.radius))
+
+// Every apple flies straight, stays above the ground and lands when it says, unless it's at rest.
+pub proof fn falls_to_the_street(apple: Apple, age: F64) {
+  claim if apple.seconds is some(landing) {
+    flight.comes_down(apple.flight, drum.radius, landing)
+      and (if 0.0 <= age <= landing { flight.is_on_its_way(apple.flight, drum.radius, age) })
+  } else {
+    apple.flight.velocity.length() < 1e-9
+  }
+
+  flight.lands_on_the_ground(apple.flight, drum.radius)
+  if apple.seconds is some(landing) {
+    flight.falls_straight_to_the_ground(apple.flight, drum.radius, landing, age)
+  }
+}
 
 // `push` is in the town's axes. The apple also keeps her own speed, if she's walking or riding.
 // There's no room to throw in a lane.

@@ -39,3 +39,36 @@ test "at the hub an apple hangs, unless it's pushed" {
   expect dropped_by(hub, push: Vector { x: 10.0 }).report(200.0)
     == "Your apple flew for 5.7 s, from the hub to the street."
 }
+
+// By hand, from r meters below the axis it takes √(57.296² - r²) / (0.41888 r) seconds.
+test "an apple that's dropped just below the hub lands, however long that takes" {
+  (below, seconds) = each((230, 594.7), (30, 4_559.5), (1, 136_783.6))
+  apple = dropped_by(up_the_spoke(place.Height(hub_height - below)))
+  expect (apple.seconds else 0.0).is_near(seconds, 0.1)
+  expect not apple.has_landed(100.0 + seconds - 0.2) and apple.has_landed(100.0 + seconds + 0.2)
+  expect drum.height_of(apple.position(100.0 + seconds / 2.0)).is_near(28.65, 0.01)
+  expect drum.height_of(apple.position(1e6)).abs() < 0.001
+}
+
+test "an apple that's thrown back at the speed of her hand hangs, and the town turns under it" {
+  apple = dropped_by(Visitor(0), push: Vector { x: -56.0 * drum.spin })
+  expect apple.seconds is none
+  expect drum.spot_below(apple.position(101.0)) == 336_000
+}
+
+test "an apple that's let go in a rising lift keeps the lift's speed" {
+  var visitor = up_the_spoke(28_000)
+  visitor.head_for(visitor.place.hub())
+  flight = dropped_by(visitor).flight
+  expect flight.start.length().is_near(28.0, 1e-9)
+  expect flight.velocity.dot(flight.start / 28.0).is_near(-8.0, 1e-9)
+}
+
+test "an apple is on her own street, and there's none in a lane" {
+  var visitor = Visitor(30_000)
+  visitor.head_for(Destination { street: 1, spot: 30_000 })
+  _ = visitor.step(10_000)
+  expect Apple.from_hand(visitor, Vector {}, 0.0) is none
+  for _ in 0..2 { _ = visitor.step(10_000) }
+  expect dropped_by(visitor).street == 1
+}

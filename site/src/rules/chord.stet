@@ -50,6 +50,19 @@ pub proof fn time_for_way(way: F64, speed: F64) {
   claim (way / speed).abs() <= 1e12 and (speed * (way / speed) - way).abs() <= 1e-12
 }
 
+pub proof fn parts_are_shorter(velocity: Vector, age: F64) {
+  spec speed = velocity.length()
+
+  require velocity.x.abs() <= 100.0, velocity.y.abs() <= 100.0, 1e-9 <= speed <= 142.0
+  require 0.0 <= age <= 1e12, 0.0 <= speed * age <= 181.0
+
+  claim (velocity.x * age).abs() <= 200.0 and (velocity.y * age).abs() <= 200.0
+
+  heading_is_unit(velocity)
+  prove (velocity.x * age - velocity.x / speed * (speed * age)).abs() <= 1e-9
+  prove (velocity.y * age - velocity.y / speed * (speed * age)).abs() <= 1e-9
+}
+
 // Whether `point` is `way` meters along the line, but for rounding.
 pub spec fn is_along(start: Vector, heading: Vector, way: F64, point: Vector) -> Bool {
   (point.x - (start.x + heading.x * way)).abs() <= 1e-9

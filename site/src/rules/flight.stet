@@ -49,21 +49,35 @@ pub fn Flight.drift(self, age: F64) -> F64 {
 }
 
 // It starts inside the drum, and is slower than 100 meters a second each way.
-spec fn is_ordinary(flight: Flight) -> Bool {
-  flight.start.x.abs() <= 58.0
-    and flight.start.y.abs() <= 58.0
-    and flight.velocity.x.abs() <= 100.0
-    and flight.velocity.y.abs() <= 100.0
+pub fn Flight.is_ordinary(self) -> Bool {
+  @start.x.abs() <= 58.0
+    and @start.y.abs() <= 58.0
+    and @velocity.x.abs() <= 100.0
+    and @velocity.y.abs() <= 100.0
 }
 
-// It's an ordinary flight that starts on or above a ground that's `radius` from the axis.
+// What each of the town's flights has to meet: it starts a centimeter or more above the ground or
+// the water that it falls to, which is `radius` from the axis.
+pub fn Flight.starts_above(self, radius: F64) -> Bool {
+  @is_ordinary() and 50.0 <= radius <= 58.0 and @start.length() <= radius - 0.01
+}
+
 spec fn starts_inside(flight: Flight, radius: F64) -> Bool {
-  is_ordinary(flight) and 50.0 <= radius <= 58.0 and flight.start.length() <= radius
+  flight.is_ordinary() and 50.0 <= radius <= 58.0 and flight.start.length() <= radius
 }
 
-// For an hour, it's never a micron from the line that it set out on.
+// The straight line is proved for an hour. A slow thing can take far longer to land, so it's also
+// proved for the first 200 meters, if those take less than 30,000 years.
+spec fn is_covered(flight: Flight, age: F64) -> Bool {
+  0.0 <= age <= 3600.0
+    or (0.0 <= age <= 1e12
+      and (flight.velocity.x * age).abs() <= 200.0
+      and (flight.velocity.y * age).abs() <= 200.0)
+}
+
+// It's never a micron from the line that it set out on.
 pub proof fn stays_on_its_line(flight: Flight, age: F64) {
-  require is_ordinary(flight), 0.0 <= age <= 3600.0
+  require flight.is_ordinary(), is_covered(flight, age)
 
   spec moved = flight.outside(age) - flight.start
   claim (moved.x - flight.velocity.x * age).abs() <= 1e-7
@@ -73,11 +87,22 @@ pub proof fn stays_on_its_line(flight: Flight, age: F64) {
 // It never bends, speeds up or slows down. Halfway between any two times, it's halfway between the
 // two places.
 pub proof fn never_bends(flight: Flight, first: F64, last: F64) {
-  require is_ordinary(flight), 0.0 <= first <= 3600.0, 0.0 <= last <= 3600.0
+  require flight.is_ordinary(), is_covered(flight, first), is_covered(flight, last)
 
   spec halfway = (flight.outside(first) + flight.outside(last)) / 2.0
   spec found = flight.outside((first + last) / 2.0)
   claim (found.x - halfway.x).abs() <= 1e-7 and (found.y - halfway.y).abs() <= 1e-7
+}
+
+// Those two cover the whole of any fall, however slow.
+pub proof fn whole_fall_is_covered(flight: Flight, radius: F64, landing: F64, age: F64) {
+  require starts_inside(flight, radius), identical(flight.age_at_radius(radius), some(landing))
+  require 0.0 <= age <= landing
+  claim is_covered(flight, age)
+
+  landing_is_at_end_of_chord(flight, radius, landing)
+  prove 0.0 <= flight.velocity.length() * age <= flight.velocity.length() * landing
+  chord.parts_are_shorter(flight.velocity, age)
 }
 
 // The age that's given for its landing is one at which it's on the ground, within a millimeter.
@@ -126,6 +151,34 @@ pub proof fn stays_above_the_ground(flight: Flight, radius: F64, landing: F64, a
     speed * age,
     flight.outside(age),
   )
+}
+
+// After `landing` seconds, which are still to come, it's within a millimeter of the ground.
+pub spec fn comes_down(flight: Flight, radius: F64, landing: F64) -> Bool {
+  landing > 0.0 and (flight.outside(landing).length() - radius).abs() <= 0.001
+}
+
+// At this age it's above the ground, and where a steady speed along its line has taken it.
+pub spec fn is_on_its_way(flight: Flight, radius: F64, age: F64) -> Bool {
+  moved = flight.outside(age) - flight.start
+  (moved.x - flight.velocity.x * age).abs() <= 1e-7
+    and (moved.y - flight.velocity.y * age).abs() <= 1e-7
+    and flight.outside(age).length() <= radius + 0.001
+}
+
+// All of the above together, for the town's own flights to use.
+pub proof fn falls_straight_to_the_ground(flight: Flight, radius: F64, landing: F64, age: F64) {
+  require flight.starts_above(radius), identical(flight.age_at_radius(radius), some(landing))
+  claim comes_down(flight, radius, landing)
+  claim if 0.0 <= age <= landing { is_on_its_way(flight, radius, age) }
+
+  lands_on_the_ground(flight, radius)
+  lands_in_the_future(flight, radius, landing)
+  if 0.0 <= age <= landing {
+    whole_fall_is_covered(flight, radius, landing, age)
+    stays_on_its_line(flight, age)
+    stays_above_the_ground(flight, radius, landing, age)
+  }
 }
 
 proof fn landing_is_at_end_of_chord(flight: Flight, radius: F64, landing: F64) {

@@ -14,6 +14,13 @@ pub const throw_seconds = 2.2
 
 pub const throws: List<Flight> = [throw(players[0], players[1]), throw(players[1], players[0])]
 
+// The proofs in flight.stet cover both throws, and each is caught before it would land.
+claim every flight in throws {
+  flight.starts_above(drum.radius)
+    and flight.age_at_radius(drum.radius) is some(landing)
+    and throw_seconds < landing
+}
+
 pub const moon_height = 9.0
 
 fn throw(from: Spot, to: Spot) -> Flight {
@@ -32,6 +39,8 @@ pub fn ball_at(seconds: F64) -> (Flight, F64) {
 
 // The moon is at rest among the stars. This is its flight from this time on.
 pub fn moon_from(seconds: F64) -> Flight {
+  claim result.velocity == Vector {}
+
   Flight { start: drum.point_at(-drum.spin * seconds, moon_height), velocity: Vector {} }
 }
 

@@ -16,3 +16,10 @@ test "the moon circles the town against the spin, once a turn, on one unbroken f
   expect (moon_from(2.0).in_town(15.0) - moon_from(2.0).start).length() < 1e-9
   expect (moon_from(2.0).in_town(5.0) - moon_from(7.0).start).length() < 1e-9
 }
+
+test "the ball and the moon are on flights that the proofs cover, at any time" (hundredths: u32) {
+  seconds = F64(hundredths) / 100.0
+  (flight, age) = ball_at(seconds)
+  expect throws.has(flight) and 0.0 <= age < throw_seconds
+  expect moon_from(seconds).starts_above(drum.radius)
+}

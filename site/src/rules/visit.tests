@@ -1,4 +1,7 @@
 import ./lens { Lens }
+import ./place
+import ./ring
+import ./streets
 import ./waterworks { Cascade }
 
 fn pass(edit visit: Visit, seconds: F64) {
@@ -68,6 +71,35 @@ test "a throw goes the way of the drag, wherever she stands, and can only be so 
 
   // Her hand is moving at 23.457 meters a second, up the town's y axis.
   expect (visit.apples[0].flight.velocity - Vector { y: 23.457 - 32.0 }).length() < 0.001
+}
+
+// An Apple checks this of itself, and would panic. So these look for a throw that it would refuse.
+test "the hardest throw meets the flight proofs' conditions, from every spot on a street" {
+  for spot in 0..360_000 {
+    var visit = Visit { visitor: Visitor(ring.Spot(spot)), aim: Vector { x: 1e6 } }
+    visit.camera = Camera.on(visit.visitor.place)
+    visit.visitor.stroll(:spinward)
+    apple = visit.aimed_apple() else panic("she isn't in a lane")
+    expect apple.flight.starts_above(drum.radius)
+  }
+}
+
+test "so does any throw, anywhere on her way to a hub" (
+  street: streets.Street,
+  steps: u8,
+  reach: place.Reach,
+  drag: (i32, i32),
+  viewpoint: Viewpoint,
+) {
+  foot = streets.spoke_foot(street)
+  var visit = Visit { visitor: Visitor(foot), viewpoint }
+  visit.head_for(Destination { street, spot: foot, height: place.hub_height })
+  for _ in 0..steps { _ = visit.visitor.step(reach) }
+  visit.advance(0.1)
+  visit.aim = Vector { x: F64(drag.0), y: F64(drag.1) }
+  visit.throw_as_aimed()
+  expect visit.apples.size == if visit.visitor.place.is_in_lane() { 0 } else { 1 }
+  expect visit.apples.all(apple => apple.flight.starts_above(drum.radius))
 }
 
 test "no gesture zooms past the limits" (factors: List<F64>) {

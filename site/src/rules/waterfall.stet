@@ -14,6 +14,18 @@ pub type Stream {
   pub readonly seconds: F64,
   pub readonly landing: Spot,
 }
+  // Streams are only made as the page is built, so one that broke this would stop the build.
+  where flight.starts_above(drum.radius - water_level)
+  claim identical(some(@seconds), @flight.age_at_radius(drum.radius - water_level))
+
+// Every drop flies straight, and is above the water until the time that's given for its landing.
+pub proof fn falls_to_the_water(stream: Stream, age: F64) {
+  spec surface = drum.radius - water_level
+  claim flight.comes_down(stream.flight, surface, stream.seconds)
+  claim if 0.0 <= age <= stream.seconds { flight.is_on_its_way(stream.flight, surface, age) }
+
+  flight.falls_straight_to_the_ground(stream.flight, surface, stream.seconds, age)
+}
 
 fn Stream.new(flight: Flight) -> Stream {
   seconds = flight.age_at_radius(drum.radius - water_level) else panic("water has to come down")
