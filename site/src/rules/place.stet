@@ -57,12 +57,7 @@ pub fn Place.toward(self, goal: Destination, reach: Reach) -> Place {
     result.distance_to(goal) < @distance_to(goal)
   }
 
-  // She never jumps. The two halves of a spoke meet at the hub, so crossing over there is no move.
-  claim (@is_at_hub() and result == Place { ..self, spot: ring.opposite(@spot) })
-    or ring.distance(@spot, result.spot)
-        + (result.depth - @depth).abs()
-        + (result.height - @height).abs()
-      <= reach
+  claim is_one_step(self, result, reach)
 
   if @is_in_line_with(goal) {
     return Place { ..self, height: nearer(@height, goal.height, reach) }
@@ -76,6 +71,15 @@ pub fn Place.toward(self, goal: Destination, reach: Reach) -> Place {
   }
 
   @along_street(lane_between(@spot, goal.spot), reach)
+}
+
+// She never jumps. The two halves of a spoke meet at the hub, so crossing over there is no move.
+pub spec fn is_one_step(from: Place, to: Place, reach: Reach) -> Bool {
+  (from.is_at_hub() and to == Place { ..from, spot: ring.opposite(from.spot) })
+    or ring.distance(from.spot, to.spot)
+        + (to.depth - from.depth).abs()
+        + (to.height - from.height).abs()
+      <= reach
 }
 
 // Whether the goal is straight above or below her, or she's there.

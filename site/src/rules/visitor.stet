@@ -16,6 +16,13 @@ pub type Visitor { pub readonly place: Place, pub readonly errand: Errand, pub r
   claim @lap.spot() == @place.spot
   claim @place.is_on_street() or @errand is :heading_for(_) or @errand == :resting
   claim not @place.is_in_lane() or @errand is :heading_for(_)
+  // No part of a lap is walked in a lane or a lift.
+  claim @place.is_on_street() or @lap.walked == 0
+  // Nothing that she does carries a lap to another street.
+  claim every method { @place.depth == old @place.depth or @lap.walked == 0 }
+  // Only a step moves her, and only a step adds to a lap.
+  claim every method except [step] { @place == old @place }
+  claim every method except [step, start_lap] { @lap == old @lap }
 
 pub fn Visitor.new(spot: Spot) -> Visitor {
   Visitor { place: Place { spot }, errand: :resting, lap: Lap { start: spot } }
@@ -41,6 +48,8 @@ pub fn Visitor.stroll(edit self, direction: Direction) {
 }
 
 pub fn Visitor.start_lap(edit self) {
+  claim if @place.is_on_street() { @errand == :lapping and @lap.walked == 0 }
+
   if not @place.is_on_street() { return }
   @lap = Lap { start: @place.spot }
   @errand = :lapping
@@ -60,6 +69,27 @@ pub fn Visitor.step(edit self, reach: Reach) -> Bool {
       and @errand == (if result { Errand.resting } else { Errand.lapping })
   }
 
+  // However she gets about, the lap counts just what she has walked one way along one street.
+  claim is_counted_fairly(old @lap, old @place, @lap, @place)
+  claim result == (@place != old @place and @lap.is_complete())
+
+  // While she strolls, she goes that way by her whole reach, unless a lap ends sooner.
+  claim if old @errand is :strolling(direction) {
+    @place == Place {
+      ..old @place,
+      spot: ring.along(old @place.spot, direction.sign * stride_for(old @lap, reach)),
+    } and @errand == old @errand
+  }
+
+  // Wherever she's heading, she gets nearer without a jump, and rests only when she's there.
+  claim if old @errand is :heading_for(goal) {
+    (@place == goal.place() or @place.distance_to(goal) < (old @place).distance_to(goal))
+      and place.is_one_step(old @place, @place, reach)
+      and @errand == (if @place == goal.place() { Errand.resting } else { old @errand })
+  }
+
+  claim if old @errand == :resting { self == old self }
+
   before = @place
   next = @next_place(reach)
   if next == before {
@@ -71,6 +101,19 @@ pub fn Visitor.step(edit self, reach: Reach) -> Bool {
   @place = next
   if @has_finished_errand() { @errand = :resting }
   @lap.is_complete()
+}
+
+spec fn is_counted_fairly(before: Lap, from: Place, after: Lap, to: Place) -> Bool {
+  if to == from { return after == before }
+  if to.depth != from.depth or from.height > 0 or to.height > 0 { return after.walked == 0 }
+  moved = ring.offset(from.spot, to.spot)
+  goes_on = moved * before.direction.sign > 0 and before.walked < 360_000
+  moved * after.direction.sign > 0
+    and after.walked == moved.abs() + (if goes_on { before.walked } else { 0 })
+}
+
+spec fn stride_for(lap: Lap, reach: Reach) -> Reach {
+  if 0 < 360_000 - lap.walked < reach { 360_000 - lap.walked } else { reach }
 }
 
 fn Visitor.next_place(self, reach: Reach) -> Place {
