@@ -71,6 +71,9 @@ pub fn House.address(self) -> Text { "{@number} {streets.street_name(@street)}" 
 
 // A house is overhead if it's within an eighth of a lap of straight up.
 pub fn House.is_overhead(self, from: Spot) -> Bool {
+  // A degree is 1,000 mm of street, and the far side is at 180.
+  claim result == (((@door - from).floor_mod(360_000) - 180_000).abs() <= 45_000)
+
   ring.distance(from, @door) >= lap_length * 3 / 8
 }
 

@@ -70,9 +70,13 @@ pub fn Visit.head_for(edit self, goal: Destination) {
   @is_paused = false
 }
 
-// The house stays pinned until she gets there, by whatever way she likes.
+// The house stays pinned until she gets there, by whatever way she likes. It counts as overhead if
+// it was so at any time that she picked it.
 pub fn Visit.seek(edit self, house: House) {
-  if @sought != house { @was_overhead = house.is_overhead(@visitor.place.spot) }
+  claim if house.is_overhead(@visitor.place.spot) { @was_overhead }
+  claim if @was_overhead and old @sought != house { house.is_overhead(@visitor.place.spot) }
+
+  @was_overhead = house.is_overhead(@visitor.place.spot) or (@sought == house and @was_overhead)
   @sought = house
   @head_for(house.doorstep())
 }

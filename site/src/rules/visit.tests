@@ -121,7 +121,7 @@ fn play_out(edit visit: Visit) -> Set<Oddity> {
   witnessed
 }
 
-test "a house counts as overhead only if it was so when she first picked it" {
+test "a house counts as overhead only if it was so when she picked it" {
   var visit = Visit {}
   visit.seek(houses.nearest(0, 135_000))
   expect not play_out(edit visit).has(:house_overhead)
@@ -131,6 +131,24 @@ test "a house counts as overhead only if it was so when she first picked it" {
   pass(edit visit, 20.0)
   visit.seek(far_house)
   expect play_out(edit visit).has(:house_overhead) and visit.sought is none
+}
+
+test "a house that's already pinned counts too, if it's overhead when she picks it again" {
+  var visit = Visit {}
+  neighbor = houses.nearest(0, 23_400)
+  visit.seek(neighbor)
+  visit.head_for(Destination { street: 0, spot: 210_000 })
+  _ = play_out(edit visit)
+  expect visit.sought == neighbor
+  visit.seek(neighbor)
+  expect play_out(edit visit).has(:house_overhead)
+}
+
+test "a house that wasn't overhead doesn't take over the credit for one that was" {
+  var visit = Visit {}
+  visit.seek(houses.nearest(0, 195_000))
+  visit.seek(houses.nearest(0, 23_400))
+  expect not play_out(edit visit).has(:house_overhead) and visit.sought is none
 }
 
 test "the straight truth takes an apple's trail, seen from outside" {
