@@ -35,6 +35,9 @@ fn Stream.new(flight: Flight) -> Stream {
 pub type Waterfall { pub readonly streams: List<Stream>, pub readonly basin: Basin }
   claim not @streams.is_empty()
   claim every stream in @streams { @basin.holds(stream.landing) }
+  claim every stream in @streams { basin.has_room_for(@basin, stream.landing) }
+  claim any stream in @streams { basin.starts_by(@basin, stream.landing) }
+  claim any stream in @streams { basin.ends_by(@basin, stream.landing) }
 
 // The streams leave with the middle one's velocity, plus or minus as much as `fan`.
 pub fn Waterfall.new(middle: Flight, fan: Vector) -> Waterfall {

@@ -21,6 +21,9 @@ pub table Cascade | street: Street {
 
 const waterfalls: List<Waterfall> = Cascade.all.map(cascade => build(cascade))
 
+// No basin catches its water just by being long.
+claim every waterfall in waterfalls { waterfall.basin.width < 8_000 }
+
 pub fn Cascade.waterfall(self) -> read Waterfall { waterfalls[Int(self)] }
 pub fn Cascade.depth(self) -> F64 { drum.meters(@street * street_spacing) + water_setback }
 
