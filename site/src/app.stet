@@ -14,8 +14,9 @@ import ./state
 import ./toolbar { Corner, Toolbar }
 import ./whereabouts { AppleReport, Journey, Whereabouts }
 
-// A guidebook is never erased without asking.
+// A guidebook is never erased without asking, and no other code writes over it.
 claim before collection.erase() { dialog.confirm returned true }
+claim never uses Storage.set except [collection.collect, collection.erase]
 
 var listener = shortcuts.Listener()
 

@@ -75,3 +75,21 @@ test "an entry's sketches show the falls veering left in town, and going right f
   expect curve.contains("0.00,37.30 ") and curve.ends_with(" -16.33,54.29")
   expect line.contains("0.00,37.30 ") and line.ends_with(" 42.70,37.30")
 }
+
+test "the guidebook is all that's saved, so each visit starts at the inn" {
+  tab = open_town()
+  hold(tab, "right", 4s)
+  tab.press("t")
+  tab.press("v")
+  tab.reload()
+  expect tab.stored_keys(:local) == ["guidebook"] and tab.stored_keys(:session).is_empty()
+  expect tab.texts(css(".doorstep small")) == ["2 Fountain Street"]
+}
+
+test "a new oddity is saved after those from earlier visits" {
+  tab = open_town()
+  tab.store(:local, "guidebook", `{"entries":["moon","hub"]}`)
+  tab.reload()
+  hold(tab, "right", 4s)
+  expect tab.stored(:local, "guidebook") == `{"entries":["moon","hub","fountain"]}`
+}

@@ -8,6 +8,11 @@ pub type Guidebook { pub readonly entries: List<Oddity> }
     every earlier in 0..later { @entries[earlier] != @entries[later] }
   }
 
+  // Nothing that's done to a guidebook loses an entry or moves one.
+  claim every method {
+    @entries.size >= old @entries.size and @entries[..old @entries.size] == old @entries
+  }
+
 pub Guidebook is Json
 
 pub fn Guidebook.new() -> Guidebook { Guidebook { entries: [] } }
@@ -19,6 +24,11 @@ pub fn Guidebook.is_full(self) -> Bool { Oddity.all.all(oddity => @has(oddity)) 
 pub fn Guidebook.collect(edit self, oddity: Oddity) {
   // It gains that oddity, loses none, and gains no other.
   claim every other: Oddity { @has(other) == (other == oddity or old @has(other)) }
+
+  // The same of the entries that are saved, in case `has` were wrong.
+  claim every other: Oddity {
+    @entries.has(other) == (other == oddity or old @entries.has(other))
+  }
 
   if not @has(oddity) { @entries.push(oddity) }
 }

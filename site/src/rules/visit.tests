@@ -121,6 +121,12 @@ fn play_out(edit visit: Visit) -> Set<Oddity> {
   witnessed
 }
 
+test "a lap is witnessed, with just the sights that it passes on that street" {
+  var visit = Visit {}
+  visit.visitor.start_lap()
+  expect play_out(edit visit) == Set.of([Oddity.fountain, :falls, :lap])
+}
+
 test "a house counts as overhead only if it was so when she picked it" {
   var visit = Visit {}
   visit.seek(houses.nearest(0, 135_000))
