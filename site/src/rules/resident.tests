@@ -33,3 +33,10 @@ pub fn fall(position: Vector, velocity: Vector, to_radius: F64) -> Body {
 }
 
 fn is_rising(body: Body) -> Bool { body.position.dot(body.velocity) < 0.0 }
+
+// Where a body is in town after this many seconds.
+pub fn after(position: Vector, velocity: Vector, seconds: F64) -> Vector {
+  var body = Body { position, velocity }
+  while body.age < seconds - step / 2.0 { body = stepped(body) }
+  body.position
+}

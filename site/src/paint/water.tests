@@ -1,0 +1,117 @@
+// These go to each cascade, and compare the canvas with a resident's own sums.
+import test_tabs
+import ../rules/oddity { Oddity }
+import ../rules/resident
+import ../rules/ring
+import ../watcher { Color, Watcher }
+
+with test_tabs
+
+const basin_blue = (47, 159, 224)
+const basket_red = (216, 56, 44)
+const apple_red = (226, 53, 42)
+const foam_white = (242, 252, 255)
+
+// By each of these times, she has got there, and no neighbor is in front of the basin.
+table arrival(cascade: Cascade) -> Duration {
+  :fountain  => 6s
+  :falls     => 10s
+  :windfalls => 10s
+  :spiral    => 32s
+  :boomerang => 27s
+}
+
+fn watch(cascade: Cascade) -> Watcher {
+  sight = Oddity.from_name(cascade.name) else panic("every cascade is a sight")
+  watcher.watch(sight, arrival(cascade), 4.4)
+}
+
+fn push_of(stream: Stream) -> Vector {
+  stream.flight.velocity - drum.velocity_at(stream.flight.start)
+}
+
+fn drop_at(stream: Stream, age: F64) -> Vector {
+  resident.after(stream.flight.start, push_of(stream), age)
+}
+
+fn landing_of(stream: Stream) -> Vector {
+  resident.fall(stream.flight.start, push_of(stream), drum.radius - 0.6).position
+}
+
+test "each cascade is painted where its flights go, into its basin, and straight from outside" {
+  set_time_limit(5m)
+  cascade = each(Cascade.all)
+  var view = watch(cascade)
+  expect_basin(view, cascade)
+  if cascade != :windfalls { expect_water(view, cascade) }
+  view.switch_view()
+  expect_spout(view, cascade)
+  expect_straight_trail(view, cascade)
+}
+
+fn expect_basin(view: Watcher, cascade: Cascade) {
+  contents = if cascade == :windfalls { basket_red } else { basin_blue }
+  unsorted = cascade.waterfall().streams.map(landing_of)
+  landings = unsorted.sorted_by(point => unsorted[0].cross(point))
+
+  // The water and its foam hide the middle of a basin, so this looks at the near side.
+  for landing in landings { expect view.sees(contents, landing, behind: -1.0) }
+  for (end, outward) in [(landings[0], -1.0), (landings[landings.size - 1], 1.0)] {
+    expect view.sees(contents, end.turned(outward * 0.7 / drum.radius), behind: -1.0)
+    expect not view.sees(contents, end.turned(outward * 1.1 / drum.radius), behind: -1.0)
+  }
+}
+
+fn expect_water(view: Watcher, cascade: Cascade) {
+  for stream in cascade.waterfall().streams {
+    expect view.sees(foam_white, drum.point_at(drum.angle_to(landing_of(stream)), 0.75))
+  }
+
+  // The drops are a seventh of a second apart, so some of these points are on one, and the rest are
+  // on the blue sheet.
+  stream = cascade.waterfall().middle_stream()
+  ages = List.filled_by(30, i => stream.seconds - 0.6 + F64(i) * 0.005)
+  colors = ages.map(age => view.color_at(drop_at(stream, age)))
+  expect colors.all(((red, _, blue)) => blue > 200 and blue > red)
+  expect colors.any(color => color.0 > 230) and colors.any(color => color.0 < 140)
+}
+
+// Part of what it comes out of: its spot, its height and its color. The boomerang's is under water.
+table landmark(cascade: Cascade) -> (ring.Spot, F64, Color)? {
+  :fountain  => (36_000, 0.7, (233, 226, 211))
+  :falls     => (354_000, 23.2, (74, 165, 160))
+  :windfalls => (50_000, 0.7, (122, 82, 56))
+  :spiral    => (45_000, 50.0, (74, 165, 160))
+  :boomerang => none
+}
+
+fn expect_spout(view: Watcher, cascade: Cascade) {
+  (spot, height, color) = landmark(cascade) else return
+  expect view.sees(color, drum.point_above(spot, height))
+}
+
+fn expect_straight_trail(view: Watcher, cascade: Cascade) {
+  stream = cascade.waterfall().middle_stream()
+
+  // Drops are picked out at regular times, and this is the oldest that's still in the air.
+  gap = max(stream.seconds / 5.0, 0.9)
+  youngest = (F64(arrival(cascade).ms()) / 1000.0).floor_mod(gap)
+  now = youngest + gap * ((stream.seconds - youngest) / gap).floor()
+  expect view.sees_line((255, 255, 255), drop_at(stream, now))
+  tint: Color = if cascade == :windfalls { (255, 176, 156) } else { (143, 230, 255) }
+  for share in [0.2, 0.45, 0.7] {
+    point = stream.flight.start + stream.flight.velocity * (share * now)
+    expect view.sees_line(tint, point.turned(-0.418879 * now))
+  }
+}
+
+// The tree is 50 m along the street, and lets go of an apple from 12 m up every half second.
+test "the windfalls are painted where their flights have taken them" {
+  set_time_limit(3m)
+  view = watch(:windfalls)
+  apple_at =
+    [1.0, 1.25, 1.5].map(age => resident.after(drum.point_above(50_000, 12.0), Vector {}, age))
+  expect apple_at.map(point => view.sees(apple_red, point)) == [true, false, true]
+  view.play(250ms)
+  expect apple_at.map(point => view.sees(apple_red, point)) == [false, true, false]
+}

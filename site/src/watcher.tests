@@ -1,0 +1,72 @@
+// A paused town whose canvas is read back by where things are in the drum.
+import test_tabs { BrowserTab, css, wait }
+import ./driver { open_town }
+import ./rules/camera { Camera }
+import ./rules/lens { Lens }
+import ./rules/oddity { Oddity }
+import ./rules/vector { Vector }
+
+pub type Color = (Int, Int, Int)
+
+// `depth` is in meters along the axis, from the middle of her street.
+pub data Watcher { tab: BrowserTab, camera: Camera, depth: F64 }
+
+// Takes her to a sight, and pauses when the visit is `time` old. She has to have stood there for two
+// seconds by then, for the camera to settle.
+pub fn watch(sight: Oddity, time: Duration, depth: F64) -> Watcher {
+  tab = open_town()
+
+  // A small window is quicker to paint on the way.
+  tab.resize(360, 300)
+  tab.press("g")
+  tab.click("Take me there: {sight.title}")
+  wait(time)
+  tab.press("p")
+  tab.resize(1280, 800)
+  wait(250ms)
+  site = sight.site() else panic("it isn't a sight")
+  Watcher { tab, camera: Camera { ..Camera.on(site.place()), depth: F64(site.street) * 30.0 }, depth }
+}
+
+// The drum doesn't turn in a pause, so she stays at the bottom of the picture.
+pub fn Watcher.switch_view(edit self) {
+  @tab.press("v")
+  wait(3s)
+  @camera.zoom = 1.0 - @camera.zoom
+}
+
+pub fn Watcher.play(self, time: Duration) {
+  @tab.press("p")
+  wait(time)
+  @tab.press("p")
+}
+
+fn Watcher.pixel_for(self, point: Vector, behind: F64) -> Vector {
+  lens = Lens(@camera, 1280.0, 800.0)
+  pixel = lens.project(point, @camera.depth + @depth + behind)
+  if not lens.shows(pixel, 0.0) { panic("that point is off the screen") }
+  pixel
+}
+
+fn Watcher.read(self, pixel: Vector) -> Color {
+  color = @tab.color_at(css("canvas"), pixel.x, pixel.y)
+  (color.r, color.g, color.b)
+}
+
+pub fn Watcher.color_at(self, point: Vector) -> Color { @read(@pixel_for(point, 0.0)) }
+
+pub fn Watcher.sees(self, wanted: Color, point: Vector, behind: F64 = 0.0) -> Bool {
+  difference(@read(@pixel_for(point, behind)), wanted) < 30
+}
+
+// A thin line fills only some of the four pixels round a point, and may be a little see-through.
+pub fn Watcher.sees_line(self, wanted: Color, point: Vector, behind: F64 = 0.0) -> Bool {
+  pixel = @pixel_for(point, behind)
+  [(-0.5, -0.5), (-0.5, 0.5), (0.5, -0.5), (0.5, 0.5)].any(((x, y)) => {
+    difference(@read(pixel + Vector { x, y }), wanted) < 60
+  })
+}
+
+pub fn difference(first: Color, second: Color) -> Int {
+  (first.0 - second.0).abs() + (first.1 - second.1).abs() + (first.2 - second.2).abs()
+}
