@@ -9,7 +9,7 @@ import ./rules/vector { Vector }
 pub type Color = (Int, Int, Int)
 
 // `depth` is in meters along the axis, from the middle of her street.
-pub data Watcher { tab: BrowserTab, camera: Camera, depth: F64 }
+pub data Watcher { tab: BrowserTab, camera: Camera, depth: F64, is_looking_up: Bool = false }
 
 // Takes her to a sight, and pauses when the visit is `time` old. She has to have stood there for two
 // seconds by then, for the camera to settle.
@@ -32,7 +32,15 @@ pub fn watch(sight: Oddity, time: Duration, depth: F64) -> Watcher {
 pub fn Watcher.switch_view(edit self) {
   @tab.press("v")
   wait(3s)
-  @camera.zoom = 1.0 - @camera.zoom
+  if not @is_looking_up { @camera.zoom = 1.0 - @camera.zoom }
+}
+
+// From here on, the whole drum shows from inside too.
+pub fn Watcher.look_up(edit self) {
+  @tab.press("u")
+  wait(3s)
+  @is_looking_up = true
+  @camera.zoom = 1.0
 }
 
 pub fn Watcher.play(self, time: Duration) {
