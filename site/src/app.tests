@@ -85,6 +85,14 @@ test "the town starts paused for someone who has asked for less motion" {
   expect tab.attribute("Pause", "aria-pressed") == "{is_reduced}"
 }
 
+test "walking or throwing ends a pause" {
+  tab = open_town()
+  tab.press("p")
+  expect tab.attribute("Pause", "aria-pressed") == "true"
+  tab.press(each("left", "right", "up", "h", "l", "d", "t"))
+  expect tab.attribute("Pause", "aria-pressed") == "false"
+}
+
 fn apple_report(tab: BrowserTab) -> List<Text> { tab.texts(css(".apple-report p")) }
 
 // By hand, the toss leaves at (23.46, 16) from 56 m below the axis, and meets the ground after
@@ -153,6 +161,17 @@ test "a lap passes every block once, and ends at the same door" {
   wait(1s)
   expect tab.texts(css(".lap-done")) == ["One lap: all 12 blocks, and back where you began."]
   expect tab.texts(css(".doorstep small")) == ["2 Fountain Street"]
+}
+
+test "the blocks that she has passed are cleared when she takes a lane" {
+  tab = open_town()
+  hold(tab, "left", 7500ms)
+  expect tab.count(css(".blocks .entered")) == 2
+  expect tab.count(css(".blocks .entered:nth-child(n + 11)")) == 2
+  expect tab.count(css(".blocks .here:nth-child(11)")) == 1
+  tab.press("up")
+  wait(7s)
+  expect tab.texts(css(".street")) == ["Orchard Row"] and tab.count(css(".blocks .entered")) == 0
 }
 
 test "a click on a house that's overhead sends her there" {

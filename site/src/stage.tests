@@ -103,6 +103,25 @@ test "one trail is painted as a curve from inside, and as a straight line from o
   expect has_color(tab, drum_pixel(tossed(2.0, 2.0)), apple_red)
 }
 
+// A drag of 128 pixels up is the same as a toss. The dots are where it will be, so from outside
+// they take no account of the turning that's to come.
+test "the dots of a throw that's being aimed curve from inside, and are in line from outside" {
+  set_time_limit(2m)
+  is_outside = each(false, true)
+  tab = open_window()
+  tab.press("p")
+  tab.press(if is_outside { "v" } else { "u" })
+  wait(3s)
+  tab.point_at(css("canvas"), 100.0, 400.0)
+  tab.pointer_down()
+  tab.point_at(css("canvas"), 100.0, 272.0)
+  wait(250ms)
+  for age in [0.5, 1.0, 1.5, 2.0] {
+    expect has_color(tab, drum_pixel(tossed(age, 0.0)), trail_yellow) == is_outside
+    expect has_color(tab, drum_pixel(tossed(age, age)), trail_yellow) == not is_outside
+  }
+}
+
 // Drops are picked out 0.9 s apart. Each leaves the spout, 37.3 m from the axis, at 15.62 meters a
 // second. The spout is 21 degrees behind her, and 4.4 m farther off, which shrinks it by 0.958.
 test "from outside, a drop of the falls is painted with a straight trail" {

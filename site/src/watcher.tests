@@ -11,8 +11,8 @@ pub type Color = (Int, Int, Int)
 // `depth` is in meters along the axis, from the middle of her street.
 pub data Watcher { tab: BrowserTab, camera: Camera, depth: F64, is_looking_up: Bool = false }
 
-// Takes her to a sight, and pauses when the visit is `time` old. She has to have stood there for two
-// seconds by then, for the camera to settle.
+// Takes her to a sight, and pauses when the visit is `time` old. She has to have stood there for
+// two seconds by then, for the camera to settle.
 pub fn watch(sight: Oddity, time: Duration, depth: F64) -> Watcher {
   tab = open_town()
 
@@ -25,7 +25,11 @@ pub fn watch(sight: Oddity, time: Duration, depth: F64) -> Watcher {
   tab.resize(1280, 800)
   wait(250ms)
   site = sight.site() else panic("it isn't a sight")
-  Watcher { tab, camera: Camera { ..Camera.on(site.place()), depth: F64(site.street) * 30.0 }, depth }
+  Watcher {
+    tab,
+    camera: Camera { ..Camera.on(site.place()), depth: F64(site.street) * 30.0 },
+    depth,
+  }
 }
 
 // The drum doesn't turn in a pause, so she stays at the bottom of the picture.
