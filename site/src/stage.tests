@@ -74,6 +74,21 @@ test "an apple is painted where its report says that it landed" {
   expect has_color(tab, street_pixel(30_200, 0.0, 0.0), apple_red)
 }
 
+test "an apple stays where it fell, and still shows from the next street" {
+  set_time_limit(2m)
+  tab = open_window()
+  tab.press("up")
+  wait(6s)
+  tab.press("d")
+  tab.press("down")
+  wait(6s)
+
+  // She's at the lane's mouth, which is at 0 m. The apple is 19 cm behind it, and paler for the
+  // haze.
+  lens = Lens(Camera.on(Place { spot: 0 }), 1280.0, 800.0)
+  expect has_color(tab, lens.project(drum.point_above(359_812, 0.0), 30.0), (225, 81, 73))
+}
+
 // The toss leaves (0, -56) at (23.457, 16) meters a second, and the drum turns 0.4189 a second.
 fn tossed(age: F64, turned_for: F64) -> Vector {
   Vector { x: 23.457 * age, y: -56.0 + 16.0 * age }.turned(-0.4189 * turned_for)

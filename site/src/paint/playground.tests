@@ -10,6 +10,7 @@ const white = (255, 255, 255)
 const ball_purple = (122, 63, 209)
 const moon_cream = (255, 243, 196)
 const seat_gray = (52, 48, 74)
+const rope_brown = (90, 64, 48)
 
 // A throw takes 2.2 s, from hands that are 56 m from the axis. This is its line from outside, in
 // the town's axes as they are `now` seconds after it was thrown.
@@ -30,6 +31,8 @@ test "the ball is painted on its flight, with trails that curve in town and not 
   ages = [0.3, 0.6, 0.9]
   expect view.sees(ball_purple, on_curve(7_000, 23_000, 1.65))
   for age in ages { expect view.sees_line(white, on_curve(7_000, 23_000, age)) }
+  curve = [0.6, 1.1, 1.6].map(age => on_curve(23_000, 7_000, age))
+  with_curve = curve.map(point => view.color_at(point))
   view.switch_view()
   expect view.sees(ball_purple, on_curve(7_000, 23_000, 1.65))
   for age in ages {
@@ -39,11 +42,12 @@ test "the ball is painted on its flight, with trails that curve in town and not 
 
   // The earlier trail is faint, so it's found by comparing with a time when it's somewhere else.
   line = ages.map(age => on_line(23_000, 7_000, age, 3.85))
-  with_trail = line.map(point => view.color_at(point))
+  with_line = line.map(point => view.color_at(point))
   view.switch_view()
   view.play(750ms)
+  for i, point in curve { expect difference(view.color_at(point), with_curve[i]) > 30 }
   view.switch_view()
-  for i, point in line { expect difference(view.color_at(point), with_trail[i]) > 30 }
+  for i, point in line { expect difference(view.color_at(point), with_line[i]) > 30 }
 }
 
 // The moon is 9 m up, and passes over 24 m of street a second, against the spin.
@@ -89,6 +93,8 @@ test "each swing's seat is painted off to one side and then the other, over its 
       expect view.sees_line(seat_gray, seat.across().turned(angle), behind: seat.z)
       if seat.x.abs() < 1.0 { continue }
       veers.add((spot, seat.x > 0.0))
+      rope = (swing.pivot + seat) / 2.0
+      expect view.sees_line(rope_brown, rope.across().turned(angle), behind: rope.z)
       expect not view.sees(seat_gray, Vector { y: seat.y }.turned(angle), behind: seat.z)
     }
 
