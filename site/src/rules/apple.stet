@@ -30,7 +30,6 @@ pub proof fn falls_to_the_street(apple: Apple, age: F64) {
     apple.flight.velocity.length() < 1e-9
   }
 
-  flight.lands_on_the_ground(apple.flight, drum.radius)
   if apple.seconds is some(landing) {
     flight.falls_straight_to_the_ground(apple.flight, drum.radius, landing, age)
   }

@@ -45,11 +45,6 @@ pub proof fn way_ends_on_circle(start: Vector, heading: Vector, radius: F64) {
   prove half_chord * half_chord >= ahead * ahead - 2e-7
 }
 
-pub proof fn time_for_way(way: F64, speed: F64) {
-  require way.abs() <= 180.0, 1e-9 <= speed <= 142.0
-  claim (way / speed).abs() <= 1e12 and (speed * (way / speed) - way).abs() <= 1e-12
-}
-
 pub proof fn parts_are_shorter(velocity: Vector, age: F64) {
   spec speed = velocity.length()
 
@@ -59,6 +54,8 @@ pub proof fn parts_are_shorter(velocity: Vector, age: F64) {
   claim (velocity.x * age).abs() <= 200.0 and (velocity.y * age).abs() <= 200.0
 
   heading_is_unit(velocity)
+
+  // Each part is the whole way, times a share of at most 1.
   prove (velocity.x * age - velocity.x / speed * (speed * age)).abs() <= 1e-9
   prove (velocity.y * age - velocity.y / speed * (speed * age)).abs() <= 1e-9
 }

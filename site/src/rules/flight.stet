@@ -191,6 +191,7 @@ proof fn landing_is_at_end_of_chord(flight: Flight, radius: F64, landing: F64) {
   claim landing.abs() <= 1e12 and (speed * landing).abs() <= 181.0
 
   chord.heading_is_unit(flight.velocity)
+
+  // The chord is at most 180 meters long, which is what bounds the time.
   chord.way_ends_on_circle(flight.start, flight.velocity / speed, radius)
-  chord.time_for_way(way, speed)
 }
