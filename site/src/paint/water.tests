@@ -115,3 +115,15 @@ test "the windfalls are painted where their flights have taken them" {
   view.play(250ms)
   expect apple_at.map(point => view.sees(apple_red, point)) == [false, true, false]
 }
+
+// At 11 s, the apples in the air are 0.5, 1 and 1.5 seconds old. Each left the tree, 45.3 m from
+// the axis, at 18.97 meters a second.
+test "from outside, a windfall has its own straight trail behind it" {
+  set_time_limit(3m)
+  var view = watcher.watch(:windfalls, 11s, 4.4)
+  view.switch_view()
+  for now in [1.0, 1.5] {
+    point = Vector { x: 18.974 * now * 0.85, y: -45.296 }.turned(0.87266 - 0.41888 * now)
+    expect view.sees_line((255, 176, 156), point)
+  }
+}
