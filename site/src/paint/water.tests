@@ -127,3 +127,28 @@ test "from outside, a windfall has its own straight trail behind it" {
     expect view.sees_line((255, 176, 156), point)
   }
 }
+
+// This doesn't know when the tree lets go. It looks all along the curve for apples in town, and
+// then from outside for lines that end on it.
+test "from outside, at any moment, every windfall has a trail and every trail has its windfall" {
+  set_time_limit(5m)
+  var view = watch(:windfalls)
+  stream = Cascade.windfalls.waterfall().middle_stream()
+  ages = List.filled_by(19, i => 0.7 + 0.05 * F64(i))
+  for _ in 0..3 {
+    view.play(750ms)
+    apples = ages.filter(age => view.sees(apple_red, drop_at(stream, age)))
+    view.switch_view()
+    trails = ages.filter(age => {
+      [0.6, 0.85].all(share => {
+        point = stream.flight.start + stream.flight.velocity * (share * age)
+        view.sees_line((255, 176, 156), point.turned(-0.418879 * age))
+      })
+    })
+
+    expect not apples.is_empty()
+    expect apples.all(apple => trails.any(trail => (trail - apple).abs() < 0.11))
+    expect trails.all(trail => apples.any(apple => (trail - apple).abs() < 0.11))
+    view.switch_view()
+  }
+}
