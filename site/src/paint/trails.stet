@@ -2,7 +2,7 @@
 // camera turns with the town, and straightens as the camera comes to rest.
 import ../rules/flight { Flight }
 import ../rules/visit { Visit }
-import ../rules/waterworks { Cascade }
+import ../rules/waterworks { Cascade, seconds_between_windfalls }
 import ./easel { Easel }
 
 // A slow apple can circle the town for minutes, so only this many seconds of its trail show.
@@ -26,15 +26,19 @@ pub fn paint_trail(easel: Easel, trail: Trail, stillness: F64, color: Str, width
 }
 
 // A stream is curved from anywhere, since each of its drops set out in a different direction. So
-// from outside, a few drops are picked out and followed.
+// from outside, a few drops are picked out and followed. Windfalls are so few that each has a line.
 pub fn paint_tracers(easel: Easel, cascade: Cascade, visit: Visit) {
   (stream, depth) = (cascade.waterfall().middle_stream(), cascade.depth())
   stillness = visit.camera.stillness
   opacity =
     stillness * easel.opacity_at(depth) * (easel.lens.scale_at(depth) / easel.lens.scale).powi(2)
   if opacity == 0.0 { return }
-  color = if cascade == :windfalls { "#ffb09c" } else { "#8fe6ff" }
-  gap = max(stream.seconds / 5.0, 0.9)
+  (gap, color, head_color) = if cascade == :windfalls {
+    (seconds_between_windfalls, "#ffb09c", "#e2352a")
+  } else {
+    (max(stream.seconds / 5.0, 0.9), "#8fe6ff", "#fff")
+  }
+
   var now = visit.seconds.floor_mod(gap)
   while now < stream.seconds + afterglow {
     flown = min(now, stream.seconds)
@@ -42,7 +46,7 @@ pub fn paint_tracers(easel: Easel, cascade: Cascade, visit: Visit) {
     paint_trail(easel, Trail { flight: stream.flight, flown, now, depth }, stillness, color, 2.0)
     if now == flown {
       easel.fill(
-        "#fff",
+        head_color,
         () => easel.trace_dot(easel.lens.project(stream.flight.in_town(now), depth), 3.5),
       )
     }

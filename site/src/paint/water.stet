@@ -4,7 +4,7 @@ import ../rules/drum
 import ../rules/vector { Vector }
 import ../rules/visit { Visit }
 import ../rules/waterfall { Stream, Waterfall, water_level }
-import ../rules/waterworks { Cascade }
+import ../rules/waterworks { Cascade, seconds_between_windfalls }
 import ./easel { Easel }
 import ./spouts
 
@@ -78,15 +78,14 @@ fn trace_foam(easel: Easel, stream: Stream, depth: F64, seconds: F64) {
   easel.trace_dot(pixel, (0.33 + 0.1 * (seconds * 9.0).sin()) * easel.lens.scale_at(depth))
 }
 
-// The tree lets go of an apple every half second.
 fn paint_windfalls(easel: Easel, waterfall: Waterfall, depth: F64, seconds: F64) {
   stream = waterfall.middle_stream()
   easel.fill("#e2352a", () => {
-    var age = seconds.floor_mod(0.5)
+    var age = seconds.floor_mod(seconds_between_windfalls)
     while age < stream.seconds {
       pixel = easel.lens.project(stream.flight.in_town(age), depth)
       easel.trace_dot(pixel, 0.36 * easel.lens.scale_at(depth))
-      age += 0.5
+      age += seconds_between_windfalls
     }
   })
 }

@@ -94,10 +94,11 @@ fn expect_straight_trail(view: Watcher, cascade: Cascade) {
   stream = cascade.waterfall().middle_stream()
 
   // Drops are picked out at regular times, and this is the oldest that's still in the air.
-  gap = max(stream.seconds / 5.0, 0.9)
+  gap = if cascade == :windfalls { 0.5 } else { max(stream.seconds / 5.0, 0.9) }
   youngest = (F64(arrival(cascade).ms()) / 1000.0).floor_mod(gap)
   now = youngest + gap * ((stream.seconds - youngest) / gap).floor()
-  expect view.sees_line((255, 255, 255), drop_at(stream, now))
+  head: Color = if cascade == :windfalls { apple_red } else { (255, 255, 255) }
+  expect view.sees_line(head, drop_at(stream, now))
   tint: Color = if cascade == :windfalls { (255, 176, 156) } else { (143, 230, 255) }
   for share in [0.2, 0.45, 0.7] {
     point = stream.flight.start + stream.flight.velocity * (share * now)

@@ -10,6 +10,9 @@ import ./ring { Spot }
 // The water runs this many meters behind the middle of the road.
 pub const water_setback = 4.4
 
+// The orchard's tree lets go of an apple this often.
+pub const seconds_between_windfalls = 0.5
+
 // The orchard's windfalls are apples, but they find their basket in the same way.
 pub table Cascade | street: Street {
   fountain        | 0
