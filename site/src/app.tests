@@ -183,6 +183,22 @@ test "a click on a house that's overhead sends her there" {
   expect tab.texts(css(".journey p")) == ["To 20 Meadow End · 300 m"]
 }
 
+// Her spoke runs up the middle of the window, and the hub is about 300 pixels from the top.
+test "a click on her spoke takes her on up, even if it's beyond the hub" {
+  set_time_limit(2m)
+  tab = open_town()
+  tab.press("r")
+  wait(13s)
+  tab.press("escape")
+  tab.resize(1280, 800)
+  wait(1s)
+  expect tab.texts(css(".block")) == ["44 m up the spoke"]
+  tab.point_at(css("canvas"), 640.0, 200.0)
+  tab.pointer_down()
+  tab.pointer_up()
+  expect tab.texts(css(".journey p")) == ["To the hub · 12 m"]
+}
+
 // A drag of 128 pixels is 16 meters a second, which is the same as a toss.
 test "a drag throws an apple when it's let go, and doesn't send her anywhere" {
   tab = open_town()
