@@ -28,7 +28,26 @@ pub fn Visitor.new(spot: Spot) -> Visitor {
   Visitor { place: Place { spot }, errand: :resting, lap: Lap { start: spot } }
 }
 
-pub fn Visitor.head_for(edit self, goal: Destination) { @errand = :heading_for(goal) }
+pub fn Visitor.head_for(edit self, goal: Destination) {
+  claim if goal.height < hub_height { @errand == :heading_for(goal) }
+
+  // Both halves of a spoke lead to its hub, and she never takes the one that's farther off.
+  claim if goal.height == hub_height {
+    @errand is :heading_for(hub)
+      and hub.street == goal.street
+      and hub.height == hub_height
+      and ring.distance(@place.spot, hub.spot) <= 90_000
+  }
+
+  // So she never rides down a spoke to get to its own hub.
+  claim if goal.height == hub_height
+      and @place.is_in_lift()
+      and @place.nearest_street() == goal.street {
+    @errand is :heading_for(hub) and @place.distance_to(hub) == hub_height - @place.height
+  }
+
+  @errand = :heading_for(goal)
+}
 
 // Nobody stands about in a lane, so from there she goes on to the nearest street.
 pub fn Visitor.stop(edit self) {
