@@ -123,8 +123,10 @@ pub fn Place.way_down(self) -> Destination? {
 }
 
 // The top of the nearest spoke.
-pub fn Place.hub(self) -> Destination {
-  street = @nearest_street()
+pub fn Place.hub(self) -> Destination { @hub_of(@nearest_street()) }
+
+// The top of a street's spoke, by the half that's nearer to her.
+pub fn Place.hub_of(self, street: Street) -> Destination {
   Destination { street, spot: streets.nearest_spoke(street, @spot), height: hub_height }
 }
 

@@ -46,7 +46,7 @@ pub fn Visitor.head_for(edit self, goal: Destination) {
     @errand is :heading_for(hub) and @place.distance_to(hub) == hub_height - @place.height
   }
 
-  @errand = :heading_for(goal)
+  @errand = :heading_for(if goal.height == hub_height { @place.hub_of(goal.street) } else { goal })
 }
 
 // Nobody stands about in a lane, so from there she goes on to the nearest street.
