@@ -38,3 +38,11 @@ test "the far window leads to the last street, and the stars to her own" {
   expect ground_at(lens, Vector { x: 1279.0, y: lens.center.y })
     == Destination { street: 1, spot: 90_000 }
 }
+
+// On the first screen, a yellow house on Orchard Row shows on both sides of the inn's gable, and
+// these pixels are its upstairs windows.
+test "a house that shows beside a nearer one's roof can be picked" {
+  lens = lens_at(Place { spot: 15_000 }, 0.0)
+  pixel = Vector { x: each(621.0, 659.0), y: 479.0 }
+  expect target_at(lens, pixel) == :house(houses.nearest(1, 15_000))
+}
