@@ -1,7 +1,6 @@
 // Houses, as solids whose roofs and side walls run back toward the far end.
-import math { pi }
 import ../rules/drum
-import ../rules/houses { House, Roof, house_depth, setback, storey_height }
+import ../rules/houses { House, house_depth, setback, storey_height }
 import ../rules/streets { street_spacing }
 import ./easel { Easel }
 import ./prop { Prop }
@@ -43,7 +42,7 @@ fn paint_house(prop: Prop, house: House) {
   (half, eaves) = (house.width / 2.0, house.wall_height())
   prop.face(wall.shaded, (-half, 0.0), (-half, eaves), house_depth)
   prop.face(wall.shaded, (half, eaves), (half, 0.0), house_depth)
-  ridge = roof_line(house.roof, half + 0.35).map(((x, y)) => (x, y + eaves))
+  ridge = house.roof_line()
   for i in 1..ridge.size {
     color = if ridge[i].0 <= 0.1 { roof.lit } else { roof.shaded }
     prop.face(color, ridge[i - 1], ridge[i], house_depth)
@@ -55,19 +54,6 @@ fn paint_house(prop: Prop, house: House) {
   paint_door(prop, house)
 }
 
-// The roof's outline from left to right, measured from the middle of the eaves.
-fn roof_line(roof: Roof, half: F64) -> List<(F64, F64)> {
-  rise = roof.rise
-  match roof {
-    :gable | :stepped => [(-half, 0.0), (0.0, min(rise, 2.9)), (half, 0.0)]
-    :mansard => [(-half, 0.0), (-half * 0.62, rise), (half * 0.62, rise), (half, 0.0)]
-    :dome => List.filled_by(7, i => {
-      angle = pi * F64(i) / 6.0
-      (-half * angle.cos(), rise * angle.sin())
-    })
-  }
-}
-
 fn paint_attic(prop: Prop, house: House, ridge: [(F64, F64)], wall: Paint, roof: Paint) {
   eaves = house.wall_height()
   match house.roof {
@@ -75,10 +61,7 @@ fn paint_attic(prop: Prop, house: House, ridge: [(F64, F64)], wall: Paint, roof:
       prop.shape(wall.lit, ridge)
       prop.line(roof.shaded, 0.4, ridge)
     }
-    :stepped => for step in 0..3 {
-      width = house.width * (1.0 - 0.34 * F64(step))
-      prop.box(wall.lit, -width / 2.0, eaves - 0.1, width, 0.2 + 1.1 * F64(step + 1))
-    }
+    :stepped => for step in house.gable_steps() { prop.shape(wall.lit, step) }
     :mansard | :dome => prop.shape(roof.lit, ridge)
   }
 

@@ -1,14 +1,14 @@
 // A click is found by following a line of sight into the town. This checks it from the other end,
 // by the flat shapes that each house makes on the screen, in the order that they're painted.
+import math { pi }
 import ../rules/camera { Camera }
+import ../rules/houses { Outline }
 import ../rules/lens { Lens }
 import ../rules/place { Place }
 import ../rules/pointing
 import ../rules/ring { Spot }
-import ../rules/streets { Street, street_count }
+import ../rules/streets { Street }
 import ../rules/vector { Vector }
-
-type Outline = List<(F64, F64)>
 
 fn pixel_of(lens: Lens, house: House, point: (F64, F64), behind: F64) -> Vector {
   in_town = Vector { x: point.0, y: point.1 - drum.radius }.turned(drum.angle_of(house.door))
@@ -40,10 +40,9 @@ fn is_on_solid(lens: Lens, house: House, outline: Outline, depth: F64, pixel: Ve
 
 fn is_on_house(lens: Lens, house: House, pixel: Vector) -> Bool {
   (half, eaves) = (house.width / 2.0, house.wall_height())
-  roof = roof_line(house.roof, half + 0.35).map(((x, y)) => (x, y + eaves))
   steps = [(1.0, 1.2), (0.66, 2.3), (0.32, 3.4)].map(((share, y)) => box(half * share, eaves + y))
   is_on_solid(lens, house, box(half, eaves), 7.0, pixel)
-    or is_on_solid(lens, house, roof, 7.0, pixel)
+    or is_on_solid(lens, house, house.roof_line(), 7.0, pixel)
     or (house.roof == :stepped and steps.any(step => is_on_solid(lens, house, step, 0.01, pixel)))
 }
 

@@ -1,4 +1,5 @@
 // The houses. They come from a fixed seed, so the town is the same on every visit.
+import math { pi }
 import random
 import ./place { Destination, Place }
 import ./ring { Block, Spot, block_count, lap_length }
@@ -68,6 +69,40 @@ pub fn House.wall_height(self) -> F64 { F64(@storeys) * storey_height + 0.6 }
 pub fn House.height(self) -> F64 { @wall_height() + @roof.rise }
 pub fn House.doorstep(self) -> Destination { Destination { street: @street, spot: @door } }
 pub fn House.address(self) -> Text { "{@number} {streets.street_name(@street)}" }
+
+// A convex part of a house's front, clockwise, in meters from the foot of its door. Painting and
+// pointing both go by these.
+pub type Outline = List<(F64, F64)>
+
+pub fn House.walls(self) -> Outline { rectangle(@width, 0.0, @wall_height()) }
+
+pub fn House.roof_line(self) -> Outline {
+  (half, eaves, rise) = (@width / 2.0 + 0.35, @wall_height(), @roof.rise)
+  line: Outline = match @roof {
+    :gable | :stepped => [(-half, 0.0), (0.0, min(rise, 2.9)), (half, 0.0)]
+    :mansard => [(-half, 0.0), (-half * 0.62, rise), (half * 0.62, rise), (half, 0.0)]
+    :dome => List.filled_by(7, i => {
+      angle = pi * F64(i) / 6.0
+      (-half * angle.cos(), rise * angle.sin())
+    })
+  }
+
+  line.map(((x, y)) => (x, y + eaves))
+}
+
+// A stepped gable is a flat wall in front of the roof.
+pub fn House.gable_steps(self) -> List<Outline> {
+  if @roof != :stepped { return [] }
+  eaves = @wall_height()
+  List.filled_by(3, step => {
+    rectangle(@width * (1.0 - 0.34 * F64(step)), eaves - 0.1, eaves + 0.1 + 1.1 * F64(step + 1))
+  })
+}
+
+fn rectangle(width: F64, bottom: F64, top: F64) -> Outline {
+  half = width / 2.0
+  [(-half, bottom), (-half, top), (half, top), (half, bottom)]
+}
 
 // A house is overhead if it's within an eighth of a lap of straight up.
 pub fn House.is_overhead(self, from: Spot) -> Bool {

@@ -1,7 +1,7 @@
 // What's under the pointer.
 import ./drum
 import ./flight { Flight }
-import ./houses { House, house_depth, setback }
+import ./houses { House, Outline, house_depth, setback }
 import ./lens { Lens }
 import ./place { Destination, hub_height }
 import ./ring { Spot }
@@ -24,15 +24,37 @@ pub fn target_at(lens: Lens, pixel: Vector) -> Target {
 fn house_at(lens: Lens, pixel: Vector, street: Street) -> House? {
   front = drum.meters(street * street_spacing) + setback
   if front <= lens.cut_depth() { return none }
+  (near, far) = (lens.point_under(pixel, front), lens.point_under(pixel, front + house_depth))
+  hits = houses.houses[street].filter_map(house => {
+    way_into(house, near, far).map(way => (way, house))
+  })
 
-  // A roof or a side wall is found by trying slices through the house, from front to back.
-  for slice in 0..=7 {
-    point = lens.point_under(pixel, front + house_depth * F64(slice) / 7.0)
-    house = houses.nearest(street, drum.spot_below(point))
-    if is_in_upright(point, house.door, house.width, house.height()) { return house }
+  hits.min_by(hit => hit.0).map(hit => hit.1)
+}
+
+// A line of sight passes `near` at the depth of the house's front, and `far` at that of its back.
+// This is the share of that way at which it meets the house.
+fn way_into(house: House, near: Vector, far: Vector) -> F64? {
+  (from, to) = (from_foot(near, house.door), from_foot(far, house.door))
+  if house.gable_steps().any(step => way_across(step, from, from) is not none) { return 0.0 }
+  [house.walls(), house.roof_line()].filter_map(outline => way_across(outline, from, to)).min()
+}
+
+// How far along a line is when it's first inside every edge of an outline.
+fn way_across(outline: Outline, from: Vector, to: Vector) -> F64? {
+  corners = outline.map(((x, y)) => Vector { x, y })
+  var enters = 0.0, leaves = 1.0
+  for i, corner in corners {
+    edge = corners[(i + 1) % corners.size] - corner
+
+    // These are positive outside the edge.
+    (before, after) = (edge.cross(from - corner), edge.cross(to - corner))
+    if before > 0.0 and after > 0.0 { return none }
+    if before > 0.0 { enters = max(enters, before / (before - after)) }
+    if after > 0.0 { leaves = min(leaves, before / (before - after)) }
   }
 
-  none
+  if enters <= leaves { enters } else { none }
 }
 
 // A spoke leads to its hub, and a tower or a tree to its own foot.
@@ -60,8 +82,13 @@ fn landmark_at(lens: Lens, pixel: Vector, street: Street) -> Destination? {
 
 // Whether a point is in a rectangle that stands on the ground.
 fn is_in_upright(point: Vector, foot: Spot, width: F64, height: F64) -> Bool {
-  local = point.turned(-drum.angle_of(foot))
-  local.x.abs() <= width / 2.0 and 0.0 <= local.y + drum.radius <= height
+  local = from_foot(point, foot)
+  local.x.abs() <= width / 2.0 and 0.0 <= local.y <= height
+}
+
+// How far a point is to the spinward side of a spot on the ground, and above it.
+fn from_foot(point: Vector, foot: Spot) -> Vector {
+  point.turned(-drum.angle_of(foot)) + Vector { y: drum.radius }
 }
 
 // The line of sight meets the ground just as a flight does, with depth in place of time.
