@@ -46,3 +46,18 @@ test "a house that shows beside a nearer one's roof can be picked" {
   pixel = Vector { x: each(621.0, 659.0), y: 479.0 }
   expect target_at(lens, pixel) == :house(houses.nearest(1, 15_000))
 }
+
+// The rails are painted 0.7 m either side of the middle, and half a meter behind the road.
+test "a click on either rail of her spoke leads to the hub, wherever she stands" (spot: Spot) {
+  lens = lens_at(Place { spot }, each(0.0, 1.0))
+  for foot in [75_000, 255_000] {
+    for rail in [-0.8, 0.8] {
+      for height in [2.0, 20.0, 50.0] {
+        point = Vector { x: rail, y: height - drum.radius }.turned(drum.angle_of(foot))
+        pixel = lens.project(point, 0.5)
+        if not lens.shows(pixel, 0.0) { continue }
+        expect target_at(lens, pixel) is :place(Destination { street: 0, height: 56_000, .. })
+      }
+    }
+  }
+}
