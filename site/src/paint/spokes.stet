@@ -12,7 +12,7 @@ const brass = "#d9a53a"
 const hub_radius = 4.2
 
 pub fn paint_spoke(easel: Easel, street: Street, visitor: Place) {
-  depth = drum.meters(street * street_spacing) + 0.5
+  depth = drum.meters(street * street_spacing) + streets.spoke_setback
   foot = streets.spoke_foot(street)
   for spot in [foot, ring.opposite(foot)] {
     prop = easel.stand(drum.angle_of(spot), depth, drum.radius) else continue

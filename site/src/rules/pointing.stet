@@ -61,7 +61,7 @@ fn way_across(outline: Outline, from: Vector, to: Vector) -> F64? {
 fn landmark_at(lens: Lens, pixel: Vector, street: Street) -> Destination? {
   depth = drum.meters(street * street_spacing)
   if depth <= lens.cut_depth() { return none }
-  point = lens.point_under(pixel, depth)
+  point = lens.point_under(pixel, depth + streets.spoke_setback)
   foot = streets.nearest_spoke(street, drum.spot_below(point))
 
   // The farther spokes are thin lattices, so a click goes through them to the houses behind.

@@ -24,6 +24,9 @@ const block_names: List<Text> = [
 
 pub fn block_name(block: Block) -> Text { "{block_names[block]}’ Block" }
 
+// A spoke stands this many meters behind the middle of its road.
+pub const spoke_setback = 0.5
+
 // One foot of the street's spoke. The other is opposite it.
 pub table spoke_foot(street: Street) -> Spot {
   0    => 75_000
