@@ -213,6 +213,18 @@ test "a drag throws an apple when it's let go, and doesn't send her anywhere" {
   expect apple_report(tab) == ["Your apple flew for 2.3 s and landed 15.2 m with the spin."]
 }
 
+test "a drag that was called off throws nothing when it's let go" {
+  tab = open_town()
+  tab.point_at(css("canvas"), 500.0, 400.0)
+  tab.pointer_down()
+  tab.point_at(css("canvas"), 500.0, 300.0)
+  tab.press("g")
+  tab.press("escape")
+  tab.point_at(css("canvas"), 500.0, 299.0)
+  tab.pointer_up()
+  expect apple_report(tab).is_empty() and tab.count(css(".journey")) == 0
+}
+
 test "a touch that's canceled throws nothing, and nor does a pinch, which zooms" {
   tab = open_blank_tab()
   tab.add_touch_screen()
