@@ -213,16 +213,22 @@ test "a drag throws an apple when it's let go, and doesn't send her anywhere" {
   expect apple_report(tab) == ["Your apple flew for 2.3 s and landed 15.2 m with the spin."]
 }
 
-test "a drag that was called off throws nothing when it's let go" {
+test "a drag that was called off throws nothing when it's let go, and the next one throws" {
+  set_time_limit(2m)
+  (key, last_height) = (each("g", "?"), each(300.0, 299.0, 100.0))
   tab = open_town()
   tab.point_at(css("canvas"), 500.0, 400.0)
   tab.pointer_down()
   tab.point_at(css("canvas"), 500.0, 300.0)
-  tab.press("g")
+  tab.press(key)
   tab.press("escape")
-  tab.point_at(css("canvas"), 500.0, 299.0)
+  tab.point_at(css("canvas"), 500.0, last_height)
   tab.pointer_up()
   expect apple_report(tab).is_empty() and tab.count(css(".journey")) == 0
+  tab.pointer_down()
+  tab.point_at(css("canvas"), 500.0, last_height - 50.0)
+  tab.pointer_up()
+  expect apple_report(tab) == ["Your apple is in the air."]
 }
 
 test "a touch that's canceled throws nothing, and nor does a pinch, which zooms" {
