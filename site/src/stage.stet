@@ -11,8 +11,10 @@ import ./state
 
 var pointers = gestures.Pointers.new()
 
-// Once a second finger has come down, the gesture can't end in a throw.
-var is_pinching = false
+// A press begins one aim at most, and once a second finger has come down it can't end in a throw.
+type Gesture = press | aim | pinch
+
+var gesture = Gesture.press
 
 // Where a mouse is resting. The town moves under it, so its house is found again on every frame.
 var mouse: Vector? = none
@@ -34,7 +36,7 @@ pub view Stage() {
 fn press(event: PointerEvent) {
   if event.button != 0 { return }
   @pointers.press(event)
-  @is_pinching = @pointers.count() > 1
+  @gesture = if @pointers.count() > 1 { :pinch } else { :press }
   state.cancel_aim()
 }
 
@@ -42,15 +44,22 @@ fn move(event: PointerEvent) {
   is_hovering = not event.touch and @pointers.count() == 0
   @mouse = if is_hovering { Vector { x: event.x, y: event.y } } else { none }
   motion = @pointers.move(event) else return
-  if @is_pinching {
-    state.zoom_by(motion.scale)
-  } else {
-    state.aim_further(Vector { x: motion.dx, y: -motion.dy })
+  drag = Vector { x: motion.dx, y: -motion.dy }
+  match @gesture {
+    :press => {
+      @gesture = :aim
+      state.begin_aim(drag)
+    }
+    :aim => state.aim_further(drag)
+    :pinch => state.zoom_by(motion.scale)
   }
 }
 
 fn lift(event: PointerEvent) {
-  if @pointers.lift(event) { choose(event) } else { state.throw_as_aimed() }
+  if @pointers.lift(event) { return choose(event) }
+  if @gesture != :aim { return }
+  @gesture = :press
+  state.throw_as_aimed()
 }
 
 fn cancel(event: PointerEvent) {

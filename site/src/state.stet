@@ -69,7 +69,10 @@ pub fn stop() { @visit.visitor.stop() }
 
 pub fn toss_up(speed: F64) { @visit.toss_up(speed) }
 
-pub fn aim_further(drag: Vector) { @visit.aim = (@visit.aim else Vector {}) + drag }
+pub fn begin_aim(drag: Vector) { @visit.aim = drag }
+
+// An aim that has been called off stays off.
+pub fn aim_further(drag: Vector) { @visit.aim = @visit.aim.map(aim => aim + drag) }
 
 pub fn throw_as_aimed() { @visit.throw_as_aimed() }
 
