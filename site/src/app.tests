@@ -213,6 +213,18 @@ test "a drag throws an apple when it's let go, and doesn't send her anywhere" {
   expect apple_report(tab) == ["Your apple flew for 2.3 s and landed 15.2 m with the spin."]
 }
 
+// Each press adds 2 meters a second, so eight of them upward are the same as a toss.
+test "a throw can be aimed with the keyboard alone" {
+  tab = open_town()
+  tab.press("shift+right")
+  for _ in 0..8 { tab.press("shift+up") }
+  tab.press("shift+left")
+  expect apple_report(tab).is_empty() and tab.count(css(".journey")) == 0
+  tab.press("a")
+  wait(3s)
+  expect apple_report(tab) == ["Your apple flew for 2.3 s and landed 15.2 m with the spin."]
+}
+
 test "a drag that was called off throws nothing when it's let go, and the next one throws" {
   set_time_limit(2m)
   (key, last_height) = (each("g", "?"), each(300.0, 299.0, 100.0))
