@@ -225,6 +225,29 @@ test "a throw can be aimed with the keyboard alone" {
   expect apple_report(tab) == ["Your apple flew for 2.3 s and landed 15.2 m with the spin."]
 }
 
+// A press is worth 16 pixels of drag. The last two are more than the hardest throw.
+test "the keys make the same throw as a drag, whichever way it goes" {
+  set_time_limit(3m)
+  (across, up) = each((5, 0), (-9, 3), (4, -2), (-1, 13), (-20, 0), (0, 20))
+  (by_keys, by_drag) = (open_town(), open_town())
+  for _ in 0..across.abs() {
+    by_keys.press(if across > 0 { "shift+right" } else { "shift+left" })
+  }
+
+  for _ in 0..up.abs() {
+    by_keys.press(if up > 0 { "shift+up" } else { "shift+down" })
+  }
+
+  by_keys.press("a")
+  by_drag.point_at(css("canvas"), 700.0, 400.0)
+  by_drag.pointer_down()
+  by_drag.point_at(css("canvas"), 700.0 + 16.0 * F64(across), 400.0 - 16.0 * F64(up))
+  by_drag.pointer_up()
+  wait(5s)
+  expect by_drag.has_text(css(".apple-report p"), "landed")
+  expect apple_report(by_keys) == apple_report(by_drag)
+}
+
 test "a drag that was called off throws nothing when it's let go, and the next one throws" {
   set_time_limit(2m)
   (key, last_height) = (each("g", "?"), each(300.0, 299.0, 100.0))
