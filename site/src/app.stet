@@ -49,11 +49,10 @@ table direction_of(key: Str) -> Direction? {
 
 fn press_key(event: KeyEvent) {
   if @listener.press(event, commands.all_shortcuts) is some(command) {
-    // Only zooming goes on while its key is held. A switch would flicker.
-    if not event.repeat or command is :zoom_in | :zoom_out { commands.run(command) }
+    if not event.repeat or commands.repeats(command) { commands.run(command) }
   }
 
-  if event.alt or event.ctrl or event.meta { return }
+  if event.shift or event.alt or event.ctrl or event.meta { return }
   direction = direction_of(event.key) else return
   event.prevent_default()
   state.hold(direction)

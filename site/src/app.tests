@@ -1,4 +1,4 @@
-import test_tabs { BrowserTab, css, open_blank_tab, wait }
+import test_tabs { BrowserTab, becomes_true, css, open_blank_tab, wait }
 import ./driver { hold, open_town }
 
 with test_tabs
@@ -225,27 +225,56 @@ test "a throw can be aimed with the keyboard alone" {
   expect apple_report(tab) == ["Your apple flew for 2.3 s and landed 15.2 m with the spin."]
 }
 
+test "a key that's held aims no farther than the hardest throw, and doesn't walk" {
+  tab = open_town()
+  tab.key_down("shift")
+  tab.key_down("left")
+  for _ in 0..40 { tab.key_repeat("left") }
+  expect tab.texts(css(".weight")) == ["100% of your weight"]
+  tab.key_up("left")
+  tab.key_up("shift")
+  for _ in 0..16 { tab.press("shift+right") }
+  for _ in 0..8 { tab.press("shift+up") }
+  tab.press("a")
+  wait(3s)
+  expect apple_report(tab) == ["Your apple flew for 2.3 s and landed 15.2 m with the spin."]
+}
+
+test "Escape calls off a throw that the keys have aimed, and a right click doesn't let it go" {
+  tab = open_town()
+  tab.press("shift+up")
+  tab.right_click(css("canvas"))
+  tab.press("escape")
+  tab.press("a")
+  expect apple_report(tab).is_empty()
+}
+
 // A press is worth 16 pixels of drag. The last two are more than the hardest throw.
 test "the keys make the same throw as a drag, whichever way it goes" {
   set_time_limit(3m)
   (across, up) = each((5, 0), (-9, 3), (4, -2), (-1, 13), (-20, 0), (0, 20))
-  (by_keys, by_drag) = (open_town(), open_town())
+  tab = open_town()
   for _ in 0..across.abs() {
-    by_keys.press(if across > 0 { "shift+right" } else { "shift+left" })
+    tab.press(if across > 0 { "shift+right" } else { "shift+left" })
   }
 
   for _ in 0..up.abs() {
-    by_keys.press(if up > 0 { "shift+up" } else { "shift+down" })
+    tab.press(if up > 0 { "shift+up" } else { "shift+down" })
   }
 
-  by_keys.press("a")
-  by_drag.point_at(css("canvas"), 700.0, 400.0)
-  by_drag.pointer_down()
-  by_drag.point_at(css("canvas"), 700.0 + 16.0 * F64(across), 400.0 - 16.0 * F64(up))
-  by_drag.pointer_up()
-  wait(5s)
-  expect by_drag.has_text(css(".apple-report p"), "landed")
-  expect apple_report(by_keys) == apple_report(by_drag)
+  tab.press("a")
+  by_keys = report_on_landing(tab)
+  tab.point_at(css("canvas"), 700.0, 400.0)
+  tab.pointer_down()
+  tab.point_at(css("canvas"), 700.0 + 16.0 * F64(across), 400.0 - 16.0 * F64(up))
+  tab.pointer_up()
+  expect report_on_landing(tab) == by_keys
+}
+
+fn report_on_landing(tab: BrowserTab) -> List<Text> {
+  expect apple_report(tab) == ["Your apple is in the air."]
+  expect becomes_true(15s, () => tab.has_text(css(".apple-report p"), "landed"))
+  apple_report(tab)
 }
 
 test "a drag that was called off throws nothing when it's let go, and the next one throws" {

@@ -2,6 +2,7 @@
 import widgets/shortcuts
 import ./rules/oddity { Oddity }
 import ./rules/place { Destination }
+import ./rules/vector { Vector }
 import ./state
 import ./rules/ring
 
@@ -13,6 +14,11 @@ pub table Command | label: Str                      | keys: Str {
   go_down         | "Previous street, or lift down" | "down"
   drop            | "Drop an apple"                 | "d"
   toss            | "Toss an apple"                 | "t"
+  aim_left        | "Aim to the left"               | "shift+left"
+  aim_right       | "Aim to the right"              | "shift+right"
+  aim_up          | "Aim higher"                    | "shift+up"
+  aim_down        | "Aim lower"                     | "shift+down"
+  throw           | "Throw as aimed"                | "a"
   spot_house      | "Spot a house"                  | "h"
   walk_lap        | "Walk a lap"                    | "l"
   ride            | "Ride a spoke"                  | "r"
@@ -30,17 +36,22 @@ pub table Command | label: Str                      | keys: Str {
 pub const all_shortcuts: List<shortcuts.Command<Command>> =
   Command.all.map(id => { shortcuts.Command { id, label: id.label, keys: id.keys } })
 
+// Only aiming and zooming go on while their keys are held. A switch would flicker.
+pub fn repeats(command: Command) -> Bool {
+  command is :aim_left | :aim_right | :aim_up | :aim_down | :zoom_in | :zoom_out
+}
+
 pub fn is_available(command: Command) -> Bool {
   visitor = state.visit.visitor
   match command {
     :go_up => visitor.place.way_up() is not none
     :go_down => visitor.place.way_down() is not none
-    :drop | :toss => not visitor.place.is_in_lane()
+    :drop | :toss | :throw | :aim_left | :aim_right | :aim_up | :aim_down => not visitor.place.is_in_lane()
     :walk_lap => visitor.place.is_on_street() and visitor.errand != :lapping
     :zoom_in | :zoom_out => not state.is_outside
     :ride => not visitor.place.is_at_hub()
     :cross_over => visitor.place.is_at_hub()
-    :stop => visitor.errand != :resting
+    :stop => visitor.errand != :resting or state.visit.aim is not none
     :spot_house | :look_up | :switch_view | :guidebook | :help | :pause => true
   }
 }
@@ -53,6 +64,11 @@ pub fn run(command: Command) {
     :go_down => state.head_for(place.way_down() else return)
     :drop => state.toss_up(0.0)
     :toss => state.toss_up(toss_speed)
+    :aim_left => state.nudge_aim(Vector { x: -1.0 })
+    :aim_right => state.nudge_aim(Vector { x: 1.0 })
+    :aim_up => state.nudge_aim(Vector { y: 1.0 })
+    :aim_down => state.nudge_aim(Vector { y: -1.0 })
+    :throw => state.throw_as_aimed()
     :spot_house => state.spot_house()
     :walk_lap => state.start_lap()
     :ride => state.head_for(place.hub())

@@ -65,7 +65,10 @@ pub fn start_lap() {
   @visit.visitor.start_lap()
 }
 
-pub fn stop() { @visit.visitor.stop() }
+pub fn stop() {
+  @visit.visitor.stop()
+  cancel_aim()
+}
 
 pub fn toss_up(speed: F64) { @visit.toss_up(speed) }
 
@@ -73,6 +76,8 @@ pub fn begin_aim(drag: Vector) { @visit.aim = drag }
 
 // An aim that has been called off stays off.
 pub fn aim_further(drag: Vector) { @visit.aim = @visit.aim.map(aim => aim + drag) }
+
+pub fn nudge_aim(direction: Vector) { @visit.nudge_aim(direction) }
 
 pub fn throw_as_aimed() { @visit.throw_as_aimed() }
 

@@ -18,6 +18,9 @@ const most_apples = 12
 const pixels_for_speed = 8.0
 const hardest_throw = 32.0
 
+// How many meters a second a key adds to a throw.
+const nudge_speed = 2.0
+
 pub data Visit {
   seconds: F64 = 0.0,
   visitor: Visitor = Visitor(inn.door),
@@ -29,7 +32,7 @@ pub data Visit {
   // The house that's pinned, and whether it was overhead when she picked it.
   sought: House? = none,
   was_overhead: Bool = false,
-  // How far a drag has gone across and up the screen, in pixels, while a throw is being aimed.
+  // The throw that's being aimed, as the pixels that a drag has gone across and up the screen.
   aim: Vector? = none,
 }
 
@@ -93,7 +96,13 @@ pub fn Visit.toss_up(edit self, speed: F64) {
   @throw(Vector { y: speed }.turned(drum.angle_of(@visitor.place.spot)))
 }
 
-// The apple that she'd throw if the drag ended now.
+// A key that's held stops at the hardest throw, so that the next key shows at once.
+pub fn Visit.nudge_aim(edit self, direction: Vector) {
+  aim = (@aim else Vector {}) + direction * (nudge_speed * pixels_for_speed)
+  @aim = aim.limited_to(hardest_throw * pixels_for_speed)
+}
+
+// The apple that she'd throw if she let go now.
 pub fn Visit.aimed_apple(self) -> Apple? { Apple.from_hand(@visitor, try @aimed_push(), @seconds) }
 
 pub fn Visit.throw_as_aimed(edit self) {
