@@ -111,6 +111,20 @@ test "no gesture zooms past the limits" (factors: List<F64>) {
   }
 }
 
+fn up_the_spoke(height: place.Height, zoom: F64) -> Visit {
+  var visit = Visit { visitor: Visitor(75_000), zoom }
+  visit.head_for(Destination { street: 0, spot: 75_000, height })
+  pass(edit visit, 12.0)
+  visit
+}
+
+test "at the hub she can come closer at once, even if she looked up on the way" {
+  var visit = up_the_spoke(place.hub_height, 1.0)
+  visit.zoom_by(1.3)
+  pass(edit visit, 4.0)
+  expect visit.camera.zoom.is_near(0.738, 0.001)
+}
+
 // Plays until she rests, and returns each oddity that she witnessed.
 fn play_out(edit visit: Visit) -> Set<Oddity> {
   var witnessed = Set<Oddity>()
