@@ -125,6 +125,23 @@ test "at the hub she can come closer at once, even if she looked up on the way" 
   expect visit.camera.zoom.is_near(0.738, 0.001)
 }
 
+type Notch = Int where -4 <= it <= 4
+type Notches = List<Notch> where it.size <= 6
+
+// Her zoom may be left over from anywhere, as -1.5 is from a close-up at the hub.
+test "at any height, each zoom moves the picture by its own amount, as far as the limits" (
+  height: place.Height,
+  notches: Notches,
+) {
+  var visit = up_the_spoke(height, each(-1.5, 0.0, 1.0))
+  for notch in notches {
+    wanted = (visit.camera.zoom - 0.2 * F64(notch)).clamp(-0.5, 1.0)
+    visit.zoom_by((0.2 * F64(notch)).exp())
+    pass(edit visit, 4.0)
+    expect visit.camera.zoom.is_near(wanted, 0.001)
+  }
+}
+
 // Plays until she rests, and returns each oddity that she witnessed.
 fn play_out(edit visit: Visit) -> Set<Oddity> {
   var witnessed = Set<Oddity>()
