@@ -118,8 +118,10 @@ fn Visit.aimed_push(self) -> Vector? {
 pub fn Visit.zoom_by(edit self, factor: F64) {
   if @viewpoint == :outside or not factor.is_finite() or factor <= 0.0 { return }
 
-  // In a lift the camera stands back by itself, so it takes more to come as close.
-  @zoom = (@zoom - factor.ln()).clamp(closest_zoom - @camera.rise, 1.0)
+  // In a lift the camera stands back by itself, so this starts from the zoom that she sees.
+  seen = (@zoom + @camera.rise).clamp(closest_zoom, 1.0)
+  wanted = (seen - factor.ln()).clamp(closest_zoom, 1.0)
+  if wanted != seen { @zoom = wanted - @camera.rise }
 }
 
 // What became of her latest apple, until that's old news.
