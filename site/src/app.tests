@@ -352,6 +352,22 @@ test "the controls fit the window, and don't cover each other" {
   expect not tab.overflows_horizontally(css(".toolbar"))
 }
 
+test "the news of an oddity covers no button, with every panel showing" {
+  set_time_limit(2m)
+  (width, height) = each((360, 640), (667, 375), (844, 390), (768, 1024), (1121, 700))
+  tab = open_town()
+  tab.press("h")
+  hold(tab, "left", 3s)
+  tab.press("d")
+  tab.press("l")
+  tab.resize(width, height)
+  wait(1s)
+  expect tab.count(css(".notices .panel")) == 4
+  toast = tab.bounding_box(css(".toast"))
+  expect toast.x >= 0.0 and toast.x + toast.width <= F64(width)
+  expect not tab.bounding_boxes(css(".panel button")).any(button => button.overlaps(toast))
+}
+
 test "a session of random clicks and keys doesn't break the page" {
   set_time_limit(3m)
   open_town().run_random_steps(60)
