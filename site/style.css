@@ -381,10 +381,6 @@ dialog.help {
     padding: 8px 12px;
     font-size: 0.78rem;
   }
-
-  .toasts {
-    --toasts-inset: 12px 12px auto auto;
-  }
 }
 
 /* A phone that's on its side. */
@@ -399,8 +395,13 @@ dialog.help {
     padding: 8px 12px;
     font-size: 0.75rem;
   }
+}
 
+/* On a phone, news goes over the title, which is the one panel that has no buttons. */
+@media (width < 760px) or (height <= 480px) {
   .toasts {
-    --toasts-inset: 4.2rem 12px auto auto;
+    --toasts-inset: 12px auto auto 12px;
+    width: min(18rem, 100vw - 128px);
+    font-size: 0.78rem;
   }
 }
