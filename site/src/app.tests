@@ -338,6 +338,15 @@ test "the help lists the keys, which do nothing while it's open" {
   expect apple_report(tab).size == 1
 }
 
+test "the help lists every key in a window of any size" {
+  (width, height) = each((360, 640), (640, 400), (1280, 800))
+  tab = open_town()
+  tab.resize(width, height)
+  tab.press("?")
+  for command in commands.Command.all { expect tab.is_visible(css("dt, dd", text: command.label)) }
+  expect not tab.overflows_horizontally(css("dialog"))
+}
+
 test "the controls fit the window, and don't cover each other" {
   (width, height) = each((360, 700), (667, 375), (844, 390), (768, 1024), (1121, 700))
   tab = open_town()
