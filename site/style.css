@@ -307,7 +307,7 @@ dialog.help {
 }
 
 .help dl.shortcuts {
-  columns: 2;
+  columns: 16rem 2;
 }
 
 /* Where a row of labels won't fit, each goes under its icon. */

@@ -23,6 +23,6 @@ pub view Help() {
       <li>"Drag anywhere to aim an apple, and let go to throw it. Or aim with Shift and the arrows."</li>
       <li>"Scroll or pinch to zoom."</li>
     </ul>
-    <div class="wide-only"><shortcuts.Sheet commands={commands.all_shortcuts}/></div>
+    <shortcuts.Sheet commands={commands.all_shortcuts}/>
   </dialog.Dialog>
 }
