@@ -49,6 +49,31 @@ test "the basins are painted where the water comes down" {
   }
 }
 
+test "basins and apples are painted in their places, and clicks land, on other screens too" {
+  set_time_limit(3m)
+  (width, height, ratio) = each((390, 800, 3.0), (844, 390, 2.0), (1024, 768, 1.25))
+  tab = open_town()
+  tab.press("t")
+  tab.press("x")
+  tab.press("x")
+  tab.press("x")
+  wait(3s)
+  tab.resize(width, height, pixel_ratio: ratio)
+  wait(250ms)
+  camera = Camera { ..Camera.on(Place { spot: 15_000 }), zoom: 3.0 * 1.3.ln() }
+  lens = Lens(camera, F64(width), F64(height))
+  expect has_color(tab, lens.project(drum.point_above(30_200, 0.0), 0.0), apple_red)
+  for landing in [337_300, 52_000] {
+    expect has_color(tab, lens.project(drum.point_above(landing, 0.75), 4.4), (242, 252, 255))
+  }
+
+  door = lens.project(drum.point_above(23_400, 1.0), 6.5)
+  tab.point_at(css("canvas"), door.x, door.y)
+  tab.pointer_down()
+  tab.pointer_up()
+  expect tab.texts(css(".journey p")) == ["To 3 Fountain Street · 8 m"]
+}
+
 // A drop leaves the spout, 37.3 m from the axis and 6 degrees before the seam, at 15.62 m/s.
 fn falls_pixel(age: F64) -> Vector {
   point = Vector { x: 15.622 * age, y: -37.296 }.turned(-0.10472 - 0.41888 * age)

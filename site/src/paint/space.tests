@@ -1,0 +1,61 @@
+// These read the stars and the planet back from the canvas.
+import test_tabs { BrowserTab, css, wait }
+import ../driver { hold, open_town }
+
+with test_tabs
+
+const turn_rate = 0.418879
+
+// The axis is at (640, 362), and the stars reach 906 pixels from it. They turn clockwise as `angle`
+// grows, since y points down. These are the biggest that are clear of the drum and the edges.
+fn star_pixels(angle: F64) -> List<Vector> {
+  biggest = List.filled_by(stars.size / 5, i => stars[i * 5 + 4])
+  biggest
+    .map(star => star.turned(angle) * 905.66)
+    .filter(pixel => pixel.length() > 370.0 and pixel.x.abs() < 630.0 and pixel.y.abs() < 350.0)
+    .map(pixel => pixel + Vector { x: 640.0, y: 362.0 })
+}
+
+// She starts 15° round the drum.
+fn expect_stars(tab: BrowserTab, turned: F64) {
+  pixels = star_pixels(0.2618 + turned)
+  expect pixels.size >= 5
+  for pixel in pixels { expect tab.color_at(css("canvas"), pixel.x, pixel.y).r > 150 }
+}
+
+// It's in the far window, 11 pixels in radius and 33 from the axis, and the haze dims it.
+fn expect_planet(tab: BrowserTab, turned: F64) {
+  blue_at = [0.0, 2.0, 4.0].map(away => {
+    pixel = Vector { x: 30.0 }.turned(0.2618 + turned - 1.0 + away)
+    tab.color_at(css("canvas"), 640.0 + pixel.x, 362.0 + pixel.y).b
+  })
+
+  expect blue_at[0] > max(blue_at[1], blue_at[2]) + 3
+}
+
+fn open_paused(key: Str) -> BrowserTab {
+  tab = open_town()
+  tab.press("p")
+  tab.resize(1280, 800)
+  tab.press(key)
+  wait(3s)
+  tab
+}
+
+test "from outside the stars stand still, while the drum turns and she walks" {
+  set_time_limit(2m)
+  tab = open_paused("v")
+  hold(tab, "right", 2s)
+  expect tab.texts(css(".block")) == ["Coopers’ Block"]
+  expect_stars(tab, 0.0)
+  expect_planet(tab, 0.0)
+}
+
+test "from inside the stars wheel round against the spin" {
+  set_time_limit(2m)
+  tab = open_paused("u")
+  tab.press("p")
+  wait(2s)
+  expect_stars(tab, turn_rate * 2.0)
+  expect_planet(tab, turn_rate * 2.0)
+}
