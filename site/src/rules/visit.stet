@@ -79,6 +79,13 @@ pub fn Visit.seek(edit self, house: House) {
   claim if house.is_overhead(@visitor.place.spot) { @was_overhead }
   claim if @was_overhead and old @sought != house { house.is_overhead(@visitor.place.spot) }
 
+  // Picking it again from nearby neither earns the credit nor loses it.
+  claim if old @sought == house and not house.is_overhead(@visitor.place.spot) {
+    @was_overhead == old @was_overhead
+  }
+
+  claim identical(@sought, some(house)) and @visitor.errand == :heading_for(house.doorstep())
+
   @was_overhead = house.is_overhead(@visitor.place.spot) or (@sought == house and @was_overhead)
   @sought = house
   @head_for(house.doorstep())

@@ -181,6 +181,12 @@ test "a house that's already pinned counts too, if it's overhead when she picks 
   expect play_out(edit visit).has(:house_overhead)
 }
 
+test "a double click on the house next door doesn't make it overhead" {
+  var visit = Visit {}
+  for _ in 0..2 { visit.seek(houses.nearest(0, 23_400)) }
+  expect not play_out(edit visit).has(:house_overhead) and visit.sought is none
+}
+
 test "a house that wasn't overhead doesn't take over the credit for one that was" {
   var visit = Visit {}
   visit.seek(houses.nearest(0, 195_000))
