@@ -46,7 +46,8 @@ pub fn is_available(command: Command) -> Bool {
   match command {
     :go_up => visitor.place.way_up() is not none
     :go_down => visitor.place.way_down() is not none
-    :drop | :toss | :throw | :aim_left | :aim_right | :aim_up | :aim_down => not visitor.place.is_in_lane()
+    :drop | :toss | :throw | :aim_left | :aim_right | :aim_up | :aim_down =>
+      not visitor.place.is_in_lane()
     :walk_lap => visitor.place.is_on_street() and visitor.errand != :lapping
     :zoom_in | :zoom_out => not state.is_outside
     :ride => not visitor.place.is_at_hub()

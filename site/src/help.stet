@@ -20,7 +20,9 @@ pub view Help() {
     <ul>
       <li>"Hold the left or right arrow to walk."</li>
       <li>"Click or tap a house, the ground or your street’s spoke to go there."</li>
-      <li>"Drag anywhere to aim an apple, and let go to throw it. Or aim with Shift and the arrows."</li>
+      <li>
+        "Drag anywhere to aim an apple, and let go to throw it. Or aim with Shift and the arrows."
+      </li>
       <li>"Scroll or pinch to zoom."</li>
     </ul>
     <shortcuts.Sheet commands={commands.all_shortcuts}/>
