@@ -44,6 +44,21 @@ test "she grows lighter up a spoke, floats at the hub, and comes down on the far
   expect tab.texts(css(".weight")) == ["100% of your weight"]
 }
 
+test "from high up a spoke, she goes through the hub to the house overhead, and collects both" {
+  tab = open_town()
+  tab.press("r")
+  wait(13_750ms)
+  tab.press("escape")
+  expect tab.texts(css(".block")) == ["50 m up the spoke"]
+  tab.click("Spot a house")
+  expect tab.texts(css(".journey p")) == ["To 25 Fountain Street · 70 m"]
+  wait(9_250ms)
+  expect tab.texts(css(".doorstep small")) == ["25 Fountain Street"]
+  tab.press("g")
+  expect tab.texts(css(".seen h3"))
+    == ["The Leaning Fountain", "The Still Center", "The House Overhead"]
+}
+
 test "a walk button works while it's held, even if the pointer slips off it" {
   tab = open_town()
   tab.hover("Walk against the spin")

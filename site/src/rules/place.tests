@@ -33,6 +33,22 @@ test "from the hub she comes down on whichever side is nearer her goal" {
   expect route(hub, Destination { street: 0, spot: 250_000 }).size == 62
 }
 
+// Her half has its foot at 75 m. 25 Fountain Street is at 246.6 m, 26 Orchard Row at 255 m and the
+// inn at 15 m. The spot at 171 m is a tie.
+test "from a lift she takes the shorter way, and her own half on a tie" {
+  (height, street, spot, length, is_by_hub) = each(
+    (50_000, 0, 246_600, 70_400, true),
+    (30_000, 1, 255_000, 142_000, true),
+    (50_000, 0, 15_000, 110_000, false),
+    (50_000, 0, 171_000, 146_000, false),
+    (50_000, 0, 172_000, 145_000, true),
+  )
+  (from, goal) = (Place { spot: 75_000, height }, Destination { street, spot })
+  steps = route(from, goal)
+  expect from.distance_to(goal) == length and steps.size == length.ceil_div(1_000)
+  expect steps.any(place => place.is_at_hub()) == is_by_hub
+}
+
 test "up and down lead to the neighboring streets by the nearest lane, while there are any" {
   expect Place { spot: 16_000 }.way_up() == Destination { street: 1, spot: 30_000 }
   expect Place { spot: 16_000 }.way_down() is none
