@@ -59,6 +59,12 @@ pub fn Place.toward(self, goal: Destination, reach: Reach) -> Place {
 
   claim is_one_step(self, result, reach)
 
+  // The distance that she's told is the length of the way that she takes.
+  claim @distance_to(goal) - result.distance_to(goal) == step_length(self, result)
+
+  // A trip from the ground to the ground uses no lift.
+  claim if @height == 0 and goal.height == 0 { result.height == 0 }
+
   if @is_in_line_with(goal) {
     return Place { ..self, height: nearer(@height, goal.height, reach) }
   }
@@ -80,6 +86,55 @@ pub spec fn is_one_step(from: Place, to: Place, reach: Reach) -> Bool {
         + (to.depth - from.depth).abs()
         + (to.height - from.height).abs()
       <= reach
+}
+
+// A step from one half of a spoke to the other is measured by way of the hub.
+spec fn step_length(from: Place, to: Place) -> Int {
+  if from.is_at_hub() and to.depth == from.depth and to.spot == ring.opposite(from.spot) {
+    return hub_height - to.height
+  }
+
+  ring.distance(from.spot, to.spot)
+    + (to.depth - from.depth).abs()
+    + (to.height - from.height).abs()
+}
+
+// From a lift she takes the shorter of two ways, and her own half on a tie. Each includes the trip
+// that she'd make if she set out from that foot.
+pub proof fn takes_the_shorter_way(from: Place, goal: Destination, reach: Reach) {
+  require from.is_in_lift()
+
+  spec own_foot = Place { ..from, height: 0 }
+  spec far_foot = Place { ..own_foot, spot: ring.opposite(from.spot) }
+  spec goal_foot = Place { ..goal.place(), height: 0 }
+  spec down = from.height + own_foot.distance_to(goal)
+  spec through = (hub_height - from.height)
+    + (if goal_foot == far_foot {
+      hub_height - goal.height
+    } else {
+      hub_height + far_foot.distance_to(goal)
+    })
+
+  spec next = from.toward(goal, reach)
+
+  claim if goal_foot != own_foot { from.distance_to(goal) == min(down, through) }
+  claim if goal_foot != own_foot and down <= through {
+    next.spot == from.spot and next.height < from.height
+  }
+
+  // She stops at the hub itself before she crosses over, however long her steps are.
+  claim if goal_foot != own_foot and through < down {
+    if from.is_at_hub() {
+      next.spot == far_foot.spot
+    } else {
+      next.spot == from.spot and next.height > from.height
+    }
+  }
+
+  // To anywhere on her own half, she rides straight there.
+  claim if goal_foot == own_foot {
+    from.distance_to(goal) == (from.height - goal.height).abs() and next.spot == from.spot
+  }
 }
 
 // Whether the goal is straight above or below her, or she's there.
@@ -115,6 +170,11 @@ pub fn Place.way_up(self) -> Destination? {
 }
 
 pub fn Place.way_down(self) -> Destination? {
+  // It never leads through the hub, even from the hub.
+  claim if @is_in_lift() {
+    result is some(foot) and foot.place() == Place { ..self, height: 0 }
+  }
+
   if @is_in_lift() {
     return Destination { street: @nearest_street(), spot: @spot }
   }
