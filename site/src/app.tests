@@ -52,7 +52,9 @@ test "from high up a spoke, she goes through the hub to the house overhead, and 
   expect tab.texts(css(".block")) == ["50 m up the spoke"]
   tab.click("Spot a house")
   expect tab.texts(css(".journey p")) == ["To 25 Fountain Street · 70 m"]
-  wait(9_250ms)
+  always(() => tab.count(css(".plaque")) == 0, () => wait(750ms))
+  expect tab.texts(css(".journey p")) == ["To 25 Fountain Street · 64 m"]
+  wait(8_500ms)
   expect tab.texts(css(".doorstep small")) == ["25 Fountain Street"]
   tab.press("g")
   expect tab.texts(css(".seen h3"))

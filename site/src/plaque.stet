@@ -7,7 +7,10 @@ import ./state
 
 pub view Plaque() {
   live visitor = state.visit.visitor
-  live sight = oddity.at(@visitor.place)
+
+  // She's through the hub in one frame, for which its card would only flash.
+  live is_crossing = @visitor.place.is_at_hub() and @visitor.errand != :resting
+  live sight = if @is_crossing { none } else { oddity.at(@visitor.place) }
   live house = if @visitor.errand == :resting { houses.at(@visitor.place) } else { none }
 
   if state.is_outside {

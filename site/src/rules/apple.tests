@@ -72,3 +72,13 @@ test "an apple is on her own street, and there's none in a lane" {
   for _ in 0..2 { _ = visitor.step(10_000) }
   expect dropped_by(visitor).street == 1
 }
+
+test "an apple that's let go as she passes through the hub goes on her way" {
+  var visitor = up_the_spoke(50_000)
+  visitor.head_for(Destination { street: 0, spot: 255_000 })
+  onward = drum.point_above(255_000, 0.0) / drum.radius
+  for _ in 0..3 {
+    expect dropped_by(visitor).flight.velocity.dot(onward).is_near(8.0, 1e-9)
+    _ = visitor.step(6_000)
+  }
+}

@@ -40,10 +40,29 @@ pub fn Place.is_on_street(self) -> Bool { not @is_in_lane() and not @is_in_lift(
 // How far she still has to go, in millimeters.
 pub fn Place.distance_to(self, goal: Destination) -> Int {
   claim result >= 0
-  claim (result == 0) == (self == goal.place())
+  claim (result == 0) == (self == goal.place() or (@is_at_hub() and @far_top() == goal.place()))
 
+  if @goes_through_hub(goal) { @distance_through_hub(goal) } else { @distance_this_side(goal) }
+}
+
+fn Place.goes_through_hub(self, goal: Destination) -> Bool {
+  @is_in_lift() and @distance_through_hub(goal) < @distance_this_side(goal)
+}
+
+fn Place.distance_through_hub(self, goal: Destination) -> Int {
+  hub_height - @height + @far_top().distance_this_side(goal)
+}
+
+fn Place.distance_this_side(self, goal: Destination) -> Int {
   if @is_in_line_with(goal) { return (@height - goal.height).abs() }
   @height + ground_distance(@spot, @depth, goal) + goal.height
+}
+
+// The hub again, as the top of the other half of her spoke.
+fn Place.far_top(self) -> Place {
+  require @is_in_lift()
+
+  Place { ..self, spot: ring.opposite(@spot), height: hub_height }
 }
 
 // Her next step on the way to `goal`.
@@ -51,8 +70,8 @@ pub fn Place.toward(self, goal: Destination, reach: Reach) -> Place {
   claim never panics
 
   // Every step gets her nearer, so she always arrives, and then she stays.
-  claim if self == goal.place() {
-    result == self
+  claim if @distance_to(goal) == 0 {
+    result == goal.place()
   } else {
     result.distance_to(goal) < @distance_to(goal)
   }
@@ -65,11 +84,12 @@ pub fn Place.toward(self, goal: Destination, reach: Reach) -> Place {
   // A trip from the ground to the ground uses no lift.
   claim if @height == 0 and goal.height == 0 { result.height == 0 }
 
-  if @is_in_line_with(goal) {
-    return Place { ..self, height: nearer(@height, goal.height, reach) }
+  if @goes_through_hub(goal) {
+    if @is_at_hub() { return @far_top().along_spoke(goal, reach) }
+    return Place { ..self, height: nearer(@height, hub_height, reach) }
   }
 
-  if @is_in_lift() { return @out_of_lift(goal, reach) }
+  if @is_in_lift() or @is_in_line_with(goal) { return @along_spoke(goal, reach) }
   goal_depth = goal.street * street_spacing
   if @depth == goal_depth { return @along_street(goal.spot, reach) }
   if is_lane(@spot) {
@@ -79,16 +99,12 @@ pub fn Place.toward(self, goal: Destination, reach: Reach) -> Place {
   @along_street(lane_between(@spot, goal.spot), reach)
 }
 
-// She never jumps. The two halves of a spoke meet at the hub, so crossing over there is no move.
+// She never jumps.
 pub spec fn is_one_step(from: Place, to: Place, reach: Reach) -> Bool {
-  (from.is_at_hub() and to == Place { ..from, spot: ring.opposite(from.spot) })
-    or ring.distance(from.spot, to.spot)
-        + (to.depth - from.depth).abs()
-        + (to.height - from.height).abs()
-      <= reach
+  step_length(from, to) <= reach
 }
 
-// A step from one half of a spoke to the other is measured by way of the hub.
+// The two halves of a spoke meet at the hub, so crossing over there is no move.
 spec fn step_length(from: Place, to: Place) -> Int {
   if from.is_at_hub() and to.depth == from.depth and to.spot == ring.opposite(from.spot) {
     return hub_height - to.height
@@ -142,12 +158,10 @@ fn Place.is_in_line_with(self, goal: Destination) -> Bool {
   @spot == goal.spot and @depth == goal.street * street_spacing
 }
 
-fn Place.out_of_lift(self, goal: Destination, reach: Reach) -> Place {
-  far_foot = ring.opposite(@spot)
-  is_far_foot_nearer =
-    ground_distance(far_foot, @depth, goal) < ground_distance(@spot, @depth, goal)
-  if @is_at_hub() and is_far_foot_nearer { return Place { ..self, spot: far_foot } }
-  Place { ..self, height: nearer(@height, 0, reach) }
+// To the goal if it's on this half of the spoke, and otherwise to the foot.
+fn Place.along_spoke(self, goal: Destination, reach: Reach) -> Place {
+  stop = if @is_in_line_with(goal) { goal.height } else { 0 }
+  Place { ..self, height: nearer(@height, stop, reach) }
 }
 
 fn Place.along_street(self, to: Spot, reach: Reach) -> Place {

@@ -30,7 +30,7 @@ test "she walks to a spoke before she rides it" {
 test "from the hub she comes down on whichever side is nearer her goal" {
   hub = Place { spot: 75_000, height: hub_height }
   expect route(hub, Destination { street: 0, spot: 80_000 }).size == 61
-  expect route(hub, Destination { street: 0, spot: 250_000 }).size == 62
+  expect route(hub, Destination { street: 0, spot: 250_000 }).size == 61
 }
 
 // Her half has its foot at 75 m. 25 Fountain Street is at 246.6 m, 26 Orchard Row at 255 m and the

@@ -158,6 +158,18 @@ test "a lap is witnessed, with just the sights that it passes on that street" {
   expect play_out(edit visit) == Set.of([Oddity.fountain, :falls, :lap])
 }
 
+type Frame = Int where 4 <= it <= 250
+
+test "passing through the hub is witnessed, at any frame rate" (height: place.Height, ms: Frame) {
+  var visit = up_the_spoke(height, 0.0), hubs = 0
+  visit.head_for(Destination { street: 0, spot: 255_000 })
+  while visit.visitor.errand != :resting {
+    hubs += visit.advance(F64(ms) / 1000.0).count(sight => sight == :hub)
+  }
+
+  expect hubs == if 0 < height < 56_000 { 1 } else { 0 }
+}
+
 test "a house counts as overhead only if it was so when she picked it" {
   var visit = Visit {}
   visit.seek(houses.nearest(0, 135_000))

@@ -176,8 +176,11 @@ fn lap_after(lap: Lap, from: Place, to: Place) -> Lap {
 // Her speed with the spin, and her speed upward, in millimeters a second.
 pub fn Visitor.speeds(self) -> (Int, Int) {
   next = @next_place(1)
-  along = if @place.is_in_lift() { 0 } else { ring.offset(@place.spot, next.spot) }
-  (along * pace, (next.height - @place.height) * pace)
+  (along, up) = (ring.offset(@place.spot, next.spot), next.height - @place.height)
+  if not @place.is_in_lift() { return (along * pace, up * pace) }
+
+  // From the hub, down the far half is the same way as up her own.
+  (0, (if along == 0 { up } else { -up }) * pace)
 }
 
 // What a scale would read, as a percentage of her weight when she stands in the street. Weight is
