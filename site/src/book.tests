@@ -35,6 +35,48 @@ test "the guidebook outlasts a reload, and is erased only after a yes" {
   expect tally(tab) == ["0/12"]
 }
 
+fn start_fresh(tab: BrowserTab) {
+  tab.press("g")
+  tab.click("Start a fresh guidebook")
+  tab.click("Start fresh")
+  tab.click("Close")
+}
+
+fn take_me_to(tab: BrowserTab, oddity: Oddity) {
+  tab.press("g")
+  tab.click("Take me there: {oddity.title}")
+}
+
+test "after a fresh start, the sight where she stands counts once she comes back or asks for it" {
+  tab = open_town()
+  hold(tab, "right", 4s)
+  start_fresh(tab)
+  wait(10s)
+  expect tally(tab) == ["0/12"]
+  hold(tab, "left", 4s)
+  expect tab.texts(css(".doorstep small")) == ["2 Fountain Street"] and tally(tab) == ["0/12"]
+  hold(tab, "right", 4s)
+  expect tally(tab) == ["1/12"]
+  start_fresh(tab)
+  take_me_to(tab, :fountain)
+  wait(250ms)
+  expect tally(tab) == ["1/12"]
+}
+
+test "after a fresh start, The Straight Truth takes a new apple" {
+  tab = open_town()
+  tab.press("t")
+  tab.press("v")
+  wait(3s)
+  expect tally(tab) == ["1/12"]
+  start_fresh(tab)
+  wait(5s)
+  expect tally(tab) == ["0/12"]
+  tab.press("t")
+  wait(1s)
+  expect tally(tab) == ["1/12"] and tab.is_visible("New in your guidebook: The Straight Truth")
+}
+
 test "two tabs that walk at the same time fill one guidebook" {
   (first, second) = (open_town(), open_town())
   first.key_down("right")
