@@ -77,6 +77,40 @@ test "after a fresh start, The Straight Truth takes a new apple" {
   expect tally(tab) == ["1/12"] and tab.is_visible("New in your guidebook: The Straight Truth")
 }
 
+// Looking about earns nothing, even if it shows her an old apple's line once more.
+test "whatever she last earned, and whichever tab starts fresh, she has to earn it again" {
+  set_time_limit(5m)
+  (oddity, is_from_another_tab) = (each(Oddity.all), each(false, true))
+  tab = open_town()
+  take_me_to(tab, oddity)
+  wait(2s)
+  expect becomes_true(46s, () => tab.count(css(".journey")) == 0)
+  expect has_saved(tab, oddity)
+  start_fresh(if is_from_another_tab { open_town() } else { tab })
+  for key in ["v", "v", "u", "p", "p"] {
+    wait(1500ms)
+    expect tally(tab) == ["0/12"]
+    tab.press(key)
+  }
+
+  take_me_to(tab, oddity)
+  expect becomes_true(46s, () => has_saved(tab, oddity))
+}
+
+fn has_saved(tab: BrowserTab, oddity: Oddity) -> Bool {
+  (tab.stored(:local, "guidebook") else "").contains("\"{oddity.name}\"")
+}
+
+test "a lap or a trip to a house that's under way still counts after a fresh start" {
+  oddity = each(Oddity.lap, Oddity.house_overhead)
+  tab = open_town()
+  take_me_to(tab, oddity)
+  wait(10s)
+  start_fresh(tab)
+  expect tally(tab) == ["0/12"]
+  expect becomes_true(36s, () => has_saved(tab, oddity))
+}
+
 test "two tabs that walk at the same time fill one guidebook" {
   (first, second) = (open_town(), open_town())
   first.key_down("right")
