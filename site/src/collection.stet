@@ -4,10 +4,16 @@ import widgets/dialog
 import widgets/toasts
 import ./rules/guidebook { Guidebook }
 import ./rules/oddity { Oddity }
+import ./state
 
-live saved = storage.slot("guidebook", Guidebook())
+live saved = storage.slot("guidebook", Guidebook(), on.outside_change: follow_other_tab())
 
 pub live book = @saved.value
+
+// If another tab starts fresh, so does this one, which would otherwise fill the new book at once.
+fn follow_other_tab() {
+  if @book.entries.is_empty() { state.start_fresh() }
+}
 
 pub fn collect(oddity: Oddity) {
   if @book.has(oddity) { return }
@@ -32,4 +38,7 @@ pub action ask_to_erase() {
   }
 }
 
-pub fn erase() { @saved.set(Guidebook()) }
+pub fn erase() {
+  @saved.set(Guidebook())
+  state.start_fresh()
+}

@@ -101,6 +101,7 @@ pub fn can_go_to(oddity: Oddity) -> Bool {
 // Closes the guidebook, and sets off for a sight or does the deed.
 pub fn go_to(oddity: Oddity) {
   state.close_sheet()
+  state.ask_for(oddity)
   match oddity {
     :hub => run(:ride)
     :house_overhead => run(:spot_house)

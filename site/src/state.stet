@@ -1,6 +1,7 @@
 // The visit that's on the page, and everything that a person can do to it.
 import ./collection
 import ./rules/houses { House }
+import ./rules/oddity { Oddity }
 import ./rules/place { Destination }
 import ./rules/ring { Direction }
 import ./rules/vector { Vector }
@@ -27,6 +28,10 @@ pub fn advance(seconds: F64) {
 
   for oddity in @visit.advance(seconds) { collection.collect(oddity) }
 }
+
+pub fn start_fresh() { @visit.start_fresh() }
+
+pub fn ask_for(oddity: Oddity) { @visit.ask_for(oddity) }
 
 pub fn hold(direction: Direction) {
   if @held.has(direction) { return }

@@ -34,20 +34,63 @@ pub data Visit {
   was_overhead: Bool = false,
   // The throw that's being aimed, as the pixels that a drag has gone across and up the screen.
   aim: Vector? = none,
+  // The sight where she stood when the guidebook was started fresh, until she leaves or asks for
+  // it.
+  stale_sight: Oddity? = none,
+  // How many apples she has let go since that fresh start, or since the visit began.
+  fresh_throws: Size = 0,
 }
 
 // Returns the oddities that she's witnessing. The camera moves even in a pause, so that one moment
 // can be seen from both sides.
 pub fn Visit.advance(edit self, elapsed: F64) -> ignorable List<Oddity> {
+  // The sight where she is counts, unless she has been there ever since a fresh start.
+  claim if oddity.at(@visitor.place) is some(here) {
+    result.has(here) == (old @stale_sight != here)
+  }
+
+  claim if oddity.at(@visitor.place) != old @stale_sight { @stale_sight is none }
+  claim if result.has(:straight_line) { @fresh_throws > 0 }
+
+  // A fresh guidebook stays empty for as long as she does nothing.
+  claim if has_done_nothing(old self) { result.is_empty() and has_done_nothing(self) }
+
   seconds = elapsed.clamp(0.0, longest_frame)
   var witnessed = if @is_paused { List<Oddity>() } else { @let_time_pass(seconds) }
   @camera.follow(@visitor.place, @viewpoint, @zoom, seconds)
-  if oddity.at(@visitor.place) is some(sight) { witnessed.push(sight) }
-  if @camera.stillness == 1.0 and @apples.any(apple => @shows_line_of(apple)) {
+  here = oddity.at(@visitor.place)
+  if here != @stale_sight { @stale_sight = none }
+  if here is some(sight) and @stale_sight is none { witnessed.push(sight) }
+  fresh_apples = @apples[max(@apples.size - @fresh_throws, 0)..]
+  if @camera.stillness == 1.0 and fresh_apples.any(apple => @shows_line_of(apple)) {
     witnessed.push(:straight_line)
   }
 
   witnessed
+}
+
+// What's already in front of her won't count again. A lap or a trip that's under way still will.
+pub fn Visit.start_fresh(edit self) {
+  claim if is_idle(old self) { has_done_nothing(self) }
+  claim identical(self, Visit { ..old self, stale_sight: @stale_sight, fresh_throws: 0 })
+
+  @stale_sight = oddity.at(@visitor.place)
+  @fresh_throws = 0
+}
+
+// A sight that she asks to be taken to counts, even if she's already there.
+pub fn Visit.ask_for(edit self, wanted: Oddity) {
+  if @stale_sight == wanted { @stale_sight = none }
+}
+
+// She's resting, and isn't just arriving at a pinned house.
+spec fn is_idle(visit: Visit) -> Bool {
+  visit.visitor.errand == :resting
+    and (visit.sought is none or houses.at(visit.visitor.place) != visit.sought)
+}
+
+spec fn has_done_nothing(visit: Visit) -> Bool {
+  is_idle(visit) and visit.stale_sight == oddity.at(visit.visitor.place) and visit.fresh_throws == 0
 }
 
 fn Visit.let_time_pass(edit self, seconds: F64) -> List<Oddity> {
@@ -96,6 +139,7 @@ pub fn Visit.throw(edit self, push: Vector) {
   apple = Apple.from_hand(@visitor, push, @seconds) else return
   if @apples.size >= most_apples { _ = @apples.remove(0) }
   @apples.push(apple)
+  @fresh_throws += 1
   @is_paused = false
 }
 

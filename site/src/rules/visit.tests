@@ -219,3 +219,32 @@ test "the straight truth takes an apple's trail, seen from outside" {
   visit.viewpoint = :inside
   expect visit.advance(0.1).is_empty()
 }
+
+test "asking for one sight doesn't bring back the one where she started fresh" {
+  var visit = Visit { visitor: Visitor(44_000) }
+  visit.start_fresh()
+  visit.ask_for(:falls)
+  visit.head_for(Oddity.falls.site() else panic("it's a sight"))
+  expect play_out(edit visit) == Set.of([Oddity.falls])
+}
+
+test "an apple counts only if it was let go after the fresh start, even in the same instant" {
+  (before, after) = (each(0, 1, 12, 13), each(0, 1, 13))
+  var visit = Visit { viewpoint: :outside }
+  for _ in 0..before { visit.toss_up(16.0) }
+  visit.start_fresh()
+  for _ in 0..after { visit.toss_up(16.0) }
+  pass(edit visit, 2.0)
+  expect visit.advance(0.1).has(:straight_line) == (after > 0)
+}
+
+test "a new apple that draws no line doesn't bring back an old one's" {
+  var visit = up_the_spoke(place.hub_height, 0.0)
+  visit.viewpoint = :outside
+  for _ in 0..each(1, 12) { visit.toss_up(16.0) }
+  pass(edit visit, 2.0)
+  expect visit.advance(0.1) == [:hub, :straight_line]
+  visit.start_fresh()
+  visit.toss_up(0.0)
+  expect visit.advance(0.1).is_empty()
+}
