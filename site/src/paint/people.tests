@@ -1,12 +1,16 @@
 // These find the visitor on the canvas by the colors of her clothes.
 import test_tabs { BrowserTab, css, wait }
 import ../driver { open_town }
+import ../rules/camera { Camera }
+import ../rules/lens { Lens }
 import ../rules/vector { Vector }
 import ../watcher { Color, difference }
 
 with test_tabs
 
 const hat_yellow = (255, 212, 94)
+const skin_brown = (185, 121, 79)
+const coat_red = (226, 67, 47)
 const legs_gray = (52, 48, 74)
 const apple_red = (226, 53, 42)
 
@@ -45,7 +49,46 @@ test "at the hub she's 24 pixels tall or more, beside an apple that hangs on the
   tab.press("d")
   wait(2s)
   axis = Vector { x: 640.0, y: 362.0 }
-  expect has_in_row(tab, axis, -12, hat_yellow) and has_in_row(tab, axis, 12, legs_gray)
+  expect [12, 13, 14, 15].any(up => has_in_row(tab, axis, -up, hat_yellow))
+  expect [12, 13, 14, 15].any(down => has_in_row(tab, axis, down, legs_gray))
   expect color_of(tab, axis) == apple_red
   expect tab.texts(css(".apple-report p")) == ["Your apple hangs right where you left it."]
+}
+
+// Every other pixel of a square round the axis.
+fn picture_of_the_hub(tab: BrowserTab, axis: Vector, reach: Int) -> List<Color> {
+  var colors = List<Color>()
+  for down in -reach..=reach by 2 {
+    for across in -reach..=reach by 2 {
+      colors.push(color_of(tab, axis + Vector { x: F64(across), y: F64(down) }))
+    }
+  }
+
+  colors
+}
+
+// Her pose and the drum hold still in a pause, so all that changes is the apple.
+test "on any screen and from any view, an apple at the hub hides none of her face or her coat" {
+  set_time_limit(5m)
+  (width, height, keys, zoom) = each(
+    (1280, 800, "", 1.0),
+    (1280, 800, "v", 1.0),
+    (1280, 800, "z z z z", 1.0 - 4.0 * 1.3.ln()),
+    (390, 800, "", 1.0),
+    (667, 375, "", 1.0),
+  )
+  tab = float_at_the_hub(width, height, keys: keys.words().list())
+  camera = Camera { down: 0.0, upright: 0.0, rise: 1.0, zoom }
+  axis = Lens(camera, F64(width), F64(height)).project(Vector {}, 0.0)
+  tab.press("p")
+  before = picture_of_the_hub(tab, axis, 18)
+  tab.press("d")
+  tab.press("p")
+  wait(250ms)
+  after = picture_of_the_hub(tab, axis, 18)
+  expect color_of(tab, axis) == apple_red
+  for part in [skin_brown, coat_red] {
+    expect before.has(part)
+    expect after.count(color => color == part) == before.count(color => color == part)
+  }
 }
