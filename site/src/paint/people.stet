@@ -1,6 +1,7 @@
 // People are drawn larger than life, as in a picture book, so that they show from across the drum.
 import ../rules/drum
 import ../rules/place { hand_height }
+import ../rules/vector { Vector }
 import ../rules/visit { Visit }
 import ./easel { Easel }
 import ./prop { Prop }
@@ -9,6 +10,12 @@ pub data Outfit { coat: Text, skin: Text, hair: Text }
 
 // `facing` is 1 with the spin, -1 against it and 0 toward the eye. `stride` swings the limbs.
 pub data Pose { facing: F64 = 0.0, stride: F64 = 0.0, arms_out: F64 = 0.0 }
+
+// At the hub, each meter of her takes at least this many pixels.
+const hub_scale = 12.0
+
+// She floats this far off the axis, so that an apple that hangs there is just under her hand.
+const hub_offset = Vector { x: -0.95, y: 0.15 }
 
 const visitor_outfit = Outfit { coat: "#e2432f", skin: "#b9794f", hair: "#3a2620" }
 
@@ -55,11 +62,14 @@ pub fn paint_visitor(easel: Easel, visit: Visit) {
   height = drum.meters(place.height)
   depth = max(drum.meters(place.depth), easel.lens.cut_depth() + 2.0)
 
-  // In a lift she turns about her hands, which at the hub are on the axis.
+  // In a lift she turns about the place where she lets go of an apple, which at the hub is the
+  // axis.
   angle = if place.is_in_lift() { visit.camera.upright } else { drum.angle_of(place.spot) }
   hands = drum.point_above(place.spot, height + hand_height)
-  prop = easel.hang(hands + drum.point_at(angle, drum.radius - hand_height), angle, depth, 4.0)
-    else return
+  size = visitor_size(easel, visit)
+  to_feet = (hub_offset * floating(visit) - Vector { y: hand_height }).turned(angle) * size
+  prop = easel.hang(hands + to_feet, angle, depth, 4.0 * size) else return
+  prop.enlarge(size)
   pose = visitor_pose(visit)
   if visit.camera.zoom > 0.4 and not place.is_in_lift() { paint_halo(prop, visit.camera.zoom) }
   if not place.is_in_lift() { prop.shadow(0.8) }
@@ -68,6 +78,15 @@ pub fn paint_visitor(easel: Easel, visit: Visit) {
   prop.oval("#ffd45e", 0.0, 2.4, 0.32, 0.24)
   prop.box("#e2432f", -0.32, 2.34, 0.64, 0.08)
 }
+
+// How many times her usual size she's painted. The whole drum shows at the hub, so she grows as she
+// nears it.
+pub fn visitor_size(easel: Easel, visit: Visit) -> F64 {
+  1.0 + max(hub_scale / easel.lens.scale - 1.0, 0.0) * floating(visit)
+}
+
+// This is 1 at the hub, and fades quickly below it.
+fn floating(visit: Visit) -> F64 { visit.camera.rise.powi(6) }
 
 // She's only a few pixels tall when the whole drum shows.
 fn paint_halo(prop: Prop, zoom: F64) {
@@ -79,8 +98,8 @@ fn paint_halo(prop: Prop, zoom: F64) {
 fn visitor_pose(visit: Visit) -> Pose {
   visitor = visit.visitor
   if visitor.place.is_in_lift() {
-    floating = visit.camera.rise.powi(6)
-    return Pose { stride: floating * 0.3 * (visit.seconds * 1.3).sin(), arms_out: floating }
+    arms_out = floating(visit)
+    return Pose { stride: arms_out * 0.3 * (visit.seconds * 1.3).sin(), arms_out }
   }
 
   if visitor.errand == :resting { return Pose {} }

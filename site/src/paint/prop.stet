@@ -6,6 +6,9 @@ import ../rules/vector { Vector }
 // `scale` is the pixels to a meter, by which a far thing can leave out its details.
 pub data Prop { pen: CanvasRenderingContext2D, eye: Vector, distance: F64, scale: F64 }
 
+// From here on, its shapes are painted this many times as large.
+pub fn Prop.enlarge(self, factor: F64) { @pen.transform(factor, 0.0, 0.0, factor, 0.0, 0.0) }
+
 pub fn Prop.box(self, color: Str, left: F64, bottom: F64, width: F64, height: F64) {
   @pen.fill_style = color
   @pen.fill_rect(left, bottom, width, height)

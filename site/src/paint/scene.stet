@@ -85,7 +85,7 @@ fn paint_sights(easel: Easel, street: Street, visit: Visit) {
 
   if street == games_street { playground.paint_catch(easel, visit) }
   people.paint_townsfolk(easel, street, drum.meters(street * street_spacing), visit.seconds)
-  spokes.paint_spoke(easel, street, visit.visitor.place)
+  spokes.paint_spoke(easel, street, visit.visitor.place, people.visitor_size(easel, visit))
   if street == games_street { playground.paint_moon(easel, visit) }
 }
 

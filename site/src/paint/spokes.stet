@@ -11,14 +11,19 @@ const steel = "#fdf7e8"
 const brass = "#d9a53a"
 const hub_radius = 4.2
 
-pub fn paint_spoke(easel: Easel, street: Street, visitor: Place) {
+// Her lift is enlarged by `size`, as she is, and her half is painted last so that it's in front.
+pub fn paint_spoke(easel: Easel, street: Street, visitor: Place, size: F64) {
   depth = drum.meters(street * street_spacing) + streets.spoke_setback
-  foot = streets.spoke_foot(street)
-  for spot in [foot, ring.opposite(foot)] {
+  foot = streets.nearest_spoke(street, visitor.spot)
+  for spot in [ring.opposite(foot), foot] {
     prop = easel.stand(drum.angle_of(spot), depth, drum.radius) else continue
     paint_mast(prop)
     is_hers = visitor.depth == street * street_spacing and visitor.spot == spot
-    paint_lift(prop, if is_hers { drum.meters(visitor.height) } else { 0.0 })
+    if is_hers {
+      paint_lift(prop, drum.meters(visitor.height), size)
+    } else {
+      paint_lift(prop, 0.0, 1.0)
+    }
   }
 }
 
@@ -43,7 +48,7 @@ fn paint_mast(prop: Prop) {
 }
 
 // The lift is a glass ball, so it's the same whichever way up she is.
-fn paint_lift(prop: Prop, height: F64) {
-  prop.disc(brass, 0.0, height + hand_height, 2.05)
-  prop.disc("#d8f1fb", 0.0, height + hand_height, 1.82)
+fn paint_lift(prop: Prop, height: F64, size: F64) {
+  prop.disc(brass, 0.0, height + hand_height, 2.05 * size)
+  prop.disc("#d8f1fb", 0.0, height + hand_height, 1.82 * size)
 }
