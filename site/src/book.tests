@@ -18,6 +18,20 @@ test "the guidebook leads to each of its oddities, and collects it on arrival" {
   expect tab.is_visible("Go again: {oddity.title}")
 }
 
+test "going to The Long Way Down stands back to show the whole drum, the first time and again" {
+  set_time_limit(2m)
+  tab = open_town()
+  for invitation in ["Take me there", "Go again"] {
+    expect tab.attribute("Look up", "aria-pressed") == "false"
+    tab.press("g")
+    tab.click("{invitation}: The Long Way Down")
+    expect becomes_true(31s, () => tab.count(css(".journey")) == 0)
+    expect tab.texts(css(".plaque h2")) == ["The Long Way Down"]
+    expect tab.attribute("Look up", "aria-pressed") == "true"
+    tab.press("u")
+  }
+}
+
 test "the guidebook outlasts a reload, and is erased only after a yes" {
   tab = open_town()
   hold(tab, "right", 4s)
