@@ -1,5 +1,5 @@
 // A paused town whose canvas is read back by where things are in the drum.
-import test_tabs { BrowserTab, css, wait }
+import test_tabs { BoundingBox, BrowserTab, css, wait }
 import ./driver { open_town }
 import ./rules/camera { Camera }
 import ./rules/lens { Lens }
@@ -25,10 +25,13 @@ pub fn watch(sight: Oddity, time: Duration, depth: F64) -> Watcher {
   tab.resize(1280, 800)
   wait(250ms)
   site = sight.site() else panic("it isn't a sight")
+  is_looking_up = tab.attribute("Look up", "aria-pressed") == "true"
+  zoom = if is_looking_up { 1.0 } else { 0.0 }
   Watcher {
     tab,
-    camera: Camera { ..Camera.on(site.place()), depth: F64(site.street) * 30.0 },
+    camera: Camera { ..Camera.on(site.place()), depth: F64(site.street) * 30.0, zoom },
     depth,
+    is_looking_up,
   }
 }
 
@@ -47,6 +50,15 @@ pub fn Watcher.look_up(edit self) {
   @camera.zoom = 1.0
 }
 
+// Back to the street, if the whole drum was showing.
+pub fn Watcher.look_down(edit self) {
+  if not @is_looking_up { return }
+  @tab.press("u")
+  wait(3s)
+  @is_looking_up = false
+  @camera.zoom = 0.0
+}
+
 pub fn Watcher.play(self, time: Duration) {
   @tab.press("p")
   wait(time)
@@ -58,6 +70,16 @@ fn Watcher.pixel_for(self, point: Vector, behind: F64) -> Vector {
   pixel = lens.project(point, @camera.depth + @depth + behind)
   if not lens.shows(pixel, 0.0) { panic("that point is off the screen") }
   pixel
+}
+
+// Whether each of these points is on the screen, with no panel over it.
+pub fn Watcher.has_in_view(self, points: [Vector]) -> Bool {
+  lens = Lens(@camera, 1280.0, 800.0)
+  panels = @tab.bounding_boxes(css(".panel"))
+  points.map(point => lens.project(point, @camera.depth + @depth)).all(pixel => {
+    dot = BoundingBox { x: pixel.x, y: pixel.y, width: 1.0, height: 1.0 }
+    lens.shows(pixel, 0.0) and not panels.any(panel => panel.overlaps(dot))
+  })
 }
 
 fn Watcher.read(self, pixel: Vector) -> Color {

@@ -42,6 +42,8 @@ test "each cascade is painted where its flights go, into its basin, and straight
   set_time_limit(5m)
   cascade = each(Cascade.all)
   var view = watch(cascade)
+  expect_all_in_view(view, cascade)
+  view.look_down()
   expect_basin(view, cascade)
   if cascade != :windfalls { expect_water(view, cascade) }
   view.switch_view()
@@ -49,8 +51,24 @@ test "each cascade is painted where its flights go, into its basin, and straight
   expect_straight_trail(view, cascade)
 }
 
+// As she arrives, she can see each stream all the way from its spout to its basin.
+fn expect_all_in_view(view: Watcher, cascade: Cascade) {
+  for stream in cascade.waterfall().streams {
+    course = List.filled_by(41, i => stream.flight.in_town(stream.seconds * F64(i) / 40.0))
+    expect view.has_in_view(course)
+  }
+
+  expect_spout(view, cascade)
+  middle = landing_of(cascade.waterfall().middle_stream())
+  expect view.sees_line(contents_of(cascade), middle, behind: -1.0)
+}
+
+fn contents_of(cascade: Cascade) -> Color {
+  if cascade == :windfalls { basket_red } else { basin_blue }
+}
+
 fn expect_basin(view: Watcher, cascade: Cascade) {
-  contents = if cascade == :windfalls { basket_red } else { basin_blue }
+  contents = contents_of(cascade)
   unsorted = cascade.waterfall().streams.map(landing_of)
   landings = unsorted.sorted_by(point => unsorted[0].cross(point))
 
