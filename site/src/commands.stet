@@ -112,4 +112,7 @@ pub fn go_to(oddity: Oddity) {
     }
     else => state.head_for(oddity.site() else panic("every sight has a site"))
   }
+
+  // Its water falls more than half a lap, which can't be seen from the street.
+  if oddity == :spiral { state.show_whole_drum() }
 }

@@ -62,8 +62,10 @@ pub fn forget_house() { @visit.sought = none }
 pub fn spot_house() {
   place = @visit.visitor.place
   seek(houses.nearest(place.nearest_street(), ring.opposite(place.spot)))
-  @visit.zoom = 1.0
+  show_whole_drum()
 }
+
+pub fn show_whole_drum() { @visit.zoom = 1.0 }
 
 pub fn start_lap() {
   @visit.is_paused = false
