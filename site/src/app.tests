@@ -128,6 +128,28 @@ test "a dropped apple lands against the spin, and a tossed one with it" {
   expect apple_report(tab).is_empty()
 }
 
+test "an apple that's dropped on the move is measured from where she let go" {
+  tab = open_town()
+  tab.key_down("right")
+  tab.press("d")
+  wait(1s)
+  expect apple_report(tab)
+    == ["Your apple flew for 0.4 s and landed 3.0 m with the spin from where you let go."]
+}
+
+// By hand, from 2 m below the axis it takes √(57.296² - 2²) / (0.41888 × 2), or 68.35 seconds.
+test "an apple that's dropped high up a spoke says how long its flight is, all the way down" {
+  tab = open_town()
+  tab.press("r")
+  wait(14_250ms)
+  tab.press("escape")
+  expect tab.texts(css(".block")) == ["54 m up the spoke"]
+  tab.press("d")
+  expect apple_report(tab) == ["Your apple is in the air, on a flight of 68 s."]
+  wait(65s)
+  expect apple_report(tab) == ["Your apple is in the air, on a flight of 68 s."]
+}
+
 test "there's no throwing in a lane" {
   tab = open_town()
   tab.press("up")
