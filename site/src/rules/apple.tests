@@ -82,3 +82,53 @@ test "an apple that's let go as she passes through the hub goes on her way" {
     _ = visitor.step(6_000)
   }
 }
+
+// In tenths of a meter a second.
+type Push = Int where -220 <= it <= 220
+
+fn thrown_from(height: place.Height, across: Push, up: Push) -> Apple {
+  dropped_by(up_the_spoke(height), push: Vector { x: F64(across), y: F64(up) } / 10.0)
+}
+
+test "any report that gives a distance says where it's from, and no other does" (
+  height: place.Height,
+  across: Push,
+  up: Push,
+) {
+  report = thrown_from(height, across, up).report(each(100.0, 1e12))
+  gives_distance = report.contains(" m ") or report.contains(" cm ")
+  expect report.ends_with(" the spin from where you let go.") == gives_distance
+  expect report.contains("let go") == gives_distance
+}
+
+test "any flight of more than 10 s gives its whole time while it lasts, and no other does" (
+  height: place.Height,
+  across: Push,
+  up: Push,
+) {
+  apple = thrown_from(height, across, up)
+  seconds = apple.seconds else return
+  report = apple.report(100.0 + seconds * each(0.0, 0.99))
+  if seconds <= 10.0 {
+    expect report == "Your apple is in the air."
+  } else {
+    told = report.strip_prefix("Your apple is in the air, on a flight of ")
+      ?.strip_suffix(" s.")
+      ?.to_int()
+    expect told is some(whole) and (F64(whole) - seconds).abs() <= 0.5
+  }
+}
+
+// From the hub, it has 57.296 m to go.
+test "a flight's time is given from just over 10 s, to the nearest second" {
+  (seconds, words) =
+    each((9.99, "."), (10.01, ", on a flight of 10 s."), (10.51, ", on a flight of 11 s."))
+  apple = dropped_by(up_the_spoke(hub_height), push: Vector { x: drum.radius / seconds })
+  expect apple.report(100.0) == "Your apple is in the air{words}"
+}
+
+// She throws it down so hard that the town has no time to turn.
+test "an apple that lands right below her hand is given no distance" {
+  apple = dropped_by(Visitor(0), push: Vector { y: -32.0, x: 0.54 })
+  expect apple.report(101.0) == "Your apple flew for 0.0 s and landed right below where it began."
+}
