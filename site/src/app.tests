@@ -120,10 +120,12 @@ test "a dropped apple lands against the spin, and a tossed one with it" {
   tab.click("Drop an apple")
   expect apple_report(tab) == ["Your apple is in the air."]
   wait(1s)
-  expect apple_report(tab) == ["Your apple flew for 0.5 s and landed 19 cm against the spin."]
+  expect apple_report(tab)
+    == ["Your apple flew for 0.5 s and landed 19 cm against the spin from where you let go."]
   tab.press("t")
   wait(3s)
-  expect apple_report(tab) == ["Your apple flew for 2.3 s and landed 15.2 m with the spin."]
+  expect apple_report(tab)
+    == ["Your apple flew for 2.3 s and landed 15.2 m with the spin from where you let go."]
   wait(20s)
   expect apple_report(tab).is_empty()
 }
@@ -249,7 +251,8 @@ test "a drag throws an apple when it's let go, and doesn't send her anywhere" {
   tab.pointer_up()
   expect tab.count(css(".journey")) == 0
   wait(3s)
-  expect apple_report(tab) == ["Your apple flew for 2.3 s and landed 15.2 m with the spin."]
+  expect apple_report(tab)
+    == ["Your apple flew for 2.3 s and landed 15.2 m with the spin from where you let go."]
 }
 
 // Each press adds 2 meters a second, so eight of them upward are the same as a toss.
@@ -261,7 +264,8 @@ test "a throw can be aimed with the keyboard alone" {
   expect apple_report(tab).is_empty() and tab.count(css(".journey")) == 0
   tab.press("a")
   wait(3s)
-  expect apple_report(tab) == ["Your apple flew for 2.3 s and landed 15.2 m with the spin."]
+  expect apple_report(tab)
+    == ["Your apple flew for 2.3 s and landed 15.2 m with the spin from where you let go."]
 }
 
 test "a key that's held aims no farther than the hardest throw, and doesn't walk" {
@@ -276,7 +280,8 @@ test "a key that's held aims no farther than the hardest throw, and doesn't walk
   for _ in 0..8 { tab.press("shift+up") }
   tab.press("a")
   wait(3s)
-  expect apple_report(tab) == ["Your apple flew for 2.3 s and landed 15.2 m with the spin."]
+  expect apple_report(tab)
+    == ["Your apple flew for 2.3 s and landed 15.2 m with the spin from where you let go."]
 }
 
 test "Escape calls off a throw that the keys have aimed, and a right click doesn't let it go" {
@@ -288,10 +293,12 @@ test "Escape calls off a throw that the keys have aimed, and a right click doesn
   expect apple_report(tab).is_empty()
 }
 
-// A press is worth 16 pixels of drag. The last two are more than the hardest throw.
+// A press is worth 16 pixels of drag. The last two are more than the hardest throw. The second
+// leaves at (5.46, 6) meters a second, and by hand its flight takes 10.4 s.
 test "the keys make the same throw as a drag, whichever way it goes" {
   set_time_limit(3m)
   (across, up) = each((5, 0), (-9, 3), (4, -2), (-1, 13), (-20, 0), (0, 20))
+  in_the_air = "Your apple is in the air{if across == -9 { ", on a flight of 10 s" } else { "" }}."
   tab = open_town()
   for _ in 0..across.abs() {
     tab.press(if across > 0 { "shift+right" } else { "shift+left" })
@@ -302,16 +309,16 @@ test "the keys make the same throw as a drag, whichever way it goes" {
   }
 
   tab.press("a")
-  by_keys = report_on_landing(tab)
+  by_keys = report_on_landing(tab, in_the_air)
   tab.point_at(css("canvas"), 700.0, 400.0)
   tab.pointer_down()
   tab.point_at(css("canvas"), 700.0 + 16.0 * F64(across), 400.0 - 16.0 * F64(up))
   tab.pointer_up()
-  expect report_on_landing(tab) == by_keys
+  expect report_on_landing(tab, in_the_air) == by_keys
 }
 
-fn report_on_landing(tab: BrowserTab) -> List<Text> {
-  expect apple_report(tab) == ["Your apple is in the air."]
+fn report_on_landing(tab: BrowserTab, in_the_air: Text) -> List<Text> {
+  expect apple_report(tab) == [in_the_air]
   expect becomes_true(15s, () => tab.has_text(css(".apple-report p"), "landed"))
   apple_report(tab)
 }

@@ -9,6 +9,9 @@ import ./visitor { Visitor }
 // A trail stays this many seconds after its apple has landed, which is time to switch views.
 const afterglow = 20.0
 
+// A flight of more than this many seconds is given its time, so that the apple doesn't seem lost.
+const long_flight = 10.0
+
 pub type Apple {
   pub readonly flight: Flight,
   pub readonly street: Street,
@@ -67,10 +70,15 @@ pub fn Apple.is_news(self, now: F64) -> Bool { @age(now) - (@seconds else 0.0) <
 
 pub fn Apple.report(self, now: F64) -> Text {
   seconds = @seconds else return "Your apple hangs right where you left it."
-  if not @has_landed(now) { return "Your apple is in the air." }
+  if not @has_landed(now) {
+    if seconds <= long_flight { return "Your apple is in the air." }
+    return "Your apple is in the air, on a flight of {seconds.to_fixed(0)} s."
+  }
+
   time = "Your apple flew for {seconds.to_fixed(1)} s"
 
   // No one spot is below the axis, so there's nothing to measure from.
   if @flight.start.length() == 0.0 { return "{time}, from the hub to the street." }
-  "{time} and landed {drum.describe_drift(@flight.drift(seconds))}."
+  drift = drum.describe_drift(@flight.drift(seconds), ending: " from where you let go")
+  "{time} and landed {drift}."
 }

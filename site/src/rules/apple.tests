@@ -15,7 +15,8 @@ fn dropped_by(visitor: Visitor, push: Vector = Vector {}) -> Apple {
 test "an apple dropped in the street just misses her feet, and then lies still" {
   apple = dropped_by(Visitor(15_000))
   expect apple.report(100.5) == "Your apple is in the air."
-  expect apple.report(100.6) == "Your apple flew for 0.5 s and landed 19 cm against the spin."
+  expect apple.report(100.6)
+    == "Your apple flew for 0.5 s and landed 19 cm against the spin from where you let go."
   expect drum.spot_below(apple.position(101.0)) == 14_812
   expect apple.position(101.0) == apple.position(999.0)
 }
@@ -23,7 +24,8 @@ test "an apple dropped in the street just misses her feet, and then lies still" 
 // The same sums, with cos a = 8 / 57.296.
 test "an apple dropped from high up can fall more than half a lap behind" {
   apple = dropped_by(up_the_spoke(48_000))
-  expect apple.report(200.0) == "Your apple flew for 16.9 s and landed 324.4 m against the spin."
+  expect apple.report(200.0)
+    == "Your apple flew for 16.9 s and landed 324.4 m against the spin from where you let go."
 }
 
 test "an apple keeps her speed, so one dropped on the move lands ahead" {

@@ -32,10 +32,11 @@ pub fn spot_below(point: Vector) -> Spot {
 // How fast a fixed part of the town is moving, as seen from outside.
 pub fn velocity_at(point: Vector) -> Vector { Vector { x: -spin * point.y, y: spin * point.x } }
 
-pub fn describe_drift(drift: F64) -> Text {
+// `ending` is added only if there's a distance to give.
+pub fn describe_drift(drift: F64, ending: Str = "") -> Text {
   centimeters = (drift.abs() * 100.0).round()
   if centimeters == 0.0 { return "right below where it began" }
   way = if drift > 0.0 { "with the spin" } else { "against the spin" }
-  if centimeters < 100.0 { return "{centimeters.to_fixed(0)} cm {way}" }
-  "{drift.abs().to_fixed(1)} m {way}"
+  if centimeters < 100.0 { return "{centimeters.to_fixed(0)} cm {way}{ending}" }
+  "{drift.abs().to_fixed(1)} m {way}{ending}"
 }
