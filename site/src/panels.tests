@@ -1,0 +1,101 @@
+// Where the panels are on a phone, once the view of the whole drum has settled.
+import test_tabs { BoundingBox, BrowserTab, css, wait }
+import ./driver { open_town }
+import ./rules/camera { Camera }
+import ./rules/drum
+import ./rules/houses
+import ./rules/lens { Lens, hull_thickness }
+import ./rules/place { Place }
+import ./rules/vector { Vector }
+import ./watcher { Color, difference }
+
+with test_tabs
+
+const soil_brown = (107, 74, 56)
+const pin_red = (194, 64, 42)
+
+// The drum has to have at least this radius, in pixels, with its hull.
+table Phone | width: Int | height: Int | least_radius: F64 {
+  sideways  | 667        | 375         | 144.4
+  upright   | 390        | 800         | 188.4
+}
+
+fn Phone.lens(self, place: Place = Place { spot: 0 }) -> Lens {
+  Lens(Camera { ..Camera.on(place), zoom: 1.0 }, F64(@width), F64(@height))
+}
+
+fn has_color(tab: BrowserTab, pixel: Vector, wanted: Color) -> Bool {
+  color = tab.color_at(css("canvas"), pixel.x, pixel.y)
+  difference((color.r, color.g, color.b), wanted) < 30
+}
+
+fn distance_to(box: BoundingBox, pixel: Vector) -> F64 {
+  (x, y) = (pixel.x.clamp(box.x, box.x + box.width), pixel.y.clamp(box.y, box.y + box.height))
+  (Vector { x, y } - pixel).length()
+}
+
+fn expect_clear_drum(tab: BrowserTab, phone: Phone) {
+  lens = phone.lens()
+  (center, scale) = (lens.project(Vector {}, lens.cut_depth()), lens.scale_at(lens.cut_depth()))
+  radius = (drum.radius + hull_thickness) * scale
+  expect radius >= phone.least_radius and lens.shows(center, -radius)
+
+  // That's where it's really painted.
+  for spot in [0, 90_000, 180_000, 270_000] {
+    expect has_color(tab, center + drum.point_above(spot, -1.0).turned(0.3) * scale, soil_brown)
+  }
+
+  for box in tab.bounding_boxes(css(".panel, .toast")) { expect distance_to(box, center) >= radius }
+}
+
+// News may lie over the title for a while, but over nothing else.
+fn expect_readable_panels(tab: BrowserTab, phone: Phone) {
+  panels = tab.bounding_boxes(css(".panel"))
+  for i, box in panels {
+    expect 0.0 <= box.x and box.x + box.width <= F64(phone.width)
+    expect 0.0 <= box.y and box.y + box.height <= F64(phone.height)
+    expect not panels[..i].any(other => other.overlaps(box))
+  }
+
+  expect not tab.overflows_horizontally(css(".panel, .panel button"))
+  if tab.count(css(".toast")) == 0 { return }
+  others = tab.bounding_boxes(css(".panel:not(.whereabouts)"))
+  for toast in tab.bounding_boxes(css(".toast")) {
+    expect not others.any(box => box.overlaps(toast))
+  }
+}
+
+test "as she passes the fountain, the journey, the report, the plaque and the whole drum all show" {
+  set_time_limit(2m)
+  phone = each(Phone.all)
+  tab = open_town()
+  tab.resize(phone.width, phone.height)
+  tab.press("h")
+  wait(2s)
+  tab.press("t")
+  wait(2s)
+  tab.press("p")
+  wait(2s)
+  expect tab.texts(css(".journey p")) == ["To 20 Fountain Street · 148 m"]
+  expect tab.has_text(css(".apple-report p"), "landed 20.0 m with the spin from where you let go.")
+  expect tab.texts(css(".plaque h2")) == ["The Leaning Fountain"] and tab.count(css(".toast")) == 1
+  expect_clear_drum(tab, phone)
+  expect_readable_panels(tab, phone)
+
+  // This is the top of the ring round the pinned house.
+  (house, lens) = (houses.nearest(0, 195_000), phone.lens(place: Place { spot: 47_000 }))
+  middle = lens.project(drum.point_above(house.door, house.height() / 2.0), 6.5)
+  size = (house.height() / 2.0 + 1.5) * lens.scale_at(6.5)
+  expect has_color(tab, middle - Vector { y: size }, pin_red)
+}
+
+test "the buttons' labels have clear space between them" {
+  phone = each(Phone.all)
+  tab = open_town()
+  tab.resize(phone.width, phone.height)
+  labels = tab.bounding_boxes(css(".deeds button > span"))
+  expect labels.size == 7 and not tab.overflows_horizontally(css(".deeds button > span"))
+  for i in 1..7 {
+    expect labels[i].x - (labels[i - 1].x + labels[i - 1].width) >= 8.0
+  }
+}
