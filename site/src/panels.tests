@@ -1,10 +1,11 @@
 // Where the panels are on a phone, once the view of the whole drum has settled.
-import test_tabs { BoundingBox, BrowserTab, css, wait }
+import test_tabs { BoundingBox, BrowserTab, becomes_true, css, wait }
 import ./driver { open_town }
 import ./rules/camera { Camera }
 import ./rules/drum
 import ./rules/houses
 import ./rules/lens { Lens, hull_thickness }
+import ./rules/oddity { Oddity }
 import ./rules/place { Place }
 import ./rules/vector { Vector }
 import ./watcher { Color, difference }
@@ -87,6 +88,72 @@ test "as she passes the fountain, the journey, the report, the plaque and the wh
   middle = lens.project(drum.point_above(house.door, house.height() / 2.0), 6.5)
   size = (house.height() / 2.0 + 1.5) * lens.scale_at(6.5)
   expect has_color(tab, middle - Vector { y: size }, pin_red)
+}
+
+fn expect_room_on_both_phones(tab: BrowserTab) {
+  tab.press("p")
+  wait(3s)
+  for phone in Phone.all {
+    tab.resize(phone.width, phone.height)
+    wait(250ms)
+    expect_clear_drum(tab, phone)
+    expect_readable_panels(tab, phone)
+  }
+}
+
+fn open_small_town() -> BrowserTab {
+  tab = open_town()
+
+  // A small window is quicker to paint on the way.
+  tab.resize(360, 300)
+  tab
+}
+
+fn set_off_for(tab: BrowserTab, sight: Oddity) {
+  tab.press("g")
+  tab.click(css("button[aria-label$='{sight.title}']"))
+}
+
+// She pins a house and then leaves for somewhere with a long name, which fills every panel.
+test "at every sight, with every panel showing, none covers the drum or another" {
+  set_time_limit(5m)
+  sight = each(Oddity.all.filter(oddity => oddity.site() is not none))
+  tab = open_small_town()
+  set_off_for(tab, sight)
+  expect becomes_true(40s, () => tab.count(css(".journey")) == 0)
+  tab.press("d")
+  wait(1s)
+  tab.press("h")
+  set_off_for(tab, if sight == :ball_game { :swings } else { :ball_game })
+  expect tab.texts(css(".plaque h2")) == [sight.title] and tab.count(css(".notices .panel")) == 4
+  expect_room_on_both_phones(tab)
+}
+
+test "after a lap and at the hub, no panel covers the drum or another" {
+  set_time_limit(3m)
+  (keys, time, panels) = each(("u l", 46s, ".lap-done, .doorstep"), ("h r", 15s, ".offer, .sought"))
+  tab = open_small_town()
+  for key in keys.words() { tab.press(key) }
+  wait(time)
+  tab.press("d")
+  wait(1s)
+  expect tab.count(css("{panels}, .apple-report p")) == 3
+  expect_room_on_both_phones(tab)
+}
+
+test "from outside, with the report of a long fall, no panel covers the drum or another" {
+  set_time_limit(3m)
+  tab = open_small_town()
+  tab.press("r")
+  wait(13_500ms)
+  tab.press("escape")
+  tab.press("d")
+  wait(17s)
+  tab.press("h")
+  set_off_for(tab, :ball_game)
+  tab.press("v")
+  expect tab.has_text(css(".apple-report p"), "16.9 s") and tab.count(css(".notices .panel")) == 4
+  expect_room_on_both_phones(tab)
 }
 
 test "the buttons' labels have clear space between them" {
