@@ -329,26 +329,104 @@ dialog.help {
   }
 }
 
-@media (width < 760px) {
+/* On a phone the panels are small, so that they all fit round the whole drum. */
+@media (width < 760px) or (height <= 480px) {
   .notices {
-    width: min(18rem, 100vw - 128px);
+    top: 6px;
+    left: 6px;
+    gap: 6px;
     font-size: 0.78rem;
+    line-height: 1.25;
   }
 
   .whereabouts {
-    padding: 8px 12px 10px;
+    gap: 2px;
+    padding: 6px 10px 9px;
   }
 
-  .whereabouts h1 {
-    font-size: 1.1rem;
+  .whereabouts h1,
+  .note h2 {
+    font-size: 1rem;
+  }
+
+  .weight meter {
+    flex: 0 1 5rem;
+    min-width: 0;
+  }
+
+  .weight span {
+    flex: none;
+  }
+
+  /* On a touch screen a button is 44px high, and these are no higher. */
+  .corner,
+  .journey,
+  .offer,
+  .sought {
+    padding: 0;
+  }
+
+  .journey p {
+    padding-left: 10px;
+  }
+
+  /* Their icons give way to a tint, which takes no room. */
+  .notices button:not(.icon) {
+    height: auto;
+    min-height: 44px;
+    padding: 0 10px;
+    border-radius: inherit;
+    background: #2f2a3a12;
+    font-size: inherit;
+    line-height: inherit;
+    white-space: normal;
+    text-align: start;
+  }
+
+  .notices button:not(.icon) svg {
+    display: none;
+  }
+
+  .sought button:not(.icon) {
+    flex: 1;
+    justify-content: start;
+  }
+
+  .note {
+    padding: 6px 10px;
   }
 
   .corner {
-    flex-wrap: wrap;
-    justify-content: center;
-    width: 96px;
+    top: 6px;
+    right: 6px;
   }
 
+  .dock {
+    inset: auto 6px 6px;
+    gap: 6px;
+  }
+
+  .dock .note {
+    font-size: 0.78rem;
+    line-height: 1.3;
+  }
+
+  /* News goes over the title, which is the one panel that has no buttons. */
+  .toasts {
+    --toasts-inset: 6px auto auto 6px;
+    width: var(--title-width);
+  }
+
+  .toast {
+    gap: 2px;
+    margin: 0 0 4px;
+    padding: 3px 2px 3px 10px;
+    font-size: 0.75rem;
+    line-height: 1.25;
+  }
+}
+
+@media (width < 760px) {
   .toolbar,
   .deeds {
     width: 100%;
@@ -357,13 +435,57 @@ dialog.help {
   .deeds button {
     flex: 1;
     width: 0;
-    padding-inline: 0;
+    padding-inline: 3px;
     font-size: 0.62rem;
+  }
+
+  /* "View from outside" would take a third line. */
+  .deeds button:last-child {
+    flex-grow: 1.2;
   }
 }
 
-/* A phone that's held upright. rules/lens.stet leaves room for this. */
+/* A phone that's held upright. rules/lens.stet puts the whole drum between the notices and the
+   dock. */
 @media (width < 760px) and (height > 480px) {
+  :root {
+    --title-width: min(18rem, 100vw - 114px);
+  }
+
+  /* The title, then the journey beside the pinned house, and then the apple's report. */
+  .notices {
+    display: flex;
+    flex-wrap: wrap;
+    row-gap: 4px;
+    width: calc(var(--title-width) + 102px);
+  }
+
+  .notices > * {
+    flex: 1 1 0;
+  }
+
+  .notices > .whereabouts {
+    flex: 0 0 var(--title-width);
+    min-height: 88px;
+    margin-right: 102px;
+  }
+
+  .notices > .apple-report {
+    flex-basis: 100%;
+  }
+
+  .corner {
+    flex-wrap: wrap;
+    justify-content: center;
+    gap: 0 2px;
+    width: 96px;
+    height: 88px;
+  }
+
+  .corner button:not(.icon) {
+    padding-inline: 6px;
+  }
+
   .toolbar {
     flex-direction: column;
   }
@@ -376,32 +498,30 @@ dialog.help {
   .toolbar .arrows button {
     flex: 1;
   }
-
-  .dock .note {
-    padding: 8px 12px;
-    font-size: 0.78rem;
-  }
 }
 
-/* A phone that's on its side. */
+/* A phone that's on its side has a column of panels on each side of the whole drum. As
+   rules/lens.stet draws it, its radius is just under 0.485 of the height above the toolbar. */
 @media (height <= 480px) {
-  .dock {
-    bottom: 6px;
+  :root {
+    --title-width: clamp(10rem, 50vw - 0.485 * (100dvh - 76px) - 12px, 18rem);
+  }
+
+  .notices,
+  .dock .note {
+    width: var(--title-width);
   }
 
   .dock .note {
     justify-self: end;
-    width: min(18rem, 42vw);
-    padding: 8px 12px;
-    font-size: 0.75rem;
   }
 }
 
-/* On a phone, news goes over the title, which is the one panel that has no buttons. */
-@media (width < 760px) or (height <= 480px) {
-  .toasts {
-    --toasts-inset: 12px auto auto 12px;
-    width: min(18rem, 100vw - 128px);
-    font-size: 0.78rem;
+/* These wouldn't always fit on one line, and her Stop button shouldn't move as she walks. */
+@media (width < 760px) and (height <= 480px) {
+  .whereabouts .block,
+  .note h2 small {
+    display: block;
+    margin: 0;
   }
 }

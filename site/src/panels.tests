@@ -1,6 +1,5 @@
 // Where the panels are on a phone, once the view of the whole drum has settled.
-import test_tabs { BoundingBox, BrowserTab, becomes_true, css, wait }
-import ./driver { open_town }
+import test_tabs { BoundingBox, BrowserTab, becomes_true, css, open_blank_tab, wait }
 import ./rules/camera { Camera }
 import ./rules/drum
 import ./rules/houses
@@ -23,6 +22,16 @@ table Phone | width: Int | height: Int | least_radius: F64 {
 
 fn Phone.lens(self, place: Place = Place { spot: 0 }) -> Lens {
   Lens(Camera { ..Camera.on(place), zoom: 1.0 }, F64(@width), F64(@height))
+}
+
+// A touch screen gets larger buttons, which leave less room. A small window is quicker to paint.
+fn open_small_town(has_touch: Bool = true) -> BrowserTab {
+  tab = open_blank_tab()
+  if has_touch { tab.add_touch_screen() }
+  tab.visit("/")
+  tab.set_frame_rate(4)
+  tab.resize(360, 300)
+  tab
 }
 
 fn has_color(tab: BrowserTab, pixel: Vector, wanted: Color) -> Bool {
@@ -69,7 +78,7 @@ fn expect_readable_panels(tab: BrowserTab, phone: Phone) {
 test "as she passes the fountain, the journey, the report, the plaque and the whole drum all show" {
   set_time_limit(2m)
   phone = each(Phone.all)
-  tab = open_town()
+  tab = open_small_town(has_touch: each(false, true))
   tab.resize(phone.width, phone.height)
   tab.press("h")
   wait(2s)
@@ -99,14 +108,6 @@ fn expect_room_on_both_phones(tab: BrowserTab) {
     expect_clear_drum(tab, phone)
     expect_readable_panels(tab, phone)
   }
-}
-
-fn open_small_town() -> BrowserTab {
-  tab = open_town()
-
-  // A small window is quicker to paint on the way.
-  tab.resize(360, 300)
-  tab
 }
 
 fn set_off_for(tab: BrowserTab, sight: Oddity) {
@@ -158,11 +159,21 @@ test "from outside, with the report of a long fall, no panel covers the drum or 
 
 test "the buttons' labels have clear space between them" {
   phone = each(Phone.all)
-  tab = open_town()
+  tab = open_small_town(has_touch: each(false, true))
   tab.resize(phone.width, phone.height)
   labels = tab.bounding_boxes(css(".deeds button > span"))
   expect labels.size == 7 and not tab.overflows_horizontally(css(".deeds button > span"))
   for i in 1..7 {
     expect labels[i].x - (labels[i - 1].x + labels[i - 1].width) >= 8.0
   }
+}
+
+test "a full guidebook's tally fits its panel" {
+  phone = each(Phone.all)
+  tab = open_small_town()
+  entries = Oddity.all.map(oddity => "\"{oddity.name}\"").join(",")
+  tab.store(:local, "guidebook", "\{\"entries\":[{entries}]}")
+  tab.resize(phone.width, phone.height)
+  expect tab.texts(css(".tally")) == ["12/12"]
+  expect_readable_panels(tab, phone)
 }

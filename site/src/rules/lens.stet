@@ -9,10 +9,17 @@ pub const cut_distance = 4.0
 // The ground and the hull together are this thick.
 pub const hull_thickness = 4.2
 
+fn is_upright_phone(width: F64, height: F64) -> Bool { width < 760.0 and height > 480.0 }
+
 // How many pixels the controls cover at the bottom of the window. On a phone that's held upright,
 // they take two rows and the plaque is above them, as style.css says.
 fn dock_height(width: F64, height: F64) -> F64 {
-  if width < 760.0 and height > 480.0 { 220.0 } else { 76.0 }
+  if is_upright_phone(width, height) { 220.0 } else { 76.0 }
+}
+
+// How many pixels are kept for the panels at the top of a tall window. On a phone they span it.
+fn notices_height(width: F64, height: F64) -> F64 {
+  if is_upright_phone(width, height) { 190.0 } else { 120.0 }
 }
 
 pub data Lens {
@@ -42,7 +49,7 @@ pub fn Lens.new(camera: Camera, width: F64, height: F64) -> Lens {
   eye_height = min(14.0, lift * 0.9)
 
   // In a tall window, the whole drum sits low, clear of the panels at the top.
-  drop = (room - width).clamp(0.0, 120.0) / 2.0 * wide
+  drop = (room - width).clamp(0.0, notices_height(width, height)) / 2.0 * wide
   Lens {
     width,
     height,
