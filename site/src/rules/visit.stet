@@ -34,8 +34,7 @@ pub data Visit {
   was_overhead: Bool = false,
   // The throw that's being aimed, as the pixels that a drag has gone across and up the screen.
   aim: Vector? = none,
-  // The sight where she stood when the guidebook was started fresh, until she leaves or asks for
-  // it.
+  // The sight where she stood at the guidebook's fresh start, until she leaves it or asks for it.
   stale_sight: Oddity? = none,
   // How many apples she has let go since that fresh start, or since the visit began.
   fresh_throws: Size = 0,
@@ -49,8 +48,15 @@ pub fn Visit.advance(edit self, elapsed: F64) -> ignorable List<Oddity> {
     result.has(here) == (old @stale_sight != here)
   }
 
-  claim if oddity.at(@visitor.place) != old @stale_sight { @stale_sight is none }
+  claim if oddity.at(@visitor.place) == old @stale_sight {
+    @stale_sight == old @stale_sight
+  } else {
+    @stale_sight is none
+  }
+
+  // The Straight Truth takes a new apple, and only a throw makes one.
   claim if result.has(:straight_line) { @fresh_throws > 0 }
+  claim @fresh_throws == old @fresh_throws
 
   // A fresh guidebook stays empty for as long as she does nothing.
   claim if has_done_nothing(old self) { result.is_empty() and has_done_nothing(self) }
@@ -72,7 +78,11 @@ pub fn Visit.advance(edit self, elapsed: F64) -> ignorable List<Oddity> {
 // What's already in front of her won't count again. A lap or a trip that's under way still will.
 pub fn Visit.start_fresh(edit self) {
   claim if is_idle(old self) { has_done_nothing(self) }
-  claim identical(self, Visit { ..old self, stale_sight: @stale_sight, fresh_throws: 0 })
+  claim identical(self, Visit {
+    ..old self,
+    stale_sight: oddity.at(@visitor.place),
+    fresh_throws: 0,
+  })
 
   @stale_sight = oddity.at(@visitor.place)
   @fresh_throws = 0
