@@ -1,16 +1,10 @@
 // An apple that the visitor has dropped or thrown.
 import ./drum
+import ./fall
 import ./flight { Flight }
-import ./place { hub_height }
 import ./streets { Street }
 import ./vector { Vector }
 import ./visitor { Visitor }
-
-// A trail stays this many seconds after its apple has landed, which is time to switch views.
-const afterglow = 20.0
-
-// A flight of more than this many seconds is given its time, so that the apple doesn't seem lost.
-const long_flight = 10.0
 
 pub type Apple {
   pub readonly flight: Flight,
@@ -44,10 +38,9 @@ pub fn Apple.from_hand(visitor: Visitor, push: Vector, now: F64) -> Apple? {
   place = visitor.place
   if place.is_in_lane() { return none }
   angle = drum.angle_of(place.spot)
-  hand = Vector { y: -drum.meters(hub_height - place.height) }.turned(angle)
   (along, up) = visitor.speeds()
   own_speed = Vector { x: drum.meters(along), y: drum.meters(up) }.turned(angle)
-  flight = Flight.thrown(hand, push: own_speed + push)
+  flight = Flight.thrown(place.hands(), push: own_speed + push)
   seconds = flight.age_at_radius(drum.radius)
   Apple { flight, street: place.nearest_street(), let_go_at: now, seconds }
 }
@@ -58,27 +51,14 @@ pub fn Apple.time_in_air(self, now: F64) -> F64 { min(@age(now), @seconds else F
 
 pub fn Apple.has_landed(self, now: F64) -> Bool { @time_in_air(now) < @age(now) }
 
-// How strongly its trail shows, from 1 down to 0.
-pub fn Apple.glow(self, now: F64) -> F64 {
-  ((afterglow - (@age(now) - @time_in_air(now))) / 4.0).clamp(0.0, 1.0)
-}
+pub fn Apple.glow(self, now: F64) -> F64 { fall.glow(@age(now) - @time_in_air(now)) }
 
 // Once it has landed, it stays where it is in town.
 pub fn Apple.position(self, now: F64) -> Vector { @flight.in_town(@time_in_air(now)) }
 
-pub fn Apple.is_news(self, now: F64) -> Bool { @age(now) - (@seconds else 0.0) < afterglow }
+pub fn Apple.is_news(self, now: F64) -> Bool { @age(now) - (@seconds else 0.0) < fall.afterglow }
 
 pub fn Apple.report(self, now: F64) -> Text {
   seconds = @seconds else return "Your apple hangs right where you left it."
-  if not @has_landed(now) {
-    if seconds <= long_flight { return "Your apple is in the air." }
-    return "Your apple is in the air, on a flight of {seconds.to_fixed(0)} s."
-  }
-
-  time = "Your apple flew for {seconds.to_fixed(1)} s"
-
-  // No one spot is below the axis, so there's nothing to measure from.
-  if @flight.start.length() == 0.0 { return "{time}, from the hub to the street." }
-  drift = drum.describe_drift(@flight.drift(seconds), ending: " from where you let go")
-  "{time} and landed {drift}."
+  fall.report(:apple, @flight, seconds, @has_landed(now))
 }

@@ -1,4 +1,4 @@
-import ./place { Destination }
+import ./place { Destination, hub_height }
 
 fn up_the_spoke(height: place.Height) -> Visitor {
   var visitor = Visitor(75_000)

@@ -62,8 +62,9 @@ pub fn Flight.starts_above(self, radius: F64) -> Bool {
   @is_ordinary() and 50.0 <= radius <= 58.0 and @start.length() <= radius - 0.01
 }
 
-spec fn starts_inside(flight: Flight, radius: F64) -> Bool {
-  flight.is_ordinary() and 50.0 <= radius <= 58.0 and flight.start.length() <= radius
+// A jump has to meet only this, since it may start just as far out as it ends.
+pub fn Flight.starts_inside(self, radius: F64) -> Bool {
+  @is_ordinary() and 50.0 <= radius <= 58.0 and @start.length() <= radius
 }
 
 // The straight line is proved for an hour. A slow thing can take far longer to land, so it's also
@@ -96,7 +97,7 @@ pub proof fn never_bends(flight: Flight, first: F64, last: F64) {
 
 // Those two cover the whole of any fall, however slow.
 pub proof fn whole_fall_is_covered(flight: Flight, radius: F64, landing: F64, age: F64) {
-  require starts_inside(flight, radius), identical(flight.age_at_radius(radius), some(landing))
+  require flight.starts_inside(radius), identical(flight.age_at_radius(radius), some(landing))
   require 0.0 <= age <= landing
   claim is_covered(flight, age)
 
@@ -108,7 +109,7 @@ pub proof fn whole_fall_is_covered(flight: Flight, radius: F64, landing: F64, ag
 // The age that's given for its landing is one at which it's on the ground, within a millimeter.
 // Only a thing that's at rest has none.
 pub proof fn lands_on_the_ground(flight: Flight, radius: F64) {
-  require starts_inside(flight, radius)
+  require flight.starts_inside(radius)
   claim (flight.age_at_radius(radius) is none) == (flight.velocity.length() < 1e-9)
   claim if flight.age_at_radius(radius) is some(age) {
     (flight.outside(age).length() - radius).abs() <= 0.001
@@ -126,7 +127,7 @@ pub proof fn lands_on_the_ground(flight: Flight, radius: F64) {
 // The line meets the ground twice, and its landing is the time that's still to come. For a thing
 // that's let go right on the ground, rounding may put that a millimeter's travel ago.
 pub proof fn lands_in_the_future(flight: Flight, radius: F64, landing: F64) {
-  require starts_inside(flight, radius), identical(flight.age_at_radius(radius), some(landing))
+  require flight.starts_inside(radius), identical(flight.age_at_radius(radius), some(landing))
   claim if flight.start.length() <= radius - 0.01 { landing > 0.0 }
   claim flight.velocity.length() * landing >= -0.001
 
@@ -136,7 +137,7 @@ pub proof fn lands_in_the_future(flight: Flight, radius: F64, landing: F64) {
 
 // Until it lands, it's never under the ground by more than a millimeter.
 pub proof fn stays_above_the_ground(flight: Flight, radius: F64, landing: F64, age: F64) {
-  require starts_inside(flight, radius), identical(flight.age_at_radius(radius), some(landing))
+  require flight.starts_inside(radius), identical(flight.age_at_radius(radius), some(landing))
   require 0.0 <= age <= landing
   claim flight.outside(age).length() <= radius + 0.001
 
@@ -182,7 +183,7 @@ pub proof fn falls_straight_to_the_ground(flight: Flight, radius: F64, landing: 
 }
 
 proof fn landing_is_at_end_of_chord(flight: Flight, radius: F64, landing: F64) {
-  require starts_inside(flight, radius), identical(flight.age_at_radius(radius), some(landing))
+  require flight.starts_inside(radius), identical(flight.age_at_radius(radius), some(landing))
 
   spec speed = flight.velocity.length()
   spec way = chord.way_to_circle(flight.start, flight.velocity / speed, radius)

@@ -2,6 +2,7 @@
 import ./drum
 import ./ring { Spot }
 import ./streets { Street, is_lane, is_spoke, lane_between, street_count, street_spacing }
+import ./vector { Vector }
 
 // At this height, in millimeters, her hands are on the axis.
 pub const hub_height = 56_000
@@ -36,6 +37,11 @@ pub fn Place.is_in_lane(self) -> Bool { @depth % street_spacing != 0 }
 pub fn Place.is_in_lift(self) -> Bool { @height > 0 }
 pub fn Place.is_at_hub(self) -> Bool { @height == hub_height }
 pub fn Place.is_on_street(self) -> Bool { not @is_in_lane() and not @is_in_lift() }
+
+// Where her hands are in the drum's cross-section.
+pub fn Place.hands(self) -> Vector {
+  Vector { y: -drum.meters(hub_height - @height) }.turned(drum.angle_of(@spot))
+}
 
 // How far she still has to go, in millimeters.
 pub fn Place.distance_to(self, goal: Destination) -> Int {
@@ -99,7 +105,7 @@ pub fn Place.toward(self, goal: Destination, reach: Reach) -> Place {
   @along_street(lane_between(@spot, goal.spot), reach)
 }
 
-// She never jumps.
+// No step skips any of the way.
 pub spec fn is_one_step(from: Place, to: Place, reach: Reach) -> Bool {
   step_length(from, to) <= reach
 }
