@@ -103,7 +103,7 @@ fn name_of(goal: Destination) -> Text {
 fn whole_meters(millimeters: Int) -> Text { "{drum.meters(millimeters).to_fixed(0)} m" }
 
 pub view AppleReport() {
-  live report = state.visit.apple_news()
+  live report = state.visit.news()
 
   <div class="apple-report" role="status">
     if @report is some(report) { <p class="note panel">{report}</p> }

@@ -32,15 +32,11 @@ pub proof fn falls_to_the_street(apple: Apple, age: F64) {
   }
 }
 
-// `push` is in the town's axes. The apple also keeps her own speed, if she's walking or riding.
-// There's no room to throw in a lane.
+// `push` is in the town's axes. There's no room to throw in a lane.
 pub fn Apple.from_hand(visitor: Visitor, push: Vector, now: F64) -> Apple? {
   place = visitor.place
   if place.is_in_lane() { return none }
-  angle = drum.angle_of(place.spot)
-  (along, up) = visitor.speeds()
-  own_speed = Vector { x: drum.meters(along), y: drum.meters(up) }.turned(angle)
-  flight = Flight.thrown(place.hands(), push: own_speed + push)
+  flight = visitor.flight_from_hand(push, now)
   seconds = flight.age_at_radius(drum.radius)
   Apple { flight, street: place.nearest_street(), let_go_at: now, seconds }
 }

@@ -8,9 +8,9 @@ pub const afterglow = 20.0
 // A flight of more than this many seconds is given its time, so that nothing seems lost.
 const long_flight = 10.0
 
-pub table Faller | subject: Str | subject_is: Str | origin: Str         | right_above: Str {
-  apple          | "Your apple" | "Your apple is" | "where you let go"  | "where it began"
-  visitor        | "You"        | "You’re"        | "where you jumped"  | "where you jumped"
+pub table Faller | subject: Str | subject_is: Str | origin: Str        | right_above: Str {
+  apple          | "Your apple" | "Your apple is" | "where you let go" | "where it began"
+  visitor        | "You"        | "You’re"        | "where you jumped" | "where you jumped"
 }
 
 // How strongly a trail shows, from 1 down to 0.
@@ -27,6 +27,10 @@ pub fn report(faller: Faller, flight: Flight, seconds: F64, has_landed: Bool) ->
 
   // No one spot is below the axis, so there's nothing to measure from.
   if flight.start.length() == 0.0 { return "{time}, from the hub to the street." }
-  drift = drum.describe_drift(flight.drift(seconds), ending: " from {faller.origin}", start: faller.right_above)
+  drift = drum.describe_drift(
+    flight.drift(seconds),
+    ending: " from {faller.origin}",
+    start: faller.right_above,
+  )
   "{time} and landed {drift}."
 }

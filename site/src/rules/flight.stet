@@ -1,6 +1,6 @@
 // Free fall. Nothing pulls on a thing that's been let go, so from outside it just coasts. Every
-// apple, ball and drop of water is a Flight, and every curve in town is one of these lines, seen
-// from a floor that turns.
+// apple, ball, jump and drop of water is a Flight, and every curve in town is one of these lines,
+// seen from a floor that turns.
 import ./chord
 import ./drum
 import ./vector { Vector }
@@ -22,6 +22,11 @@ pub fn Flight.aimed(from: Vector, to: Vector, seconds: F64) -> Flight {
 pub fn Flight.outside(self, age: F64) -> Vector { @start + @velocity * age }
 
 pub fn Flight.in_town(self, age: F64) -> Vector { @outside(age).turned(-drum.spin * age) }
+
+// The rest of the same flight, as if it began at this age.
+pub fn Flight.onward_from(self, age: F64) -> Flight {
+  Flight { start: @in_town(age), velocity: @velocity.turned(-drum.spin * age) }
+}
 
 // Where its trail passes at `age`, for a watcher who is looking at it at the later age `now`. The
 // point is in the town's axes as they are now. `stillness` is 0 for a watcher who turns with the

@@ -64,6 +64,12 @@ pub fn Jump.has_landed(self, now: F64) -> Bool { @age(now) >= @seconds }
 // Where her hands are in town.
 pub fn Jump.position(self, now: F64) -> Vector { @flight.in_town(@time_in_air(now)) }
 
+// No one spot is below the axis, so there she's still over her own half's foot.
+pub fn Jump.spot_below(self, now: F64) -> Spot {
+  hands = @position(now)
+  if hands.length() == 0.0 { @from.spot } else { drum.spot_below(hands) }
+}
+
 pub fn Jump.glow(self, now: F64) -> F64 { fall.glow(@age(now) - @time_in_air(now)) }
 
 pub fn Jump.is_news(self, now: F64) -> Bool { @age(now) - @seconds < fall.afterglow }

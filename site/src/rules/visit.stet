@@ -3,8 +3,11 @@ import ./apple { Apple }
 import ./camera { Camera, Viewpoint, closest_zoom }
 import ./houses { House, inn }
 import ./drum
+import ./fall { Faller }
+import ./jump { Jump }
 import ./oddity { Oddity }
-import ./place { Destination }
+import ./place { Destination, Place }
+import ./ring { Spot }
 import ./vector { Vector }
 import ./visitor { Visitor, pace }
 
@@ -29,6 +32,9 @@ pub data Visit {
   zoom: F64 = 0.0,
   is_paused: Bool = false,
   apples: List<Apple> = [],
+  // Her latest jump, even once it's over, and whether that or her latest apple began later.
+  last_jump: Jump? = none,
+  latest: Faller = :apple,
   // The house that's pinned, and whether it was overhead when she picked it.
   sought: House? = none,
   was_overhead: Bool = false,
@@ -44,11 +50,9 @@ pub data Visit {
 // can be seen from both sides.
 pub fn Visit.advance(edit self, elapsed: F64) -> ignorable List<Oddity> {
   // The sight where she is counts, unless she has been there ever since a fresh start.
-  claim if oddity.at(@visitor.place) is some(here) {
-    result.has(here) == (old @stale_sight != here)
-  }
+  claim if @sight() is some(here) { result.has(here) == (old @stale_sight != here) }
 
-  claim if oddity.at(@visitor.place) == old @stale_sight {
+  claim if @sight() == old @stale_sight {
     @stale_sight == old @stale_sight
   } else {
     @stale_sight is none
@@ -64,7 +68,7 @@ pub fn Visit.advance(edit self, elapsed: F64) -> ignorable List<Oddity> {
   seconds = elapsed.clamp(0.0, longest_frame)
   var witnessed = if @is_paused { List<Oddity>() } else { @let_time_pass(seconds) }
   @camera.follow(@visitor.place, @viewpoint, @zoom, seconds)
-  here = oddity.at(@visitor.place)
+  here = @sight()
   if here != @stale_sight { @stale_sight = none }
   if here is some(sight) and @stale_sight is none { witnessed.push(sight) }
   fresh_apples = @apples[max(@apples.size - @fresh_throws, 0)..]
@@ -75,16 +79,16 @@ pub fn Visit.advance(edit self, elapsed: F64) -> ignorable List<Oddity> {
   witnessed
 }
 
+// The sight or the door where she's standing. Those that she flies over don't count.
+pub fn Visit.sight(self) -> Oddity? { oddity.at(try @visitor.footing()) }
+pub fn Visit.door(self) -> House? { houses.at(try @visitor.footing()) }
+
 // What's already in front of her won't count again. A lap or a trip that's under way still will.
 pub fn Visit.start_fresh(edit self) {
   claim if is_idle(old self) { has_done_nothing(self) }
-  claim identical(self, Visit {
-    ..old self,
-    stale_sight: oddity.at(@visitor.place),
-    fresh_throws: 0,
-  })
+  claim identical(self, Visit { ..old self, stale_sight: @sight(), fresh_throws: 0 })
 
-  @stale_sight = oddity.at(@visitor.place)
+  @stale_sight = @sight()
   @fresh_throws = 0
 }
 
@@ -96,11 +100,12 @@ pub fn Visit.ask_for(edit self, wanted: Oddity) {
 // She's resting, and isn't just arriving at a pinned house.
 spec fn is_idle(visit: Visit) -> Bool {
   visit.visitor.errand == :resting
+    and not visit.visitor.is_in_air()
     and (visit.sought is none or houses.at(visit.visitor.place) != visit.sought)
 }
 
 spec fn has_done_nothing(visit: Visit) -> Bool {
-  is_idle(visit) and visit.stale_sight == oddity.at(visit.visitor.place) and visit.fresh_throws == 0
+  is_idle(visit) and visit.stale_sight == visit.sight() and visit.fresh_throws == 0
 }
 
 fn Visit.let_time_pass(edit self, seconds: F64) -> List<Oddity> {
@@ -108,7 +113,10 @@ fn Visit.let_time_pass(edit self, seconds: F64) -> List<Oddity> {
   @seconds += seconds
   @camera.let_town_turn(seconds)
   if @visitor.step((seconds * F64(pace)).round().to_int_clamped(1, 10_000)) { done.push(:lap) }
-  if @sought is some(house) and houses.at(@visitor.place) == house {
+
+  // She lands after her step, so that at any frame rate there's a frame with her on the mark.
+  _ = @visitor.land(@seconds)
+  if @sought is some(house) and @door() == house {
     if @was_overhead { done.push(:house_overhead) }
     @sought = none
   }
@@ -121,6 +129,8 @@ fn Visit.shows_line_of(self, apple: Apple) -> Bool {
   apple.street == @visitor.place.nearest_street() and length > 5.0 and apple.glow(@seconds) > 0.5
 }
 
+pub fn Visit.spot_below(self) -> Spot { @visitor.spot_below(@seconds) }
+
 pub fn Visit.head_for(edit self, goal: Destination) {
   @visitor.head_for(goal)
   @is_paused = false
@@ -129,19 +139,37 @@ pub fn Visit.head_for(edit self, goal: Destination) {
 // The house stays pinned until she gets there, by whatever way she likes. It counts as overhead if
 // it was so at any time that she picked it.
 pub fn Visit.seek(edit self, house: House) {
-  claim if house.is_overhead(@visitor.place.spot) { @was_overhead }
-  claim if @was_overhead and old @sought != house { house.is_overhead(@visitor.place.spot) }
+  claim if house.is_overhead(@spot_below()) { @was_overhead }
+  claim if @was_overhead and old @sought != house { house.is_overhead(@spot_below()) }
 
   // Picking it again from nearby neither earns the credit nor loses it.
-  claim if old @sought == house and not house.is_overhead(@visitor.place.spot) {
+  claim if old @sought == house and not house.is_overhead(@spot_below()) {
     @was_overhead == old @was_overhead
   }
 
   claim identical(@sought, some(house)) and @visitor.errand == :heading_for(house.doorstep())
 
-  @was_overhead = house.is_overhead(@visitor.place.spot) or (@sought == house and @was_overhead)
+  @was_overhead = house.is_overhead(@spot_below()) or (@sought == house and @was_overhead)
   @sought = house
   @head_for(house.doorstep())
+}
+
+// A jump that she can't make changes nothing.
+pub fn Visit.jump(edit self) {
+  if not @visitor.take_off(@seconds) { return }
+  @last_jump = @visitor.jump
+  @latest = :visitor
+  @is_paused = false
+}
+
+pub fn Visit.next_jump(self) -> Jump? { @visitor.next_jump(@seconds) }
+
+pub fn Visit.can_jump(self) -> Bool { @next_jump() is some(jump) and not jump.is_too_long() }
+
+// Where she will land, or where she would if she jumped now from a lift or the hub.
+pub fn Visit.mark(self) -> Place? {
+  if @visitor.place.is_in_lift() and @can_jump() { return @next_jump()?.landing() }
+  @visitor.jump?.landing()
 }
 
 // Lets go of an apple, with a push that's in the town's axes.
@@ -149,12 +177,13 @@ pub fn Visit.throw(edit self, push: Vector) {
   apple = Apple.from_hand(@visitor, push, @seconds) else return
   if @apples.size >= most_apples { _ = @apples.remove(0) }
   @apples.push(apple)
+  @latest = :apple
   @fresh_throws += 1
   @is_paused = false
 }
 
 pub fn Visit.toss_up(edit self, speed: F64) {
-  @throw(Vector { y: speed }.turned(drum.angle_of(@visitor.place.spot)))
+  @throw(Vector { y: speed }.turned(drum.angle_of(@spot_below())))
 }
 
 // A key that's held stops at the hardest throw, so that the next key shows at once.
@@ -185,8 +214,12 @@ pub fn Visit.zoom_by(edit self, factor: F64) {
   if wanted != seen { @zoom = wanted - @camera.rise }
 }
 
-// What became of her latest apple, until that's old news.
-pub fn Visit.apple_news(self) -> Text? {
+// What became of her latest jump or apple, until that's old news.
+pub fn Visit.news(self) -> Text? {
+  if @latest == :visitor and @last_jump is some(jump) {
+    return if jump.is_news(@seconds) { jump.report(@seconds) } else { none }
+  }
+
   apple = try @apples.last()
   if apple.is_news(@seconds) { apple.report(@seconds) } else { none }
 }

@@ -248,3 +248,203 @@ test "a new apple that draws no line doesn't bring back an old one's" {
   visit.toss_up(0.0)
   expect visit.advance(0.1).is_empty()
 }
+
+// Plays until she lands, and returns what that frame witnessed. None before it may witness
+// anything.
+fn fly(edit visit: Visit, frame: F64 = 0.02) -> List<Oddity> {
+  loop {
+    witnessed = visit.advance(frame)
+    if not visit.visitor.is_in_air() { return witnessed }
+    expect witnessed.is_empty()
+  }
+}
+
+test "a sight counts when she lands there" {
+  var visit = Visit { visitor: Visitor(3_000) }
+  visit.visitor.stroll(:antispinward)
+  visit.jump()
+  expect fly(edit visit) == [:falls]
+  expect visit.visitor.place.spot == 354_411 and visit.visitor.errand == :resting
+}
+
+test "a sight that she flies over doesn't count" {
+  var visit = up_the_spoke(30_000, 0.0)
+  visit.start_fresh()
+  expect visit.mark() == Place { spot: 28_037 }
+  visit.jump()
+  expect fly(edit visit).is_empty() and visit.visitor.place == Place { spot: 28_037 }
+  expect visit.news()
+    == "You flew for 4.6 s and landed 47.0 m against the spin from where you jumped."
+}
+
+test "a sight where she lands counts after a fresh start, made there or in the air" {
+  is_in_air = each(false, true)
+  var visit = Visit { visitor: Visitor(40_000) }
+  if is_in_air { visit.jump() }
+  visit.start_fresh()
+  visit.jump()
+  expect fly(edit visit) == [:fountain]
+}
+
+// The door is at 195 m, and a jump on the way to it goes 13.305 m.
+test "a pinned house counts if she lands within 2 m of its door, and not if she flies over it" {
+  (spot, counts) = each((179_694, false), (179_695, true), (183_695, true), (183_696, false))
+  var visit = Visit {}
+  visit.seek(houses.nearest(0, 195_000))
+  while visit.visitor.place.spot < spot { _ = visit.visitor.step(1) }
+  visit.jump()
+  expect fly(edit visit).has(:house_overhead) == counts and (visit.sought is none) == counts
+}
+
+test "in the air, a house is overhead by where she is, and not by the mark" {
+  (near, is_overhead) = each((255_000, true), (75_000, false))
+  var visit = up_the_spoke(each(44_000, 56_000), 0.0)
+  visit.jump()
+  visit.seek(houses.nearest(0, Spot(near)))
+  expect visit.was_overhead == is_overhead
+}
+
+test "there's a mark in a lift and in the air, but not in the street" {
+  var visit = up_the_spoke(30_000, 0.0)
+  visit.head_for(visit.visitor.place.hub())
+  expect visit.mark() == Place { spot: 59_757 }
+  visit.head_for(inn.doorstep())
+  expect visit.mark() == Place { spot: 41_831 }
+  _ = play_out(edit visit)
+  expect visit.mark() is none
+  visit.jump()
+  expect visit.mark() == Place { spot: 22_724 }
+  _ = fly(edit visit)
+  expect visit.mark() is none
+}
+
+test "a jump changes nothing if it's too long, or if she's in a lane or the air" {
+  var too_high = up_the_spoke(52_000, 0.0), in_lane = Visit {}, in_air = Visit {}
+  in_lane.head_for(Destination { street: 1, spot: 0 })
+  pass(edit in_lane, 3.0)
+  in_air.jump()
+  expect too_high.mark() is none and in_lane.mark() is none
+  var visit = each(too_high, in_lane, in_air)
+  visit.toss_up(1.0)
+  visit.is_paused = true
+  before = visit
+  visit.jump()
+  expect visit == before
+}
+
+test "jumping ends a pause, and a pause freezes her" {
+  var visit = Visit { is_paused: true }
+  visit.jump()
+  pass(edit visit, 1.0)
+  hands = visit.visitor.hands(visit.seconds)
+  visit.is_paused = true
+  pass(edit visit, 5.0)
+  expect hands.length() < 50.0 and visit.visitor.hands(visit.seconds) == hands
+}
+
+test "a jump ends a lap, which starts over where she lands" {
+  var visit = Visit {}
+  visit.visitor.start_lap()
+  pass(edit visit, 12.5)
+  visit.jump()
+  _ = fly(edit visit)
+  expect visit.visitor.place.spot == 128_305 and visit.visitor.errand == :resting
+  expect visit.visitor.lap.blocks_entered().is_empty()
+  for spot in [250_000, 15_000, 128_304, 128_305] {
+    visit.head_for(Destination { street: 0, spot: Spot(spot) })
+    expect play_out(edit visit).has(:lap) == (spot == 128_305)
+  }
+}
+
+test "an apple that's dropped in the air stays at her hand" (height: place.Height, ms: Frame) {
+  var visit = up_the_spoke(height, 0.0)
+  if each(false, true) { visit.head_for(visit.visitor.place.hub()) }
+  visit.jump()
+  for _ in 0..each(0, 5) { visit.advance(F64(ms) / 1000.0) }
+  visit.toss_up(0.0)
+  while visit.visitor.is_in_air() {
+    gap = visit.apples[0].position(visit.seconds) - visit.visitor.hands(visit.seconds)
+    expect gap.length() < 1e-6
+    visit.advance(0.25)
+  }
+}
+
+test "an apple that's tossed in the air leaves her at its own speed, toward the axis" {
+  var visit = up_the_spoke(44_000, 0.0)
+  visit.jump()
+  pass(edit visit, 5.0)
+  for speed in [0.0, 16.0] { visit.toss_up(speed) }
+  (dropped, tossed) = (visit.apples[0].flight, visit.apples[1].flight)
+  up = dropped.start * (-16.0 / dropped.start.length())
+  expect (tossed.velocity - dropped.velocity - up).length() < 0.001
+}
+
+test "the report is of whichever began later, even in the same instant, until that's old news" {
+  var visit = Visit {}
+  visit.toss_up(16.0)
+  visit.jump()
+  expect visit.news() == "You’re in the air."
+  visit.toss_up(0.0)
+  expect visit.news() == "Your apple is in the air."
+  pass(edit visit, 3.0)
+  expect (visit.news() else "").starts_with("Your apple flew for 2.0 s")
+  visit.jump()
+  pass(edit visit, 21.9)
+  expect (visit.news() else "").starts_with("You flew for 1.9 s")
+  pass(edit visit, 0.1)
+  expect visit.news() is none
+}
+
+type Press =
+  | jump
+  | lap
+  | stop
+  | ride
+  | pause
+  | fresh
+  | stroll(ring.Direction)
+  | pick(streets.Street, Spot)
+  | throw(i16, i16)
+
+fn press(edit visit: Visit, pressed: Press) {
+  match pressed {
+    :jump => visit.jump()
+    :lap => visit.visitor.start_lap()
+    :stop => visit.visitor.stop()
+    :ride => visit.head_for(visit.visitor.place.hub())
+    :pause => visit.is_paused = not visit.is_paused
+    :fresh => visit.start_fresh()
+    :stroll(direction) => visit.visitor.stroll(direction)
+    :pick(street, spot) => visit.seek(houses.nearest(street, spot))
+    :throw(x, y) => {
+      visit.aim = Vector { x: F64(x), y: F64(y) }
+      visit.throw_as_aimed()
+    }
+  }
+}
+
+test "she lands on time where the mark said, at any frame rate, whatever is pressed in the air" (
+  height: place.Height,
+  before: Press,
+  presses: List<Press>,
+  ms: Frame,
+) {
+  var visit = up_the_spoke(height, 0.0)
+  press(edit visit, before)
+  (shown, frame) = (visit.mark(), F64(ms) / 1000.0)
+  visit.jump()
+  if height > 0 { expect visit.mark() == shown }
+  jump = visit.last_jump else return
+  mark = visit.mark()
+  for pressed in presses {
+    if not visit.visitor.is_in_air() { break }
+    press(edit visit, pressed)
+    expect visit.mark() == mark and visit.visitor.weight() == 0
+    visit.advance(frame)
+  }
+
+  visit.is_paused = false
+  if visit.visitor.is_in_air() { _ = fly(edit visit, frame: frame) }
+  expect visit.visitor.footing() == mark
+  expect 0.0 <= visit.seconds - jump.began_at - jump.seconds <= frame
+}

@@ -1,7 +1,11 @@
 // The visitor, what she's on her way to do, and the lap that she's walking.
+import ./drum
+import ./flight { Flight }
+import ./jump { Jump }
 import ./lap { Lap }
 import ./place { Destination, Place, Reach, hub_height }
 import ./ring { Direction, Spot, lap_length }
+import ./vector { Vector }
 
 // In millimeters a second. She's brisk, and does a lap while the drum turns three times.
 pub const pace = 8_000
@@ -11,7 +15,13 @@ const ground_speed = 24_000
 
 pub type Errand = resting | strolling(Direction) | heading_for(Destination) | lapping
 
-pub type Visitor { pub readonly place: Place, pub readonly errand: Errand, pub readonly lap: Lap }
+// During a jump, her place is already its mark, and her errand is what she'll do from there.
+pub type Visitor {
+  pub readonly place: Place,
+  pub readonly errand: Errand,
+  pub readonly lap: Lap,
+  pub readonly jump: Jump? = none,
+}
   // The lap that the page shows always ends where she's standing.
   claim @lap.spot() == @place.spot
   claim @place.is_on_street() or @errand is :heading_for(_) or @errand == :resting
@@ -20,12 +30,46 @@ pub type Visitor { pub readonly place: Place, pub readonly errand: Errand, pub r
   claim @place.is_on_street() or @lap.walked == 0
   // Nothing that she does carries a lap to another street.
   claim every method { @place.depth == old @place.depth or @lap.walked == 0 }
-  // Only a step moves her, and only a step adds to a lap.
-  claim every method except [step] { @place == old @place }
-  claim every method except [step, start_lap] { @lap == old @lap }
+  // Only a step or a jump moves her, and only a step adds to a lap.
+  claim every method except [step, take_off] { @place == old @place }
+  claim every method except [step, start_lap, take_off] { @lap == old @lap }
+  // She's bound for the mark, and no part of a lap is done in the air.
+  claim if @jump is some(jump) {
+    @place == jump.landing() and @lap.walked == 0 and @errand is :resting | :heading_for(_)
+  }
 
 pub fn Visitor.new(spot: Spot) -> Visitor {
   Visitor { place: Place { spot }, errand: :resting, lap: Lap { start: spot } }
+}
+
+pub fn Visitor.is_in_air(self) -> Bool { @jump is not none }
+
+// Where she's standing, unless she's in the air.
+pub fn Visitor.footing(self) -> Place? {
+  if @is_in_air() { none } else { @place }
+}
+
+pub fn Visitor.is_on_street(self) -> Bool { @place.is_on_street() and not @is_in_air() }
+
+pub fn Visitor.hands(self, now: F64) -> Vector { @jump?.position(now) else @place.hands() }
+
+// The spot that she's on or over.
+pub fn Visitor.spot_below(self, now: F64) -> Spot { @jump?.spot_below(now) else @place.spot }
+
+// The jump that she'd make now, even if it's too long to take.
+pub fn Visitor.next_jump(self, now: F64) -> Jump? { Jump.off(try @footing(), @speeds(), now) }
+
+// Returns whether she jumped.
+pub fn Visitor.take_off(edit self, now: F64) -> Bool {
+  jump = @next_jump(now) else return false
+  if jump.is_too_long() { return false }
+  self = Visitor { place: jump.landing(), errand: :resting, lap: Lap { start: jump.mark }, jump }
+  true
+}
+
+// Returns the jump that has just ended, if its time is up.
+pub fn Visitor.land(edit self, now: F64) -> Jump? {
+  if (try @jump).has_landed(now) { @jump.take() } else { none }
 }
 
 pub fn Visitor.head_for(edit self, goal: Destination) {
@@ -59,17 +103,13 @@ pub fn Visitor.stop(edit self) {
 }
 
 pub fn Visitor.stroll(edit self, direction: Direction) {
-  if @place.is_on_street() {
-    @errand = :strolling(direction)
-  } else if @place.is_in_lane() {
-    @stop()
-  }
+  if @is_on_street() { @errand = :strolling(direction) } else if @place.is_in_lane() { @stop() }
 }
 
 pub fn Visitor.start_lap(edit self) {
-  claim if @place.is_on_street() { @errand == :lapping and @lap.walked == 0 }
+  claim if @is_on_street() { @errand == :lapping and @lap.walked == 0 }
 
-  if not @place.is_on_street() { return }
+  if not @is_on_street() { return }
   @lap = Lap { start: @place.spot }
   @errand = :lapping
 }
@@ -100,15 +140,16 @@ pub fn Visitor.step(edit self, reach: Reach) -> Bool {
     } and @errand == old @errand
   }
 
-  // Wherever she's heading, she gets nearer without a jump, and rests only when she's there.
-  claim if old @errand is :heading_for(goal) {
+  // Wherever she's heading, she gets nearer by one step, and rests only when she's there.
+  claim if old @errand is :heading_for(goal) and not @is_in_air() {
     (@place == goal.place() or @place.distance_to(goal) < (old @place).distance_to(goal))
       and place.is_one_step(old @place, @place, reach)
       and @errand == (if @place == goal.place() { Errand.resting } else { old @errand })
   }
 
-  claim if old @errand == :resting { self == old self }
+  claim if old @errand == :resting or @is_in_air() { identical(self, old self) }
 
+  if @is_in_air() { return false }
   before = @place
   next = @next_place(reach)
   if next == before {
@@ -173,7 +214,7 @@ fn lap_after(lap: Lap, from: Place, to: Place) -> Lap {
   Lap { start: from.spot, direction, walked: moved.abs() }
 }
 
-// Her speed with the spin, and her speed upward, in millimeters a second.
+// Her speed with the spin, and her speed upward, in millimeters a second, on foot or in a lift.
 pub fn Visitor.speeds(self) -> (Int, Int) {
   next = @next_place(1)
   (along, up) = (ring.offset(@place.spot, next.spot), next.height - @place.height)
@@ -183,12 +224,25 @@ pub fn Visitor.speeds(self) -> (Int, Int) {
   (0, (if along == 0 { up } else { -up }) * pace)
 }
 
+// The flight of a thing that she lets go, which keeps her own speed. `push` is in the town's axes.
+pub fn Visitor.flight_from_hand(self, push: Vector, now: F64) -> Flight {
+  if @jump is some(jump) {
+    hers = jump.flight.onward_from(jump.time_in_air(now))
+    return Flight { ..hers, velocity: hers.velocity + push }
+  }
+
+  (along, up) = @speeds()
+  own_speed = Vector { x: drum.meters(along), y: drum.meters(up) }
+  Flight.thrown(@place.hands(), push: own_speed.turned(drum.angle_of(@place.spot)) + push)
+}
+
 // What a scale would read, as a percentage of her weight when she stands in the street. Weight is
 // speed squared over radius, and her own speed adds to the ground's.
 pub fn Visitor.weight(self) -> Int {
-  claim if @place.is_at_hub() { result == 0 }
-  claim if @place.is_on_street() and @errand == :resting { result == 100 }
+  claim if @place.is_at_hub() or @is_in_air() { result == 0 }
+  claim if @is_on_street() and @errand == :resting { result == 100 }
 
+  if @is_in_air() { return 0 }
   (along, _) = @speeds()
   speed = ground_speed + along
   share = 100 * speed * speed * (hub_height - @place.height)
