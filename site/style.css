@@ -310,18 +310,22 @@ dialog.help {
   columns: 16rem 2;
 }
 
-/* Where a row of labels won't fit, each goes under its icon. */
-@media (width < 1120px) {
+/* Where a row of labels won't fit, each goes under its icon. A touch screen has larger labels. */
+@media (width < 1200px) or ((width < 1330px) and (pointer: coarse)) {
   .deeds button {
     flex-direction: column;
     justify-content: start;
     gap: 2px;
-    width: 4.6rem;
+    width: 4.25rem;
     height: auto;
-    padding: 4px 8px;
+    padding: 4px 5px;
     font-size: 0.7rem;
     line-height: 1.1;
     white-space: normal;
+  }
+
+  .deeds button:first-child {
+    width: 3rem;
   }
 
   .deeds {
@@ -439,7 +443,11 @@ dialog.help {
     font-size: 0.62rem;
   }
 
-  /* "View from outside" would take a third line. */
+  /* "Jump" needs little room, and "View from outside" would take a third line. */
+  .deeds button:first-child {
+    flex-grow: 0.8;
+  }
+
   .deeds button:last-child {
     flex-grow: 1.2;
   }

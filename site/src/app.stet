@@ -12,7 +12,7 @@ import ./rules/ring { Direction }
 import ./stage { Stage }
 import ./state
 import ./toolbar { Corner, Toolbar }
-import ./whereabouts { AppleReport, Journey, Whereabouts }
+import ./whereabouts { Journey, Report, Whereabouts }
 
 // A guidebook is never erased without asking, and no other code writes over it.
 claim before collection.erase() { dialog.confirm returned true }
@@ -26,7 +26,7 @@ view Page() {
     <div class="notices">
       <Whereabouts/>
       <Journey/>
-      <AppleReport/>
+      <Report/>
     </div>
     <Corner/>
     <div class="dock">

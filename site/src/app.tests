@@ -102,11 +102,11 @@ test "the town starts paused for someone who has asked for less motion" {
   expect tab.attribute("Pause", "aria-pressed") == "{is_reduced}"
 }
 
-test "walking or throwing ends a pause" {
+test "walking, throwing or jumping ends a pause" {
   tab = open_town()
   tab.press("p")
   expect tab.attribute("Pause", "aria-pressed") == "true"
-  tab.press(each("left", "right", "up", "h", "l", "d", "t"))
+  tab.press(each("left", "right", "up", "h", "l", "d", "t", "j"))
   expect tab.attribute("Pause", "aria-pressed") == "false"
 }
 

@@ -12,6 +12,7 @@ const toss_speed = 16.0
 pub table Command | label: Str                      | keys: Str {
   go_up           | "Next street, or lift up"       | "up"
   go_down         | "Previous street, or lift down" | "down"
+  jump            | "Jump"                          | "j"
   drop            | "Drop an apple"                 | "d"
   toss            | "Toss an apple"                 | "t"
   aim_left        | "Aim to the left"               | "shift+left"
@@ -44,11 +45,12 @@ pub fn repeats(command: Command) -> Bool {
 pub fn is_available(command: Command) -> Bool {
   visitor = state.visit.visitor
   match command {
-    :go_up => visitor.place.way_up() is not none
-    :go_down => visitor.place.way_down() is not none
+    :go_up => visitor.footing()?.way_up() is not none
+    :go_down => visitor.footing()?.way_down() is not none
+    :jump => state.visit.next_jump() is not none
     :drop | :toss | :throw | :aim_left | :aim_right | :aim_up | :aim_down =>
       not visitor.place.is_in_lane()
-    :walk_lap => visitor.place.is_on_street() and visitor.errand != :lapping
+    :walk_lap => visitor.is_on_street() and visitor.errand != :lapping
     :zoom_in | :zoom_out => not state.is_outside
     :ride => not visitor.place.is_at_hub()
     :cross_over => visitor.place.is_at_hub()
@@ -63,6 +65,7 @@ pub fn run(command: Command) {
   match command {
     :go_up => state.head_for(place.way_up() else return)
     :go_down => state.head_for(place.way_down() else return)
+    :jump => state.jump()
     :drop => state.toss_up(0.0)
     :toss => state.toss_up(toss_speed)
     :aim_left => state.nudge_aim(Vector { x: -1.0 })

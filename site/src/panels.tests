@@ -162,9 +162,20 @@ test "the buttons' labels have clear space between them" {
   tab = open_small_town(has_touch: each(false, true))
   tab.resize(phone.width, phone.height)
   labels = tab.bounding_boxes(css(".deeds button > span"))
-  expect labels.size == 7 and not tab.overflows_horizontally(css(".deeds button > span"))
-  for i in 1..7 {
+  expect labels.size == 8 and not tab.overflows_horizontally(css(".deeds button > span"))
+  for i in 1..8 {
     expect labels[i].x - (labels[i - 1].x + labels[i - 1].width) >= 8.0
+  }
+}
+
+test "the toolbar fits on each side of the widths where its layout changes" {
+  set_time_limit(2m)
+  tab = open_small_town(has_touch: each(false, true))
+  for width in [759, 760, 1199, 1200, 1329, 1330] {
+    tab.resize(width, 400)
+    box = tab.bounding_box(css(".toolbar"))
+    expect box.x + box.width <= F64(width) - 6.0 and box.y >= 400.0 - 76.0
+    expect not tab.overflows_horizontally(css(".toolbar, .deeds button"))
   }
 }
 

@@ -1,8 +1,6 @@
 // The card that tells of the oddity or the house where she's standing, or of the view.
 import ./rules/doorsteps
 import ./rules/entries
-import ./rules/houses
-import ./rules/oddity
 import ./state
 
 pub view Plaque() {
@@ -10,8 +8,8 @@ pub view Plaque() {
 
   // She's through the hub in one frame, for which its card would only flash.
   live is_crossing = @visitor.place.is_at_hub() and @visitor.errand != :resting
-  live sight = if @is_crossing { none } else { oddity.at(@visitor.place) }
-  live house = if @visitor.errand == :resting { houses.at(@visitor.place) } else { none }
+  live sight = if @is_crossing { none } else { state.visit.sight() }
+  live house = if @visitor.errand == :resting { state.visit.door() } else { none }
 
   if state.is_outside {
     <section class="outside note panel">

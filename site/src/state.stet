@@ -1,4 +1,5 @@
 // The visit that's on the page, and everything that a person can do to it.
+import widgets/toasts
 import ./collection
 import ./rules/houses { House }
 import ./rules/oddity { Oddity }
@@ -20,13 +21,22 @@ pub live is_looking_up = @visit.zoom > 0.5 and not @is_outside
 // The directions whose keys or buttons are down. The latest one wins.
 var held: List<Direction> = []
 
+// Those that have gone down since she last picked a place.
+var pressed_since_pick = Set<Direction>()
+
 pub fn advance(seconds: F64) {
   // A key that went down in a lane or a lift takes effect when she's back on a street.
   if @held.last() is some(direction) and @visit.visitor.errand == :resting {
     @visit.visitor.stroll(direction)
   }
 
+  was_in_air = @visit.visitor.is_in_air()
   for oddity in @visit.advance(seconds) { collection.collect(oddity) }
+
+  // A held key takes effect as she lands, unless she has picked a place since it went down.
+  if was_in_air and @held.last() is some(direction) and @pressed_since_pick.has(direction) {
+    @visit.visitor.stroll(direction)
+  }
 }
 
 pub fn start_fresh() { @visit.start_fresh() }
@@ -36,6 +46,7 @@ pub fn ask_for(oddity: Oddity) { @visit.ask_for(oddity) }
 pub fn hold(direction: Direction) {
   if @held.has(direction) { return }
   @held.push(direction)
+  @pressed_since_pick.add(direction)
   @visit.is_paused = false
   @visit.visitor.stroll(direction)
 }
@@ -52,16 +63,21 @@ pub fn take_a_few_paces(direction: Direction) {
   head_for(Destination { street: place.nearest_street(), spot })
 }
 
-pub fn head_for(goal: Destination) { @visit.head_for(goal) }
+pub fn head_for(goal: Destination) {
+  @visit.head_for(goal)
+  @pressed_since_pick.clear()
+}
 
-pub fn seek(house: House) { @visit.seek(house) }
+pub fn seek(house: House) {
+  @visit.seek(house)
+  @pressed_since_pick.clear()
+}
 
 pub fn forget_house() { @visit.sought = none }
 
 // Picks the house that's most nearly straight up, and stands back so that it shows.
 pub fn spot_house() {
-  place = @visit.visitor.place
-  seek(houses.nearest(place.nearest_street(), ring.opposite(place.spot)))
+  seek(houses.nearest(@visit.visitor.place.nearest_street(), ring.opposite(@visit.spot_below())))
   show_whole_drum()
 }
 
@@ -75,6 +91,11 @@ pub fn start_lap() {
 pub fn stop() {
   @visit.visitor.stop()
   cancel_aim()
+}
+
+pub fn jump() {
+  if @visit.next_jump() is some(next) and next.is_too_long() { toasts.show(next.refusal()) }
+  @visit.jump()
 }
 
 pub fn toss_up(speed: F64) { @visit.toss_up(speed) }

@@ -15,6 +15,7 @@ pub view Toolbar() {
       <WalkButton direction={:spinward}><Icon name={icons.arrow_right}/></WalkButton>
     </div>
     <div class="deeds">
+      <Button command={:jump}><Icon name={icons.person_standing}/></Button>
       <Button command={:drop}><Icon name={icons.apple}/></Button>
       <Button command={:toss}><Icon name={icons.arrow_up_from_dot}/></Button>
       <Button command={:spot_house}><Icon name={icons.house}/></Button>

@@ -20,7 +20,9 @@ pub view Whereabouts() {
       <strong class="street">{streets.street_name(@place.nearest_street())}</strong>
       " · "
       <span class="block">
-        if @place.is_at_hub() {
+        if state.visit.visitor.is_in_air() {
+          "In the air"
+        } else if @place.is_at_hub() {
           "At the hub"
         } else if @place.is_in_lift() {
           "{whole_meters(@place.height)} up the spoke"
@@ -41,7 +43,7 @@ pub view Whereabouts() {
 
 // One mark for each block of the street, which is filled in once this lap has entered the block.
 view Blocks() {
-  live here = ring.block_at(state.visit.visitor.place.spot)
+  live here = ring.block_at(state.visit.spot_below())
   live entered = state.visit.visitor.lap.blocks_entered()
 
   <div class="blocks" role="img" aria-label="{@entered.size} of {block_count} blocks on this lap">
@@ -102,7 +104,7 @@ fn name_of(goal: Destination) -> Text {
 
 fn whole_meters(millimeters: Int) -> Text { "{drum.meters(millimeters).to_fixed(0)} m" }
 
-pub view AppleReport() {
+pub view Report() {
   live report = state.visit.news()
 
   <div class="apple-report" role="status">
