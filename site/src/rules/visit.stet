@@ -1,6 +1,6 @@
 // Everything that changes during a visit, and how it changes as time passes.
 import ./apple { Apple }
-import ./camera { Camera, Viewpoint, closest_zoom }
+import ./camera { Camera, Subject, Viewpoint, closest_zoom }
 import ./houses { House, inn }
 import ./drum
 import ./fall { Faller }
@@ -67,7 +67,7 @@ pub fn Visit.advance(edit self, elapsed: F64) -> ignorable List<Oddity> {
 
   seconds = elapsed.clamp(0.0, longest_frame)
   var witnessed = if @is_paused { List<Oddity>() } else { @let_time_pass(seconds) }
-  @camera.follow(@visitor.place, @viewpoint, @zoom, seconds)
+  @camera.follow(Subject(@visitor, @seconds), @viewpoint, @zoom, seconds)
   here = @sight()
   if here != @stale_sight { @stale_sight = none }
   if here is some(sight) and @stale_sight is none { witnessed.push(sight) }

@@ -1,0 +1,99 @@
+import ./lens { Lens }
+import ./place { Destination, Height }
+import ./vector { Vector }
+import ./visit { Visit }
+
+const frame = 1.0 / 60.0
+
+// Each has a width, a height, and the height that the toolbar covers.
+const screens = [(1280.0, 800.0, 66.0), (667.0, 375.0, 62.0), (390.0, 800.0, 110.0)]
+
+// She's this high, at rest or about to move either way, and the camera has settled.
+fn about_to_jump(height: Height, way: Int, zoom: F64, viewpoint: Viewpoint) -> Visit {
+  var visit = Visit { visitor: Visitor(75_000), zoom, viewpoint }
+  visit.head_for(Destination { street: 0, spot: 75_000, height })
+  for _ in 0..48 { visit.advance(0.25) }
+  if way != 0 and height == 0 {
+    visit.visitor.stroll(if way > 0 { :spinward } else { :antispinward })
+  } else if way != 0 {
+    visit.head_for(Destination {
+      street: 0,
+      spot: 75_000,
+      height: if way > 0 { hub_height } else { 0 },
+    })
+  }
+
+  visit
+}
+
+// Every frame, from just before she jumps until a second after she lands.
+fn film(take start: Visit, switch_at: Int = -1) -> List<Visit> {
+  var visit = start
+  var frames: List<Visit> = [visit, visit]
+  visit.jump()
+  while visit.last_jump is some(jump) and not jump.has_landed(visit.seconds - 1.0) {
+    if frames.size == switch_at {
+      visit.viewpoint = if visit.viewpoint == :inside { :outside } else { :inside }
+    }
+
+    visit.advance(frame)
+    frames.push(visit)
+  }
+
+  frames
+}
+
+fn expect_on_screen(frames: [Visit]) {
+  for visit in frames {
+    for (width, height, toolbar) in screens {
+      pixel = Lens(visit.camera, width, height).project(visit.visitor.hands(visit.seconds), 0.0)
+      expect 0.0 < pixel.x < width and 0.0 < pixel.y < height - toolbar
+    }
+  }
+}
+
+// No frame turns the picture by 4°, or by 1° more than the last did, or zooms it by 1%.
+fn expect_smooth(frames: [Visit]) {
+  for i in 2..frames.size {
+    (earlier, before, now) = (frames[i - 2].camera, frames[i - 1].camera, frames[i].camera)
+    (turn, last_turn) = (now.down - before.down, before.down - earlier.down)
+    expect turn.abs() < 0.07 and (turn - last_turn).abs() < 0.017
+    expect (now.zoom - before.zoom).abs() < 0.01
+    expect (Lens(now, 1280.0, 800.0).focus - Lens(before, 1280.0, 800.0).focus).length() < 0.5
+  }
+}
+
+// A zoom of -1.5 is the closest view, even at the hub.
+test "the camera keeps her on the screen and moves smoothly, even as she skims the axis" {
+  height = Height(each(0, 1, 30_000, 44_000, 51_557, 55_000, 55_999, 56_000))
+  frames = film(about_to_jump(height, each(0, 1, -1), each(-1.5, 0.0, 1.0), each(Viewpoint.all)))
+  expect_on_screen(frames)
+  expect_smooth(frames)
+}
+
+test "so it does from any height" (height: Height) {
+  frames = film(about_to_jump(height, each(0, 1, -1), each(-1.5, 0.0), :inside))
+  expect_on_screen(frames)
+  expect_smooth(frames)
+}
+
+test "she stays on the screen if the view is switched in the air" (
+  height: Height,
+  when: u8,
+  viewpoint: Viewpoint,
+) {
+  expect_on_screen(
+    film(about_to_jump(height, each(0, 1, -1), each(-1.5, 0.0), viewpoint), switch_at: when)
+  )
+}
+
+test "from outside she crosses the screen in a straight line, at a steady speed" (height: Height) {
+  frames = film(about_to_jump(height, each(0, 1, -1), 0.0, :outside))
+  pixels = frames.filter(visit => visit.visitor.is_in_air()).map(visit => {
+    Lens(visit.camera, 1280.0, 800.0).project(visit.visitor.hands(visit.seconds), 0.0)
+  })
+
+  for i in 2..pixels.size {
+    expect (pixels[i] - pixels[0] - (pixels[1] - pixels[0]) * F64(i)).length() < 0.01
+  }
+}
