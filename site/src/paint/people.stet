@@ -1,6 +1,6 @@
 // People are drawn larger than life, as in a picture book, so that they show from across the drum.
 import ../rules/drum
-import ../rules/place { hand_height }
+import ../rules/place { hand_height, hub_height }
 import ../rules/vector { Vector }
 import ../rules/visit { Visit }
 import ./easel { Easel }
@@ -17,7 +17,13 @@ const hub_scale = 12.0
 // She floats this far off the axis, so that an apple that hangs there is just under her hand.
 const hub_offset = Vector { x: -0.95, y: 0.15 }
 
-const visitor_outfit = Outfit { coat: "#e2432f", skin: "#b9794f", hair: "#3a2620" }
+// In a jump she floats as she does at the hub, once she's this many seconds in and meters up.
+const seconds_to_float = 0.5
+const height_to_float = 6.0
+
+pub const visitor_color = "#e2432f"
+
+const visitor_outfit = Outfit { coat: visitor_color, skin: "#b9794f", hair: "#3a2620" }
 
 const coats: List<Text> = ["#3d6fc2", "#f2a23a", "#2f8f7f", "#8a56b8", "#4a5568"]
 const skins: List<Text> = ["#f2c9a5", "#8a5636", "#d9a273", "#5f3b28"]
@@ -59,45 +65,57 @@ pub fn paint_person(prop: Prop, clothes: Outfit, pose: Pose) {
 
 pub fn paint_visitor(easel: Easel, visit: Visit) {
   place = visit.visitor.place
-  height = drum.meters(place.height)
+  is_on_ground = not place.is_in_lift() and not visit.visitor.is_in_air()
   depth = max(drum.meters(place.depth), easel.lens.cut_depth() + 2.0)
 
-  // In a lift she turns about the place where she lets go of an apple, which at the hub is the
+  // Off the ground she turns about the place where she lets go of an apple, which at the hub is the
   // axis.
-  angle = if place.is_in_lift() { visit.camera.upright } else { drum.angle_of(place.spot) }
-  hands = drum.point_above(place.spot, height + hand_height)
-  size = visitor_size(easel, visit)
+  angle = if is_on_ground { drum.angle_of(place.spot) } else { visit.camera.upright }
+  hands = visit.visitor.hands(visit.seconds)
+  size = enlargement(easel, floating(visit))
   to_feet = (hub_offset * floating(visit) - Vector { y: hand_height }).turned(angle) * size
   prop = easel.hang(hands + to_feet, angle, depth, 4.0 * size) else return
   prop.enlarge(size)
   pose = visitor_pose(visit)
-  if visit.camera.zoom > 0.4 and not place.is_in_lift() { paint_halo(prop, visit.camera.zoom) }
-  if not place.is_in_lift() { prop.shadow(0.8) }
+  if visit.camera.zoom > 0.4 and not place.is_in_lift() { paint_halo(prop, visit) }
+  if is_on_ground { prop.shadow(0.8) }
   paint_person(prop, visitor_outfit, pose)
   prop.oval("#ffd45e", 0.0, 2.3, 0.66, 0.11)
   prop.oval("#ffd45e", 0.0, 2.4, 0.32, 0.24)
-  prop.box("#e2432f", -0.32, 2.34, 0.64, 0.08)
+  prop.box(visitor_color, -0.32, 2.34, 0.64, 0.08)
 }
 
 // How many times her usual size she's painted. The whole drum shows at the hub, so she grows as she
 // nears it.
-pub fn visitor_size(easel: Easel, visit: Visit) -> F64 {
-  1.0 + max(hub_scale / easel.lens.scale - 1.0, 0.0) * floating(visit)
+fn enlargement(easel: Easel, share: F64) -> F64 {
+  1.0 + max(hub_scale / easel.lens.scale - 1.0, 0.0) * share
+}
+
+pub fn lift_size(easel: Easel, visit: Visit) -> F64 {
+  rise = visit.empty_lift().map(lift => F64(lift.height) / F64(hub_height)) else visit.camera.rise
+  enlargement(easel, nearness_to_hub(rise))
 }
 
 // This is 1 at the hub, and fades quickly below it.
-fn floating(visit: Visit) -> F64 { visit.camera.rise.powi(6) }
+fn nearness_to_hub(rise: F64) -> F64 { rise.powi(6) }
 
-// She's only a few pixels tall when the whole drum shows.
-fn paint_halo(prop: Prop, zoom: F64) {
-  opacity = (zoom - 0.4) / 0.6
+fn floating(visit: Visit) -> F64 {
+  near_hub = nearness_to_hub(visit.camera.rise)
+  jump = visit.visitor.jump else return near_hub
+  height = drum.height_of(jump.position(visit.seconds)) - hand_height
+  min(jump.age(visit.seconds) / seconds_to_float, height / height_to_float).clamp(near_hub, 1.0)
+}
+
+// She's only a few pixels tall when the whole drum shows, unless she's floating.
+fn paint_halo(prop: Prop, visit: Visit) {
+  opacity = (visit.camera.zoom - 0.4) / 0.6 * (1.0 - floating(visit))
   prop.disc("rgb(226 67 47 / {opacity})", 0.0, hand_height, 2.5)
   prop.disc("rgb(255 250 235 / {opacity})", 0.0, hand_height, 2.1)
 }
 
 fn visitor_pose(visit: Visit) -> Pose {
   visitor = visit.visitor
-  if visitor.place.is_in_lift() {
+  if visitor.place.is_in_lift() or visitor.is_in_air() {
     arms_out = floating(visit)
     return Pose { stride: arms_out * 0.3 * (visit.seconds * 1.3).sin(), arms_out }
   }

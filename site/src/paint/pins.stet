@@ -19,7 +19,7 @@ pub fn paint_pin(easel: Easel, house: House, color: Str) {
 }
 
 // A label is kept on the screen, so that it shows which way to look.
-fn paint_label(easel: Easel, text: Str, wanted: Vector, color: Str) {
+pub fn paint_label(easel: Easel, text: Str, wanted: Vector, color: Str) {
   (pen, lens) = (easel.pen, easel.lens)
   pen.font = "600 13px system-ui, sans-serif"
   pen.text_align = :center

@@ -10,6 +10,7 @@ import ../rules/waterworks { Cascade }
 import ./apples
 import ./buildings
 import ./easel { Easel }
+import ./jumps
 import ./land { strip_back, strip_front }
 import ./people
 import ./pins
@@ -42,6 +43,8 @@ pub fn paint(easel: Easel, visit: Visit, hovered: House?) {
 fn paint_foreground(easel: Easel, visit: Visit) {
   street = visit.visitor.place.nearest_street()
   apples.paint_trails(easel, street, visit)
+  jumps.paint_trail(easel, street, visit)
+  jumps.paint_mark(easel, visit)
   apples.paint_aim(easel, visit)
   people.paint_visitor(easel, visit)
   apples.paint_apples(easel, street, visit)
@@ -71,6 +74,7 @@ fn paint_street(easel: Easel, street: Street, visit: Visit) {
   paint_sights(easel, street, visit)
   if street != visit.visitor.place.nearest_street() {
     apples.paint_trails(easel, street, visit)
+    jumps.paint_trail(easel, street, visit)
     apples.paint_apples(easel, street, visit)
   }
 
@@ -85,7 +89,12 @@ fn paint_sights(easel: Easel, street: Street, visit: Visit) {
 
   if street == games_street { playground.paint_catch(easel, visit) }
   people.paint_townsfolk(easel, street, drum.meters(street * street_spacing), visit.seconds)
-  spokes.paint_spoke(easel, street, visit.visitor.place, people.visitor_size(easel, visit))
+  spokes.paint_spoke(
+    easel,
+    street,
+    visit.empty_lift() else visit.visitor.place,
+    people.lift_size(easel, visit),
+  )
   if street == games_street { playground.paint_moon(easel, visit) }
 }
 

@@ -1,6 +1,5 @@
 import ./lens { Lens }
 import ./place { Destination, Height }
-import ./vector { Vector }
 import ./visit { Visit }
 
 const frame = 1.0 / 60.0

@@ -6,7 +6,7 @@ import ./drum
 import ./fall { Faller }
 import ./jump { Jump }
 import ./oddity { Oddity }
-import ./place { Destination, Place }
+import ./place { Destination, Place, hub_height }
 import ./ring { Spot }
 import ./vector { Vector }
 import ./visitor { Visitor, pace }
@@ -170,6 +170,13 @@ pub fn Visit.can_jump(self) -> Bool { @next_jump() is some(jump) and not jump.is
 pub fn Visit.mark(self) -> Place? {
   if @visitor.place.is_in_lift() and @can_jump() { return @next_jump()?.landing() }
   @visitor.jump?.landing()
+}
+
+// The lift that she jumped from, while it's on its way back down without her.
+pub fn Visit.empty_lift(self) -> Place? {
+  jump = try @last_jump
+  height = jump.from.height - (jump.age(@seconds) * F64(pace)).to_int_clamped(0, hub_height)
+  if height <= 0 or @visitor.place.is_in_lift() { none } else { Place { ..jump.from, height } }
 }
 
 // Lets go of an apple, with a push that's in the town's axes.
