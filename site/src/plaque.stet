@@ -15,8 +15,8 @@ pub view Plaque() {
     <section class="outside note panel">
       <h2>"From outside"</h2>
       <p>
-        "Now you’re at rest, and the drum turns. Each line is the path of one drop or one apple. "
-        "They were straight all along."
+        "Now you’re at rest, and the drum turns. Each solid line is a fall, straight all along. "
+        "The dotted curve is your latest apple or jump, as the town saw it."
       </p>
     </section>
   } else if @sight is some(sight) {

@@ -137,7 +137,12 @@ test "one trail is painted as a curve from inside, and as a straight line from o
   wait(2s)
   for age in [0.5, 1.0, 1.5] {
     expect has_color(tab, drum_pixel(tossed(age, 2.0)), trail_yellow)
-    expect not has_color(tab, drum_pixel(tossed(age, age)), trail_yellow)
+
+    // The curve is now only dots, with gaps between them.
+    nearby = List.filled_by(12, i => age + F64(i) / 80.0)
+    expect 2
+      <= nearby.count(near => has_color(tab, drum_pixel(tossed(near, near)), trail_yellow))
+      <= 8
   }
 
   expect has_color(tab, drum_pixel(tossed(2.0, 2.0)), apple_red)

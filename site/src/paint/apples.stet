@@ -11,13 +11,16 @@ const most_dots = 160
 
 pub fn paint_trails(easel: Easel, street: Street, visit: Visit) {
   depth = drum.meters(street * street_spacing)
-  for apple in visit.apples {
+  for i, apple in visit.apples {
     (flown, now) = (apple.time_in_air(visit.seconds), apple.age(visit.seconds))
     glow = apple.glow(visit.seconds) * easel.opacity_at(depth)
     if apple.street != street or glow == 0.0 { continue }
     easel.use_pixels(opacity: glow)
     trail = Trail { flight: apple.flight, flown, now, depth }
     trails.paint_trail(easel, trail, visit.camera.stillness, "#ffd45e", 3.0)
+    if visit.latest == :apple and i == visit.apples.size - 1 {
+      trails.paint_dotted_curve(easel, trail, glow * visit.camera.stillness, "#ffd45e")
+    }
   }
 }
 

@@ -16,6 +16,9 @@ pub fn paint_trail(easel: Easel, street: Street, visit: Visit) {
   easel.use_pixels(opacity: glow)
   trail = Trail { flight: jump.flight, flown, now, depth }
   trails.paint_trail(easel, trail, visit.camera.stillness, visitor_color, 3.0)
+  if visit.latest == :visitor {
+    trails.paint_dotted_curve(easel, trail, glow * visit.camera.stillness, visitor_color)
+  }
 }
 
 // It's a target, which is big enough to find however far off it is.

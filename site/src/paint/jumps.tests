@@ -9,6 +9,7 @@ with test_tabs
 
 const coat_red = (226, 67, 47)
 const apple_red = (226, 53, 42)
+const trail_yellow = (255, 212, 94)
 const cream = (255, 250, 240)
 const ink = (47, 42, 58)
 const lift_glass = (216, 241, 251)
@@ -123,4 +124,55 @@ test "from inside her trail is an arch, which has faded 20 s after she lands" {
       expect sees(tab, coat_red, point.turned(-0.41888 * age - 7.724 / 57.296)) == shows
     }
   }
+}
+
+// Whether a stretch of a path, from 0 to 1, has several dots of this color with gaps between them.
+fn sees_dots(tab: BrowserTab, color: Color, path: fn(F64) -> Vector) -> Bool {
+  var dots = 0, was_on = true
+  for i in 0..=40 {
+    is_on = sees(tab, color, path(F64(i) / 40.0))
+    if is_on and not was_on { dots += 1 }
+    was_on = is_on
+  }
+
+  dots >= 3
+}
+
+// Where the town saw her at one age, when the drum has turned on until a later one.
+fn on_her_curve(age: F64, now: F64) -> Vector { on_her_line(age).turned(0.41888 * (now - age)) }
+
+test "from outside a dotted curve runs from the spoke to her, and turns away from her line" {
+  set_time_limit(3m)
+  tab = ride_up(44)
+  go_outside(tab)
+  tab.press("j")
+  look_after(tab, 8s)
+  expect sees_dots(tab, coat_red, share => on_her_curve(2.5 * share, 8.0))
+  expect sees_dots(tab, coat_red, share => on_her_curve(7.4 + 0.5 * share, 8.0))
+  expect tab.has_text(css(".outside"), "solid line") and tab.has_text(css(".outside"), "dotted")
+  look_after(tab, 6s)
+  for age in 0..=10 { expect sees(tab, coat_red, on_her_line(F64(age))) }
+  expect sees_dots(tab, coat_red, share => on_her_curve(10.4 + 0.4 * share, 14.0))
+  look_after(tab, 17s)
+  expect not sees(tab, coat_red, on_her_line(5.0))
+  expect not sees_dots(tab, coat_red, share => on_her_curve(10.4 + 0.4 * share, 31.0))
+}
+
+// The toss leaves (0, -56) at (23.457, 16) meters a second, and lands after 2.301 s.
+fn tossed(age: F64, now: F64) -> Vector {
+  Vector { x: 23.457 * age, y: -56.0 + 16.0 * age }.turned(0.41888 * (now - age))
+}
+
+test "a tossed apple's dotted curve ends where it lies, until there's a later apple or jump" {
+  set_time_limit(2m)
+  tab = open_town()
+  go_outside(tab)
+  tab.press("t")
+  look_after(tab, 6s)
+  expect sees_dots(tab, trail_yellow, share => tossed(1.8 + 0.45 * share, 6.0))
+  expect sees(tab, apple_red, tossed(2.301, 6.0))
+  tab.press(each("d", "j"))
+  wait(250ms)
+  expect not sees_dots(tab, trail_yellow, share => tossed(1.8 + 0.45 * share, 6.25))
+  for age in [0.5, 1.0, 2.0] { expect sees(tab, trail_yellow, tossed(age, age)) }
 }

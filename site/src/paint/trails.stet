@@ -1,6 +1,8 @@
 // The paths of falling things, as the camera has seen them. The same trail is a curve while the
 // camera turns with the town, and straightens as the camera comes to rest.
+import browser
 import ../rules/flight { Flight }
+import ../rules/vector { Vector }
 import ../rules/visit { Visit }
 import ../rules/waterworks { Cascade, seconds_between_windfalls }
 import ./easel { Easel }
@@ -14,15 +16,35 @@ const afterglow = 1.5
 // `flown` is how long the thing was in the air, and `now` how long ago it was let go.
 pub data Trail { flight: Flight, flown: F64, now: F64, depth: F64 }
 
-pub fn paint_trail(easel: Easel, trail: Trail, stillness: F64, color: Str, width: F64) {
-  shown = min(trail.flown, longest_trail)
+// From its newest end to its oldest.
+fn Trail.points(self, stillness: F64) -> List<Vector> {
+  shown = min(@flown, longest_trail)
   pieces = (shown * 10.0).to_int_clamped(20, 300)
-  points = List.filled_by(pieces + 1, i => {
-    trail.flight.trail_at(trail.flown - shown * F64(i) / F64(pieces), trail.now, stillness)
+  List.filled_by(pieces + 1, i => {
+    @flight.trail_at(@flown - shown * F64(i) / F64(pieces), @now, stillness)
   })
+}
 
+pub fn paint_trail(easel: Easel, trail: Trail, stillness: F64, color: Str, width: F64) {
+  points = trail.points(stillness)
   easel.stroke("#1a224870", width + 2.0, () => easel.trace_line(points, trail.depth))
   easel.stroke(color, width, () => easel.trace_line(points, trail.depth))
+}
+
+// The same trail as the town saw it, which is added for a watcher outside. Its dots are spaced from
+// its oldest end, so that they keep their places in town, and one more marks its newest.
+pub fn paint_dotted_curve(easel: Easel, trail: Trail, opacity: F64, color: Str) {
+  if opacity == 0.0 { return }
+  points = trail.points(0.0)
+  end = easel.lens.project(points[0], trail.depth)
+  easel.use_pixels(opacity: opacity)
+  easel.pen.set_line_dash([0.0, 9.0])
+  for (shade, width) in [("#1a2248", 7.0), (color, 5.0)] {
+    easel.stroke(shade, width, () => easel.trace_line(points.reversed(), trail.depth))
+    easel.fill(shade, () => easel.trace_dot(end, width / 2.0))
+  }
+
+  easel.pen.set_line_dash(List<F64>())
 }
 
 // A stream is curved from anywhere, since each of its drops set out in a different direction. So
