@@ -1,17 +1,29 @@
 import test_tabs { BrowserTab, becomes_true, css, wait }
-import ./driver { hold, open_town }
+import ./driver { hold, open_town, rest_up_the_spoke }
 
 with test_tabs
 
 fn tally(tab: BrowserTab) -> List<Text> { tab.texts(css(".tally")) }
+
+// For The Short Cut, the guidebook leaves her 30 m up. She goes on to 44 m, and jumps.
+fn do_her_part(tab: BrowserTab, oddity: Oddity) {
+  if oddity != :short_cut { return }
+  expect becomes_true(30s, () => tab.count(css(".journey")) == 0)
+  tab.press("up")
+  wait(1750ms)
+  tab.press("escape")
+  tab.press("j")
+  wait(11s)
+}
 
 test "the guidebook leads to each of its oddities, and collects it on arrival" {
   set_time_limit(3m)
   oddity = each(Oddity.all)
   tab = open_town()
   tab.click("Guidebook")
-  expect tab.is_visible("You have seen 0 of its 12 oddities.") and tab.count(css(".seen")) == 0
+  expect tab.is_visible("You have seen 0 of its 14 oddities.") and tab.count(css(".seen")) == 0
   tab.click("Take me there: {oddity.title}")
+  do_her_part(tab, oddity)
   expect becomes_true(46s, () => tab.is_visible("New in your guidebook: {oddity.title}"))
   tab.press("g")
   expect tab.texts(css(".seen h3")).has(oddity.title)
@@ -36,17 +48,17 @@ test "the guidebook outlasts a reload, and is erased only after a yes" {
   tab = open_town()
   hold(tab, "right", 4s)
   tab.reload()
-  expect tally(tab) == ["1/12"]
+  expect tally(tab) == ["1/14"]
   tab.click("Guidebook")
   expect tab.texts(css(".seen h3")) == ["The Leaning Fountain"]
   expect tab.is_visible("In Tailors’ Block, on Orchard Row.")
   tab.click("Start a fresh guidebook")
   tab.click("Cancel")
-  expect tally(tab) == ["1/12"]
+  expect tally(tab) == ["1/14"]
   tab.click("Start a fresh guidebook")
   tab.click("Start fresh")
   tab.reload()
-  expect tally(tab) == ["0/12"]
+  expect tally(tab) == ["0/14"]
 }
 
 fn start_fresh(tab: BrowserTab) {
@@ -59,6 +71,7 @@ fn start_fresh(tab: BrowserTab) {
 fn take_me_to(tab: BrowserTab, oddity: Oddity) {
   tab.press("g")
   tab.click("Take me there: {oddity.title}")
+  do_her_part(tab, oddity)
 }
 
 test "after a fresh start, the sight where she stands counts once she comes back or asks for it" {
@@ -66,15 +79,15 @@ test "after a fresh start, the sight where she stands counts once she comes back
   hold(tab, "right", 4s)
   start_fresh(tab)
   wait(10s)
-  expect tally(tab) == ["0/12"]
+  expect tally(tab) == ["0/14"]
   hold(tab, "left", 4s)
-  expect tab.texts(css(".doorstep small")) == ["2 Fountain Street"] and tally(tab) == ["0/12"]
+  expect tab.texts(css(".doorstep small")) == ["2 Fountain Street"] and tally(tab) == ["0/14"]
   hold(tab, "right", 4s)
-  expect tally(tab) == ["1/12"]
+  expect tally(tab) == ["1/14"]
   start_fresh(tab)
   take_me_to(tab, :fountain)
   wait(250ms)
-  expect tally(tab) == ["1/12"]
+  expect tally(tab) == ["1/14"]
 }
 
 test "after a fresh start, The Straight Truth takes a new apple" {
@@ -82,13 +95,13 @@ test "after a fresh start, The Straight Truth takes a new apple" {
   tab.press("t")
   tab.press("v")
   wait(3s)
-  expect tally(tab) == ["1/12"]
+  expect tally(tab) == ["1/14"]
   start_fresh(tab)
   wait(5s)
-  expect tally(tab) == ["0/12"]
+  expect tally(tab) == ["0/14"]
   tab.press("t")
   wait(1s)
-  expect tally(tab) == ["1/12"] and tab.is_visible("New in your guidebook: The Straight Truth")
+  expect tally(tab) == ["1/14"] and tab.is_visible("New in your guidebook: The Straight Truth")
 }
 
 // Looking about earns nothing, even if it shows her an old apple's line once more.
@@ -103,7 +116,7 @@ test "whatever she last earned, and whichever tab starts fresh, she has to earn 
   start_fresh(if is_from_another_tab { open_town() } else { tab })
   for key in ["v", "v", "u", "p", "p"] {
     wait(1500ms)
-    expect tally(tab) == ["0/12"]
+    expect tally(tab) == ["0/14"]
     tab.press(key)
   }
 
@@ -121,7 +134,7 @@ test "a lap or a trip to a house that's under way still counts after a fresh sta
   take_me_to(tab, oddity)
   wait(10s)
   start_fresh(tab)
-  expect tally(tab) == ["0/12"]
+  expect tally(tab) == ["0/14"]
   expect becomes_true(36s, () => has_saved(tab, oddity))
 }
 
@@ -130,17 +143,17 @@ test "two tabs that walk at the same time fill one guidebook" {
   first.key_down("right")
   second.key_down("left")
   wait(4s)
-  expect tally(first) == ["2/12"] and tally(second) == ["2/12"]
+  expect tally(first) == ["2/14"] and tally(second) == ["2/14"]
 }
 
 test "a guidebook that can't be read starts empty, and one that can't be saved still works" {
   tab = open_town()
   tab.store(:local, "guidebook", each(`{"entries":["moon","moon"]}`, "nonsense"))
   tab.reload()
-  expect tally(tab) == ["0/12"]
+  expect tally(tab) == ["0/14"]
   tab.set_storage_full(true)
   hold(tab, "right", 4s)
-  expect tally(tab) == ["1/12"]
+  expect tally(tab) == ["1/14"]
   expect tab.count(css(".toast", text: "New in your guidebook: The Leaning Fountain")) <= 1
 }
 
@@ -182,4 +195,75 @@ test "a new oddity is saved after those from earlier visits" {
   tab.reload()
   hold(tab, "right", 4s)
   expect tab.stored(:local, "guidebook") == `{"entries":["moon","hub","fountain"]}`
+}
+
+test "a guidebook that was saved with the first twelve oddities keeps them all" {
+  tab = open_town()
+  tab.store(
+    :local,
+    "guidebook",
+    `{"entries":["fountain","falls","windfalls","swings","spiral","ball_game",`
+      + `"moon","boomerang","hub","house_overhead","lap","straight_line"]}`,
+  )
+  tab.reload()
+  tab.press("g")
+  expect tab.is_visible("You have seen 12 of its 14 oddities.") and tab.count(css(".seen")) == 12
+  expect tab.texts(css("li:not(.seen) h3")) == ["The Faithful Apple", "The Short Cut"]
+}
+
+test "an apple that's dropped in the air is collected as she lands, and a tossed one isn't" {
+  key = each("d", "t")
+  tab = open_town()
+  tab.press("j")
+  wait(1s)
+  tab.press(key)
+  always(() => tally(tab) == ["0/14"], () => wait(750ms))
+  wait(250ms)
+  expect has_saved(tab, :faithful_apple) == (key == "d")
+  wait(250ms)
+  expect tab.is_visible(
+    "Your apple flew for 1.0 s and landed 3.6 m with the spin from where you let go."
+  ) == (key == "d")
+}
+
+test "The Faithful Apple is offered only when a jump would be taken" {
+  (key, time, is_offered) = each(
+    ("r", 13_750ms, true),
+    ("r", 14s, false),
+    ("r", 15s, true),
+    ("up", 3s, false),
+    ("j", 1s, false),
+  )
+  tab = open_town()
+  tab.press(key)
+  wait(time)
+  tab.press("escape")
+  tab.press("g")
+  expect tab.is_disabled("Take me there: The Faithful Apple") == not is_offered
+}
+
+// After the jump from the hub, her mark is 12 m from the far half's foot.
+test "going to The Short Cut rides 30 m up the nearer half, and shows the whole drum" {
+  (is_from_hub, keys, way) = each((false, "", 90), (true, "", 26), (true, "j", 42))
+  tab = open_town()
+  if is_from_hub { rest_up_the_spoke(tab, 56) }
+  for key in keys.words() { tab.press(key) }
+  tab.press("g")
+  tab.click("Take me there: The Short Cut")
+  expect tab.texts(css(".journey p")) == ["To 30 m up the spoke · {way} m"]
+  wait(15s)
+  expect tab.texts(css(".block")) == ["30 m up the spoke"] and not has_saved(tab, :short_cut)
+  expect tab.attribute("Look up", "aria-pressed") == "true"
+}
+
+test "both of a jump's oddities are collected on landing, whichever tab starts fresh in the air" {
+  tab = open_town()
+  rest_up_the_spoke(tab, 44)
+  take_me_to(tab, :faithful_apple)
+  wait(5s)
+  start_fresh(if each(false, true) { open_town() } else { tab })
+  wait(5s)
+  expect tally(tab) == ["0/14"]
+  wait(1s)
+  expect tab.stored(:local, "guidebook") == `{"entries":["faithful_apple","short_cut"]}`
 }

@@ -9,6 +9,9 @@ import ./rules/ring
 // In meters a second, straight up.
 const toss_speed = 16.0
 
+// The guidebook takes her this far up for The Short Cut. Finding the right height is left to her.
+const short_cut_start = 30_000
+
 pub table Command | label: Str                      | keys: Str {
   go_up           | "Next street, or lift up"       | "up"
   go_down         | "Previous street, or lift down" | "down"
@@ -97,6 +100,7 @@ pub fn can_go_to(oddity: Oddity) -> Bool {
   match oddity {
     :lap => is_available(:walk_lap)
     :straight_line => is_available(:toss)
+    :faithful_apple => state.visit.can_jump()
     else => true
   }
 }
@@ -113,9 +117,15 @@ pub fn go_to(oddity: Oddity) {
       if not state.is_outside { run(:switch_view) }
       run(:toss)
     }
+    :faithful_apple => {
+      run(:jump)
+      run(:drop)
+    }
+    :short_cut =>
+      state.head_for(Destination { ..state.visit.visitor.place.hub(), height: short_cut_start })
     else => state.head_for(oddity.site() else panic("every sight has a site"))
   }
 
-  // Its water falls more than half a lap, which can't be seen from the street.
-  if oddity == :spiral { state.show_whole_drum() }
+  // These fall half a lap or more, which can't be seen from close by.
+  if oddity is :spiral | :short_cut { state.show_whole_drum() }
 }

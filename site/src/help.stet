@@ -23,6 +23,7 @@ pub view Help() {
       <li>
         "Drag anywhere to aim an apple, and let go to throw it. Or aim with Shift and the arrows."
       </li>
+      <li>"Jump from a street, a lift or the hub. A target marks where you’ll land."</li>
       <li>"Scroll or pinch to zoom."</li>
     </ul>
     <shortcuts.Sheet commands={commands.all_shortcuts}/>

@@ -185,6 +185,6 @@ test "a full guidebook's tally fits its panel" {
   entries = Oddity.all.map(oddity => "\"{oddity.name}\"").join(",")
   tab.store(:local, "guidebook", "\{\"entries\":[{entries}]}")
   tab.resize(phone.width, phone.height)
-  expect tab.texts(css(".tally")) == ["12/12"]
+  expect tab.texts(css(".tally")) == ["14/14"]
   expect_readable_panels(tab, phone)
 }

@@ -98,6 +98,7 @@ fn progress_of(visitor: Visitor) -> Text? {
 
 fn name_of(goal: Destination) -> Text {
   if goal.height == hub_height { return "the hub" }
+  if goal.height > 0 { return "{whole_meters(goal.height)} up the spoke" }
   if oddity.at(goal.place()) is some(sight) { return sight.title }
   houses.at(goal.place())?.address() else streets.street_name(goal.street)
 }

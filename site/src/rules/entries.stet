@@ -33,6 +33,10 @@ pub fn story_of(oddity: Oddity) -> Text {
       + "from the other side. Nobody here has ever reached the end of a street."
     :straight_line => "Nothing pulled on your apple. It flew dead straight until the floor came "
       + "round and hit it. All of the curving was you."
+    :faithful_apple => "You let go, and it stayed at your hand. You were both coasting along the "
+      + "same straight line, with nothing to pull you apart."
+    :short_cut => "You stepped off the lift and just drifted, while the town overhead came round "
+      + "to meet you. That’s across the drum without a single step."
   }
 }
 
@@ -45,6 +49,9 @@ pub fn hint_for(oddity: Oddity) -> Text {
   match oddity {
     :hub => "Ride a spoke all the way up."
     :house_overhead => "Pick a house that’s over your head, and get to its door."
+    :faithful_apple => "Jump, and drop an apple before you land."
+    :short_cut => "Jump from a lift, below the hub, and land on the far side of town. The mark "
+      + "will help you find the height."
     :lap => "Follow one street all the way round, without turning back."
     else => "Watch one of your own apples from outside."
   }

@@ -3,7 +3,7 @@ import json { Json }
 import ./oddity { Oddity }
 
 pub type Guidebook { pub readonly entries: List<Oddity> }
-  // allow(slow-guard): with a dozen oddities, the thirteenth entry is sure to be a repeat.
+  // allow(slow-guard): with fourteen oddities, the fifteenth entry is sure to be a repeat.
   claim every later in 0..@entries.size {
     every earlier in 0..later { @entries[earlier] != @entries[later] }
   }

@@ -22,6 +22,8 @@ pub table Oddity | title: Str {
   house_overhead | "The House Overhead"
   lap            | "The Same Door"
   straight_line  | "The Straight Truth"
+  faithful_apple | "The Faithful Apple"
+  short_cut      | "The Short Cut"
 }
 
 pub Oddity is Json
@@ -37,7 +39,7 @@ pub fn Oddity.site(self) -> Destination? {
     :swings => Destination { street: swing_street, spot: swing_spot }
     :ball_game => Destination { street: games_street, spot: ring.middle_of(0) }
     :moon => Destination { street: games_street, spot: ring.middle_of(6) }
-    :hub | :house_overhead | :lap | :straight_line => none
+    :hub | :house_overhead | :lap | :straight_line | :faithful_apple | :short_cut => none
   }
 }
 

@@ -3,8 +3,10 @@ import math { pi, tau }
 import ./drum
 import ./flight { Flight }
 import ./games
+import ./jump { Jump }
 import ./oddity { Oddity }
-import ./place { hand_height }
+import ./place { Place, hand_height }
+import ./streets
 import ./swing
 import ./vector { Vector }
 import ./waterworks { Cascade }
@@ -25,6 +27,8 @@ pub fn sketches_of(oddity: Oddity) -> List<Sketch> {
     :moon => both_views([(games.moon_from(0.0), drum.seconds_per_turn)])
     :hub => both_views([apple_from(Vector {}, Vector { y: -4.0 })])
     :straight_line => both_views([apple_from(drum.point_at(0.0, hand_height), Vector { y: 16.0 })])
+    :faithful_apple => both_views([jump_from(Place { spot: 0 })]).map(with_apple_halfway)
+    :short_cut => both_views([jump_from(Place { spot: streets.spoke_foot(0), height: 44_000 })])
     :swings => [Sketch { caption: "From above", paths: [trace(swing_track)], shows_ground: false }]
     :lap => [Sketch { caption: "Straight on", paths: [walk(tau)] }]
     :house_overhead => [
@@ -42,6 +46,16 @@ fn water_of(cascade: Cascade) -> (Flight, F64) {
 fn apple_from(hand: Vector, push: Vector) -> (Flight, F64) {
   flight = Flight.thrown(hand, push: push)
   (flight, flight.age_at_radius(drum.radius) else panic("an apple that's pushed comes down"))
+}
+
+fn jump_from(place: Place) -> (Flight, F64) {
+  jump = Jump.off(place, (0, 0), 0.0) else panic("she isn't in a lane")
+  (jump.flight, jump.seconds)
+}
+
+// A dropped apple's path is just the rest of hers.
+fn with_apple_halfway(sketch: Sketch) -> Sketch {
+  Sketch { ..sketch, paths: [sketch.paths[0], sketch.paths[0][pieces / 2..]] }
 }
 
 // The drawings are turned so that the first flight starts at the bottom of the drum.

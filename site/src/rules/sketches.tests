@@ -10,7 +10,7 @@ test "every sketch fits in its frame" {
 test "every path that's captioned as seen from outside is straight" {
   for sketch in sketches_of(each(Oddity.all)).filter(sketch => sketch.caption == "From outside") {
     for path in sketch.paths {
-      expect path.all(point => (point - path[0]).cross(path[pieces] - path[0]).abs() < 1e-6)
+      expect path.all(point => (point - path[0]).cross(path[path.size - 1] - path[0]).abs() < 1e-6)
     }
   }
 }

@@ -35,6 +35,8 @@ pub data Visit {
   // Her latest jump, even once it's over, and whether that or her latest apple began later.
   last_jump: Jump? = none,
   latest: Faller = :apple,
+  // Whether she has dropped an apple since she last took off.
+  has_dropped_apple: Bool = false,
   // The house that's pinned, and whether it was overhead when she picked it.
   sought: House? = none,
   was_overhead: Bool = false,
@@ -115,7 +117,11 @@ fn Visit.let_time_pass(edit self, seconds: F64) -> List<Oddity> {
   if @visitor.step((seconds * F64(pace)).round().to_int_clamped(1, 10_000)) { done.push(:lap) }
 
   // She lands after her step, so that at any frame rate there's a frame with her on the mark.
-  _ = @visitor.land(@seconds)
+  if @visitor.land(@seconds) is some(jump) {
+    if @has_dropped_apple { done.push(:faithful_apple) }
+    if jump.is_short_cut() { done.push(:short_cut) }
+  }
+
   if @sought is some(house) and @door() == house {
     if @was_overhead { done.push(:house_overhead) }
     @sought = none
@@ -159,6 +165,7 @@ pub fn Visit.jump(edit self) {
   if not @visitor.take_off(@seconds) { return }
   @last_jump = @visitor.jump
   @latest = :visitor
+  @has_dropped_apple = false
   @is_paused = false
 }
 
@@ -185,6 +192,7 @@ pub fn Visit.throw(edit self, push: Vector) {
   if @apples.size >= most_apples { _ = @apples.remove(0) }
   @apples.push(apple)
   @latest = :apple
+  if push == Vector {} { @has_dropped_apple = true }
   @fresh_throws += 1
   @is_paused = false
 }

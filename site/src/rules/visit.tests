@@ -448,3 +448,28 @@ test "she lands on time where the mark said, at any frame rate, whatever is pres
   expect visit.visitor.footing() == mark
   expect 0.0 <= visit.seconds - jump.began_at - jump.seconds <= frame
 }
+
+test "The Short Cut takes a jump from below the hub that lands near the far side" {
+  (height, counts) = each(
+    (0, false),
+    (41_000, false),
+    (44_000, true),
+    (46_000, false),
+    (51_000, true),
+    (56_000, false),
+  )
+  var visit = up_the_spoke(place.Height(height), 0.0)
+  visit.jump()
+  expect fly(edit visit).has(:short_cut) == counts and visit.advance(0.1).is_empty()
+}
+
+test "The Faithful Apple takes an apple that's dropped during that very jump" {
+  var visit = Visit { visitor: Visitor(100_000) }
+  for is_during in [false, true, false] {
+    visit.toss_up(0.0)
+    visit.jump()
+    if is_during { visit.toss_up(0.0) }
+    for _ in 0..12 { visit.toss_up(16.0) }
+    expect fly(edit visit).has(:faithful_apple) == is_during
+  }
+}
