@@ -428,6 +428,15 @@ dialog.help {
     font-size: 0.75rem;
     line-height: 1.25;
   }
+
+  /* The latest comes first. The title has room for two, but only one of the longer kind, so the
+     rest are left to screen readers. */
+  .toast:nth-child(n + 3),
+  .toast[data-kind="info"] ~ [data-kind="info"] {
+    position: absolute;
+    top: 0;
+    clip-path: inset(50%);
+  }
 }
 
 @media (width < 760px) {

@@ -1,18 +1,22 @@
 // Where the panels are on a phone, once the view of the whole drum has settled.
 import test_tabs { BoundingBox, BrowserTab, becomes_true, css, open_blank_tab, wait }
+import ./driver { rest_up_the_spoke }
 import ./rules/camera { Camera }
 import ./rules/drum
 import ./rules/houses
 import ./rules/lens { Lens, hull_thickness }
 import ./rules/oddity { Oddity }
-import ./rules/place { Place }
+import ./rules/place { Destination, Place }
 import ./rules/vector { Vector }
+import ./rules/visit { Visit }
 import ./watcher { Color, difference }
 
 with test_tabs
 
 const soil_brown = (107, 74, 56)
 const pin_red = (194, 64, 42)
+const coat_red = (226, 67, 47)
+const cream = (255, 250, 240)
 
 // The drum has to have at least this radius, in pixels, with its hull.
 table Phone | width: Int | height: Int | least_radius: F64 {
@@ -155,6 +159,54 @@ test "from outside, with the report of a long fall, no panel covers the drum or 
   tab.press("v")
   expect tab.has_text(css(".apple-report p"), "16.9 s") and tab.count(css(".notices .panel")) == 4
   expect_room_on_both_phones(tab)
+}
+
+// A visit is played beside the page's, to know where its camera has turned.
+test "all through a jump from 44 m, she and the mark show, and no panel covers the drum" {
+  set_time_limit(3m)
+  phone = each(Phone.all)
+  tab = open_small_town()
+  tab.press("u")
+  rest_up_the_spoke(tab, 44)
+  wait(2s)
+  var visit = Visit { zoom: 1.0 }
+  visit.head_for(Destination { street: 0, spot: 75_000, height: 44_000 })
+  for _ in 0..60 { visit.advance(0.25) }
+  tab.resize(phone.width, phone.height)
+  tab.tap("Jump")
+  visit.jump()
+  for _ in 0..3 {
+    wait(3s)
+    for _ in 0..12 { visit.advance(0.25) }
+    expect_clear_drum(tab, phone)
+    expect_readable_panels(tab, phone)
+    lens = Lens(visit.camera, F64(phone.width), F64(phone.height))
+    mark = lens.project(drum.point_above(251_457, 0.0), 0.0)
+    expect has_color(tab, mark, coat_red) and has_color(tab, mark + Vector { x: 4.0 }, cream)
+    hand = lens.project(visit.visitor.hands(visit.seconds), 0.0)
+    expect has_color(tab, hand - Vector { x: 11.0 }, coat_red)
+  }
+}
+
+test "with every panel showing, a jump's news and refusals lie over only the title" {
+  set_time_limit(3m)
+  (height, keys, time, news) = each(
+    (52, "j j j", 0s, "You’d drift for 33 s. Jump from lower down, or from the hub."),
+    (44, "j d", 11s, "That’s every oddity in town. You’re practically a local."),
+  )
+  tab = open_small_town()
+  entries = Oddity.all[..12].map(oddity => "\"{oddity.name}\"").join(",")
+  tab.store(:local, "guidebook", "\{\"entries\":[{entries}]}")
+  tab.press("h")
+  tab.press("v")
+  rest_up_the_spoke(tab, height)
+  tab.press("d")
+  for key in keys.words() { tab.press(key) }
+  set_off_for(tab, :ball_game)
+  wait(time)
+  expect tab.count(css(".toast")) == 3 and tab.count(css(".notices .panel")) == 4
+  expect_room_on_both_phones(tab)
+  expect tab.has_text(css(".toast:first-child"), news)
 }
 
 test "the buttons' labels have clear space between them" {
