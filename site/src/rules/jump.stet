@@ -30,6 +30,21 @@ pub type Jump {
   claim identical(some(@seconds), @flight.age_at_radius(landing_radius))
   claim not @from.is_in_lane()
 
+// She flies straight at a steady speed, and is never below her standing height until she's back at
+// it.
+pub proof fn flies_straight_to_the_street(jump: Jump, age: F64) {
+  claim 56.0 <= landing_radius <= 56.000001
+  claim (jump.flight.outside(jump.seconds).length() - landing_radius).abs() <= 0.001
+  claim if 0.0 <= age <= jump.seconds { flight.is_on_its_way(jump.flight, landing_radius, age) }
+
+  flight.lands_on_the_ground(jump.flight, landing_radius)
+  if 0.0 <= age <= jump.seconds {
+    flight.whole_fall_is_covered(jump.flight, landing_radius, jump.seconds, age)
+    flight.stays_on_its_line(jump.flight, age)
+    flight.stays_above_the_ground(jump.flight, landing_radius, jump.seconds, age)
+  }
+}
+
 // `speeds` are her own, with the spin and upward, in millimeters a second. There's no room to jump
 // in a lane.
 pub fn Jump.off(from: Place, speeds: (Int, Int), now: F64) -> Jump? {

@@ -60,6 +60,21 @@ pub fn Visit.advance(edit self, elapsed: F64) -> ignorable List<Oddity> {
     @stale_sight is none
   }
 
+  // However long the frames are, the one that uses up a jump's time leaves her on its mark.
+  claim if old @visitor.jump is some(jump) and not @is_paused {
+    @visitor.footing()
+      == (if @seconds - jump.began_at >= jump.seconds { some(jump.landing()) } else { none })
+  }
+
+  claim if @is_paused {
+    identical(@visitor, old @visitor) and identical(@seconds, old @seconds)
+  }
+
+  // She earns nothing by flying over it.
+  claim if @visitor.is_in_air() {
+    identical(@sought, old @sought) and (every seen in result { seen == :straight_line })
+  }
+
   // The Straight Truth takes a new apple, and only a throw makes one.
   claim if result.has(:straight_line) { @fresh_throws > 0 }
   claim @fresh_throws == old @fresh_throws
@@ -162,6 +177,17 @@ pub fn Visit.seek(edit self, house: House) {
 
 // A jump that she can't make changes nothing.
 pub fn Visit.jump(edit self) {
+  claim if old @can_jump() {
+    @visitor.is_in_air() and not @is_paused
+  } else {
+    identical(self, old self)
+  }
+
+  // A mark never misleads her.
+  claim if old @mark() is some(mark) {
+    @visitor.jump is some(jump) and jump.landing() == mark and @mark() == mark
+  }
+
   if not @visitor.take_off(@seconds) { return }
   @last_jump = @visitor.jump
   @latest = :visitor
@@ -175,6 +201,9 @@ pub fn Visit.can_jump(self) -> Bool { @next_jump() is some(jump) and not jump.is
 
 // Where she will land, or where she would if she jumped now from a lift or the hub.
 pub fn Visit.mark(self) -> Place? {
+  claim (result is not none)
+    == (@visitor.is_in_air() or (@visitor.place.is_in_lift() and @can_jump()))
+
   if @visitor.place.is_in_lift() and @can_jump() { return @next_jump()?.landing() }
   @visitor.jump?.landing()
 }

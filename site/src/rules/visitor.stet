@@ -33,6 +33,11 @@ pub type Visitor {
   // Only a step or a jump moves her, and only a step adds to a lap.
   claim every method except [step, take_off] { @place == old @place }
   claim every method except [step, start_lap, take_off] { @lap == old @lap }
+  // Whatever she's told in the air, she keeps to the same jump, and lands on its mark.
+  claim every method except [land] { not old @is_in_air() or identical(@jump, old @jump) }
+  claim every method { not old @is_in_air() or @place == old @place }
+  // She's never left drifting.
+  claim if @jump is some(jump) { not (jump.seconds > 30.0) }
   // She's bound for the mark, and no part of a lap is done in the air.
   claim if @jump is some(jump) {
     @place == jump.landing() and @lap.walked == 0 and @errand is :resting | :heading_for(_)
@@ -57,10 +62,23 @@ pub fn Visitor.hands(self, now: F64) -> Vector { @jump?.position(now) else @plac
 pub fn Visitor.spot_below(self, now: F64) -> Spot { @jump?.spot_below(now) else @place.spot }
 
 // The jump that she'd make now, even if it's too long to take.
-pub fn Visitor.next_jump(self, now: F64) -> Jump? { Jump.off(try @footing(), @speeds(), now) }
+pub fn Visitor.next_jump(self, now: F64) -> Jump? {
+  claim (result is none) == (@is_in_air() or @place.is_in_lane())
+
+  Jump.off(try @footing(), @speeds(), now)
+}
 
 // Returns whether she jumped.
 pub fn Visitor.take_off(edit self, now: F64) -> Bool {
+  claim result == (old @next_jump(now) is some(jump) and not (jump.seconds > 30.0))
+  claim if result {
+    identical(@jump, old @next_jump(now))
+      and @errand == :resting
+      and @place.depth == old @place.depth
+  } else {
+    identical(self, old self)
+  }
+
   jump = @next_jump(now) else return false
   if jump.is_too_long() { return false }
   self = Visitor { place: jump.landing(), errand: :resting, lap: Lap { start: jump.mark }, jump }
