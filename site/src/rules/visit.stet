@@ -97,7 +97,12 @@ pub fn Visit.advance(edit self, elapsed: F64) -> ignorable List<Oddity> {
 }
 
 // The sight or the door where she's standing. Those that she flies over don't count.
-pub fn Visit.sight(self) -> Oddity? { oddity.at(try @visitor.footing()) }
+pub fn Visit.sight(self) -> Oddity? {
+  claim @visitor.is_in_air() or result == oddity.at(@visitor.place)
+
+  oddity.at(try @visitor.footing())
+}
+
 pub fn Visit.door(self) -> House? { houses.at(try @visitor.footing()) }
 
 // What's already in front of her won't count again. A lap or a trip that's under way still will.
@@ -150,7 +155,11 @@ fn Visit.shows_line_of(self, apple: Apple) -> Bool {
   apple.street == @visitor.place.nearest_street() and length > 5.0 and apple.glow(@seconds) > 0.5
 }
 
-pub fn Visit.spot_below(self) -> Spot { @visitor.spot_below(@seconds) }
+pub fn Visit.spot_below(self) -> Spot {
+  claim @visitor.is_in_air() or result == @visitor.place.spot
+
+  @visitor.spot_below(@seconds)
+}
 
 pub fn Visit.head_for(edit self, goal: Destination) {
   @visitor.head_for(goal)
