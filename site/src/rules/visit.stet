@@ -85,15 +85,39 @@ pub fn Visit.advance(edit self, elapsed: F64) -> ignorable List<Oddity> {
   seconds = elapsed.clamp(0.0, longest_frame)
   var witnessed = if @is_paused { List<Oddity>() } else { @let_time_pass(seconds) }
   @camera.follow(Subject(@visitor, @seconds), @viewpoint, @zoom, seconds)
-  here = @sight()
-  if here != @stale_sight { @stale_sight = none }
-  if here is some(sight) and @stale_sight is none { witnessed.push(sight) }
+  if @notice_sight() is some(sight) { witnessed.push(sight) }
   fresh_apples = @apples[max(@apples.size - @fresh_throws, 0)..]
   if @camera.stillness == 1.0 and fresh_apples.any(apple => @shows_line_of(apple)) {
     witnessed.push(:straight_line)
   }
 
   witnessed
+}
+
+// Puts her at the end of her trip, and returns the oddities that she witnesses there. They can't
+// wait for the next frame, by which she may have left.
+pub fn Visit.skip(edit self) -> ignorable List<Oddity> {
+  var witnessed = List<Oddity>()
+  if not @visitor.skip() { return witnessed }
+  @is_paused = false
+  if @reach_sought() is some(earned) { witnessed.push(earned) }
+  if @notice_sight() is some(sight) { witnessed.push(sight) }
+  witnessed
+}
+
+// The sight where she is, unless she has been there ever since a fresh start.
+fn Visit.notice_sight(edit self) -> Oddity? {
+  here = @sight()
+  if here != @stale_sight { @stale_sight = none }
+  if @stale_sight is none { here } else { none }
+}
+
+// Unpins the house if she's at its door, and returns what that earns her.
+fn Visit.reach_sought(edit self) -> Oddity? {
+  house = try @sought
+  if @door() != house { return none }
+  @sought = none
+  if @was_overhead { :house_overhead } else { none }
 }
 
 // The sight or the door where she's standing. Those that she flies over don't count.
@@ -142,11 +166,7 @@ fn Visit.let_time_pass(edit self, seconds: F64) -> List<Oddity> {
     if jump.is_short_cut() { done.push(:short_cut) }
   }
 
-  if @sought is some(house) and @door() == house {
-    if @was_overhead { done.push(:house_overhead) }
-    @sought = none
-  }
-
+  if @reach_sought() is some(earned) { done.push(earned) }
   done
 }
 

@@ -402,6 +402,7 @@ type Press =
   | ride
   | pause
   | fresh
+  | skip
   | stroll(ring.Direction)
   | pick(streets.Street, Spot)
   | throw(i16, i16)
@@ -414,6 +415,7 @@ fn press(edit visit: Visit, pressed: Press) {
     :ride => visit.head_for(visit.visitor.place.hub())
     :pause => visit.is_paused = not visit.is_paused
     :fresh => visit.start_fresh()
+    :skip => visit.skip()
     :stroll(direction) => visit.visitor.stroll(direction)
     :pick(street, spot) => visit.seek(houses.nearest(street, spot))
     :throw(x, y) => {
@@ -472,4 +474,90 @@ test "The Faithful Apple takes an apple that's dropped during that very jump" {
     for _ in 0..12 { visit.toss_up(16.0) }
     expect fly(edit visit).has(:faithful_apple) == is_during
   }
+}
+
+// Anywhere that she can be sent, which random numbers alone would seldom find.
+type Goal =
+  | spot(streets.Street, Spot)
+  | house(streets.Street, Spot)
+  | sight(Oddity)
+  | spoke(streets.Street, Spot, place.Height)
+  | hub(streets.Street)
+
+fn set_off(edit visit: Visit, goal: Goal) {
+  match goal {
+    :spot(street, spot) => visit.head_for(Destination { street, spot })
+    :house(street, spot) => visit.seek(houses.nearest(street, spot))
+    :sight(sight) => visit.head_for(sight.site() else inn.doorstep())
+    :spoke(street, near, height) =>
+      visit.head_for(Destination { street, spot: streets.nearest_spoke(street, near), height })
+    :hub(street) => visit.head_for(visit.visitor.place.hub_of(street))
+  }
+}
+
+test "from any point of any trip, a skip ends where the walk does, and earns what's there" (
+  earlier: Goal,
+  goal: Goal,
+  frames: (u8, u8),
+) {
+  var visit = Visit {}
+  set_off(edit visit, earlier)
+  for _ in 0..frames.0 { visit.advance(0.25) }
+  visit.visitor.stop()
+  visit.sought = none
+  set_off(edit visit, goal)
+  for _ in 0..frames.1 % 64 { visit.advance(0.25) }
+  if visit.visitor.errand == :resting { return }
+  var walker = copy visit
+  on_the_way = play_out(edit walker)
+  earned = visit.skip()
+  expect visit.visitor.place == walker.visitor.place and visit.visitor.errand == :resting
+  expect visit.sought == walker.sought
+  expect earned.has(:house_overhead) == on_the_way.has(:house_overhead)
+  expect earned.filter(oddity => oddity != :house_overhead) == walker.advance(0.25)
+}
+
+test "a pinned house counts if she skips to within 2 m of its door, and not if she skips past it" {
+  (spot, counts) = each((192_999, false), (193_000, true), (197_000, true), (197_001, false))
+  var visit = Visit { visitor: Visitor(16_000) }
+  visit.seek(houses.nearest(0, 195_000))
+  visit.head_for(Destination { street: 0, spot: Spot(spot) })
+  expect visit.skip().has(:house_overhead) == counts and (visit.sought is none) == counts
+}
+
+test "a skip to the house next door unpins it, and earns nothing" {
+  var visit = Visit {}
+  visit.seek(houses.nearest(0, 23_400))
+  expect visit.skip().is_empty() and visit.sought is none
+}
+
+test "after a fresh start, a sight counts once she has skipped away and back, even in one frame" {
+  var visit = Visit { visitor: Visitor(44_000) }
+  visit.start_fresh()
+  for (spot, counts) in [(46_000, false), (100_000, false), (44_000, true)] {
+    visit.head_for(Destination { street: 0, spot: Spot(spot) })
+    expect visit.skip().has(:fountain) == counts
+  }
+}
+
+test "a skip finishes no lap, which starts over where it leaves her" {
+  var visit = Visit {}
+  visit.visitor.start_lap()
+  pass(edit visit, 44.0)
+  visit.head_for(inn.doorstep())
+  expect visit.skip().is_empty() and visit.visitor.lap.blocks_entered().is_empty()
+  for spot in [130_000, 250_000, 14_999, 15_000] {
+    visit.head_for(Destination { street: 0, spot: Spot(spot) })
+    expect play_out(edit visit).has(:lap) == (spot == 15_000)
+  }
+}
+
+test "a skip changes nothing if she's resting, strolling, on a lap or in the air" {
+  var visit = Visit {}
+  press(edit visit, :pick(0, 195_000))
+  press(edit visit, each(Press.stop, Press.stroll(:spinward), Press.lap, Press.jump))
+  if visit.visitor.is_in_air() { press(edit visit, :ride) }
+  visit.is_paused = true
+  before = visit
+  expect not visit.visitor.can_skip() and visit.skip().is_empty() and visit == before
 }

@@ -30,9 +30,9 @@ pub type Visitor {
   claim @place.is_on_street() or @lap.walked == 0
   // Nothing that she does carries a lap to another street.
   claim every method { @place.depth == old @place.depth or @lap.walked == 0 }
-  // Only a step or a jump moves her, and only a step adds to a lap.
-  claim every method except [step, take_off] { @place == old @place }
-  claim every method except [step, start_lap, take_off] { @lap == old @lap }
+  // Only a step, a jump or a skip moves her, and only a step adds to a lap.
+  claim every method except [step, take_off, skip] { @place == old @place }
+  claim every method except [step, start_lap, take_off, skip] { @lap == old @lap }
   // Whatever she's told in the air, she keeps to the same jump, and lands on its mark.
   claim every method except [land] { not old @is_in_air() or identical(@jump, old @jump) }
   claim every method { not old @is_in_air() or @place == old @place }
@@ -130,6 +130,17 @@ pub fn Visitor.start_lap(edit self) {
   if not @is_on_street() { return }
   @lap = Lap { start: @place.spot }
   @errand = :lapping
+}
+
+// A place that she picks in the air has to wait until she has landed on the mark.
+pub fn Visitor.can_skip(self) -> Bool { @errand is :heading_for(_) and not @is_in_air() }
+
+// Puts her at the end of her trip, and returns whether she was on one.
+pub fn Visitor.skip(edit self) -> Bool {
+  :heading_for(goal) = @errand else return false
+  if not @can_skip() { return false }
+  self = Visitor { place: goal.place(), errand: :resting, lap: Lap { start: goal.spot } }
+  true
 }
 
 // Takes one step, and returns whether it finished a lap.
