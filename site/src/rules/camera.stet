@@ -71,6 +71,15 @@ pub fn Camera.follow(edit self, subject: Subject, viewpoint: Viewpoint, zoom: F6
   @zoom += (wanted - @zoom) * share(seconds, 4.0)
 }
 
+// Goes straight to her, since easing across the whole town would spin the picture and lose her.
+// From outside it doesn't turn, and the zoom still eases.
+pub fn Camera.cut_to(edit self, subject: Subject, viewpoint: Viewpoint) {
+  @upright = subject.angle
+  if viewpoint == :inside { @down = subject.angle }
+  @depth = subject.depth
+  @rise = subject.rise
+}
+
 // The town turns under a camera that's at rest.
 pub fn Camera.let_town_turn(edit self, seconds: F64) { @down -= drum.spin * seconds * @stillness }
 

@@ -96,3 +96,72 @@ test "from outside she crosses the screen in a straight line, at a steady speed"
     expect (pixels[i] - pixels[0] - (pixels[1] - pixels[0]) * F64(i)).length() < 0.01
   }
 }
+
+// Both ends of the town, each side of the drum, a spoke and the hub.
+const stops = [
+  Destination { street: 0, spot: 15_000 },
+  Destination { street: 0, spot: 195_000 },
+  Destination { street: 4, spot: 105_000 },
+  Destination { street: 0, spot: 255_000, height: 1 },
+  Destination { street: 4, spot: 165_000, height: 30_000 },
+  Destination { street: 0, spot: 75_000, height: hub_height },
+]
+
+// She has come to rest at `from`, with the camera settled, and has just set off for `to`.
+fn about_to_skip(from: Destination, to: Destination, zoom: F64, viewpoint: Viewpoint) -> Visit {
+  var visit = Visit { zoom, viewpoint }
+  visit.head_for(from)
+  for _ in 0..200 { visit.advance(0.25) }
+  visit.head_for(to)
+  visit
+}
+
+fn expect_in_her_slice(visit: Visit) {
+  expect visit.camera.depth == drum.meters(visit.visitor.place.depth)
+  for (width, height, toolbar) in screens {
+    pixel = Lens(visit.camera, width, height)
+      .project(visit.visitor.hands(visit.seconds), visit.camera.depth)
+    expect 0.0 < pixel.x < width and 0.0 < pixel.y < height - toolbar
+  }
+}
+
+test "she's on the screen from the moment of a skip, in the view and the zoom that were chosen" {
+  (zoom, viewpoint) = (each(-1.5, 0.0, 1.0), each(Viewpoint.all))
+  for from in stops {
+    for to in stops {
+      var visit = about_to_skip(from, to, zoom, viewpoint)
+      var walker = copy visit
+      visit.skip()
+      for _ in 0..180 {
+        expect_in_her_slice(visit)
+        visit.advance(frame)
+      }
+
+      for _ in 0..200 { walker.advance(0.25) }
+      expect visit.viewpoint == viewpoint and visit.camera.zoom.is_near(walker.camera.zoom, 0.001)
+    }
+  }
+}
+
+test "she's on the screen within a second of a skip that's made while the view is switching" {
+  (zoom, viewpoint, frames) = (each(-1.5, 0.0), each(Viewpoint.all), each(0, 10, 36, 71))
+  for from in stops {
+    for to in stops {
+      var visit = about_to_skip(from, to, zoom, viewpoint)
+      visit.viewpoint = if viewpoint == :inside { :outside } else { :inside }
+      for _ in 0..frames { visit.advance(frame) }
+      visit.skip()
+      for i in 1..=180 {
+        visit.advance(frame)
+        if i >= 60 { expect_in_her_slice(visit) }
+      }
+    }
+  }
+}
+
+test "from outside, a skip doesn't turn the picture" {
+  var visit = about_to_skip(each(stops), each(stops), 0.0, :outside)
+  down = visit.camera.down
+  visit.skip()
+  expect visit.camera.down == down
+}

@@ -100,6 +100,7 @@ pub fn Visit.skip(edit self) -> ignorable List<Oddity> {
   var witnessed = List<Oddity>()
   if not @visitor.skip() { return witnessed }
   @is_paused = false
+  @camera.cut_to(Subject(@visitor, @seconds), @viewpoint)
   if @reach_sought() is some(earned) { witnessed.push(earned) }
   if @notice_sight() is some(sight) { witnessed.push(sight) }
   witnessed
