@@ -119,9 +119,25 @@ canvas {
   color: var(--paper);
 }
 
+/* The buttons keep to the top, so that they stay put when the words take one line fewer. */
 .journey {
-  justify-content: space-between;
+  align-items: start;
+  gap: 0;
   padding: 4px 4px 4px 16px;
+}
+
+.journey p {
+  flex: 1;
+  align-self: center;
+}
+
+.journey button {
+  flex: none;
+  padding-inline: 8px;
+}
+
+.journey button + button {
+  margin-left: 8px;
 }
 
 .offer {
@@ -391,9 +407,15 @@ dialog.help {
     display: none;
   }
 
+  .notices .journey button {
+    width: 44px;
+    padding: 0;
+  }
+
   .sought button:not(.icon) {
     flex: 1;
     justify-content: start;
+    padding-right: 4px;
   }
 
   .note {
@@ -487,6 +509,10 @@ dialog.help {
     margin-right: 102px;
   }
 
+  .notices > .journey {
+    flex-grow: 1.5;
+  }
+
   .notices > .apple-report {
     flex-basis: 100%;
   }
@@ -540,5 +566,17 @@ dialog.help {
   .note h2 small {
     display: block;
     margin: 0;
+  }
+
+  /* Beside two buttons a long name takes four lines, and the column still has to end above the
+     toolbar. */
+  .notices {
+    gap: 4px;
+  }
+
+  .journey p {
+    padding-block: 3px;
+    font-size: 0.75rem;
+    line-height: 1.2;
   }
 }

@@ -27,6 +27,7 @@ pub table Command | label: Str                      | keys: Str {
   walk_lap        | "Walk a lap"                    | "l"
   ride            | "Ride a spoke"                  | "r"
   cross_over      | "Come down the far side"        | "f"
+  skip            | "Skip"                          | "s"
   stop            | "Stop"                          | "escape"
   look_up         | "Look up"                       | "u"
   zoom_in         | "Come closer"                   | "z"
@@ -57,6 +58,7 @@ pub fn is_available(command: Command) -> Bool {
     :zoom_in | :zoom_out => not state.is_outside
     :ride => not visitor.place.is_at_hub()
     :cross_over => visitor.place.is_at_hub()
+    :skip => visitor.can_skip()
     :stop => visitor.errand != :resting or state.visit.aim is not none
     :spot_house | :look_up | :switch_view | :guidebook | :help | :pause => true
   }
@@ -85,6 +87,7 @@ pub fn run(command: Command) {
         spot: ring.opposite(place.spot),
       })
     }
+    :skip => state.skip()
     :stop => state.stop()
     :look_up => state.toggle_looking_up()
     :zoom_in => state.zoom_by(1.3)

@@ -220,6 +220,54 @@ test "the buttons' labels have clear space between them" {
   }
 }
 
+test "on her way to the longest name, its words, Skip and Stop can be read, and are kept apart" {
+  set_time_limit(2m)
+  tab = open_small_town(has_touch: each(false, true))
+  tab.press("u")
+  set_off_for(tab, :ball_game)
+  expect_room_on_both_phones(tab)
+  for phone in Phone.all {
+    tab.resize(phone.width, phone.height)
+    expect tab.texts(css(".journey > *")) == ["To The Unfair Game of Catch · 120 m", "Skip", "Stop"]
+    [words, skip, stop] = tab.bounding_boxes(css(".journey > *")) else panic("there are three")
+    expect words.x + words.width <= skip.x and stop.x - (skip.x + skip.width) >= 8.0
+    expect [skip, stop].all(button => button.width >= 44.0 and button.height >= 44.0)
+    expect not tab.overflows_horizontally(css(".journey, .journey *"))
+  }
+}
+
+test "with every panel showing, no sight's name is too long to go beside Skip and Stop" {
+  set_time_limit(5m)
+  tab = open_small_town()
+  tab.press("h")
+  tab.press("t")
+  wait(3s)
+  for sight in Oddity.all.filter(oddity => oddity.site() is not none) {
+    set_off_for(tab, sight)
+    tab.press("p")
+    expect tab.count(css(".notices .panel")) == 4 and tab.is_visible("Skip")
+    for phone in Phone.all {
+      tab.resize(phone.width, phone.height)
+      wait(500ms)
+      expect_clear_drum(tab, phone)
+      expect_readable_panels(tab, phone)
+    }
+  }
+}
+
+test "Skip and Stop stay put all the way there" {
+  set_time_limit(2m)
+  phone = each(Phone.all)
+  tab = open_small_town()
+  tab.resize(phone.width, phone.height)
+  set_off_for(tab, :ball_game)
+  buttons = tab.bounding_boxes(css(".journey button"))
+  for _ in 0..14 {
+    wait(1s)
+    expect tab.bounding_boxes(css(".journey button")) == buttons
+  }
+}
+
 test "the toolbar fits on each side of the widths where its layout changes" {
   set_time_limit(2m)
   tab = open_small_town(has_touch: each(false, true))

@@ -88,6 +88,10 @@ pub fn start_lap() {
   @visit.visitor.start_lap()
 }
 
+pub fn skip() {
+  for oddity in @visit.skip() { collection.collect(oddity) }
+}
+
 pub fn stop() {
   @visit.visitor.stop()
   cancel_aim()

@@ -60,6 +60,7 @@ pub view Journey() {
   if progress_of(@visitor) is some(progress) {
     <div class="journey panel">
       <p>{progress}</p>
+      if @visitor.can_skip() { <Button command={:skip}><Icon name={icons.skip_forward}/></Button> }
       <Button command={:stop}><Icon name={icons.hand}/></Button>
     </div>
   } else if @visitor.place.is_at_hub() {
