@@ -27,7 +27,7 @@ pub fn story_of(oddity: Oddity) -> Text {
       + "round to catch it. It’s the only fountain in town that stands in its basin."
     :hub => "Weight is only the floor pushing you round, and here nothing goes round. Let go of "
       + "an apple and it stays. Push it, and it spirals away."
-    :house_overhead => "It hung from the sky by its doorstep, and you walked there on level "
+    :house_overhead => "It hung from the sky by its doorstep, and now it stands on level "
       + "ground. Now look up: the place where you started is on the ceiling."
     :lap => "Go straight on for 360 m, past each of the twelve blocks once, and you come home "
       + "from the other side. Nobody here has ever reached the end of a street."

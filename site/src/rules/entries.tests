@@ -13,3 +13,7 @@ test "each story gives its own sight's figures" {
 }
 
 expect hint_for(:spiral) == "In Joiners’ Block, on Spiral Parade."
+
+expect story_of(:house_overhead)
+  == "It hung from the sky by its doorstep, and now it stands on level ground. "
+    + "Now look up: the place where you started is on the ceiling."
