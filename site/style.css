@@ -37,6 +37,10 @@ canvas {
   margin: 0;
 }
 
+.measure {
+  white-space: nowrap;
+}
+
 .notices {
   position: absolute;
   top: 12px;

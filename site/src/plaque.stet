@@ -1,4 +1,5 @@
 // The card that tells of the oddity or the house where she's standing, or of the view.
+import ./prose { Prose }
 import ./rules/doorsteps
 import ./rules/entries
 import ./state
@@ -22,7 +23,7 @@ pub view Plaque() {
   } else if @sight is some(sight) {
     <section class="plaque note panel">
       <h2>{sight.title}</h2>
-      <p>{entries.story_of(sight)}</p>
+      <p><Prose text={entries.story_of(sight)}/></p>
     </section>
   } else if @house is some(house) {
     <section class="doorstep note panel">

@@ -1,5 +1,6 @@
 // The panels that say where the visitor is, and where she's going.
 import icons { Icon }
+import ./prose { Prose }
 import ./rules/drum
 import ./rules/houses
 import ./rules/oddity
@@ -59,7 +60,7 @@ pub view Journey() {
 
   if progress_of(@visitor) is some(progress) {
     <div class="journey panel">
-      <p>{progress}</p>
+      <p><Prose text={progress}/></p>
       if @visitor.can_skip() { <Button command={:skip}><Icon name={icons.skip_forward}/></Button> }
       <Button command={:stop}><Icon name={icons.hand}/></Button>
     </div>
@@ -69,7 +70,7 @@ pub view Journey() {
     </div>
   } else if @visitor.lap.is_complete() and @visitor.errand == :resting {
     <p class="lap-done note panel">
-      "One lap: all {block_count} blocks, and back where you began."
+      <Prose text="One lap: all {block_count} blocks, and back where you began."/>
     </p>
   }
 
@@ -110,6 +111,6 @@ pub view Report() {
   live report = state.visit.news()
 
   <div class="apple-report" role="status">
-    if @report is some(report) { <p class="note panel">{report}</p> }
+    if @report is some(report) { <p class="note panel"><Prose text={report}/></p> }
   </div>
 }

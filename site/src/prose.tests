@@ -1,0 +1,37 @@
+import test_tabs { BrowserTab, css, wait }
+import ./driver { open_town }
+
+with test_tabs
+
+// A line is under 20 pixels high, and two are over 28.
+fn expect_unbroken(tab: BrowserTab, panel: Str, wanted: List<Text>) {
+  measures = css("{panel} .measure")
+  for (width, height) in [(1280, 800), (390, 800), (667, 375)] {
+    tab.resize(width, height)
+    expect tab.texts(measures) == wanted
+    expect tab.bounding_boxes(measures).all(box => box.height < 20.0)
+  }
+}
+
+test "after a toss at the inn, each number in the report is on the same line as its unit" {
+  set_time_limit(2m)
+  tab = open_town()
+  tab.press("t")
+  wait(1s)
+  for key in ["h", "s"] { tab.press(key) }
+  wait(1500ms)
+  expect_unbroken(tab, ".apple-report", ["2.3 s", "15.2 m"])
+}
+
+// The sight is 47 m round Orchard Row, whose spoke has a foot at 105 m.
+test "so it is in a journey and on a plaque" {
+  set_time_limit(2m)
+  tab = open_town()
+  tab.press("g")
+  tab.click("Take me there: Newton’s Mistake")
+  tab.press("s")
+  tab.press("g")
+  tab.click("Take me there: The Short Cut")
+  expect_unbroken(tab, ".plaque", ["12 m,", "6.2 m"])
+  expect_unbroken(tab, ".journey", ["30 m", "88 m"])
+}
