@@ -61,7 +61,9 @@ pub view Journey() {
   if progress_of(@visitor) is some(progress) {
     <div class="journey panel">
       <p><Prose text={progress}/></p>
-      if @visitor.can_skip() { <Button command={:skip}><Icon name={icons.skip_forward}/></Button> }
+      if @visitor.can_skip() {
+        <Button command={:skip}><Icon name={icons.skip_forward}/></Button>
+      }
       <Button command={:stop}><Icon name={icons.hand}/></Button>
     </div>
   } else if @visitor.place.is_at_hub() {

@@ -97,6 +97,41 @@ pub fn Visit.advance(edit self, elapsed: F64) -> ignorable List<Oddity> {
 // Puts her at the end of her trip, and returns the oddities that she witnesses there. They can't
 // wait for the next frame, by which she may have left.
 pub fn Visit.skip(edit self) -> ignorable List<Oddity> {
+  spec has_skipped = old @visitor.can_skip()
+
+  claim if has_skipped {
+    old @visitor.errand is :heading_for(goal)
+      and @visitor.footing() == goal.place()
+      and @visitor.errand == :resting
+      and not @is_paused
+  } else {
+    identical(self, old self) and result.is_empty()
+  }
+
+  // She earns what's at the end, and nothing that she'd have passed on the way.
+  claim if has_skipped {
+    every seen: Oddity {
+      result.has(seen)
+        == ((@sight() == seen and old @stale_sight != seen)
+          or (seen == :house_overhead and @was_overhead and is_at_door(self, old @sought)))
+    }
+  }
+
+  claim if has_skipped {
+    (if is_at_door(self, old @sought) { @sought is none } else { identical(@sought, old @sought) })
+      and @stale_sight == (if @sight() == old @stale_sight { old @stale_sight } else { none })
+  }
+
+  // The town's clock, her apples, the view and the zoom that was chosen are all left alone.
+  claim identical(self, Visit {
+    ..old self,
+    visitor: @visitor,
+    camera: @camera,
+    is_paused: @is_paused,
+    sought: @sought,
+    stale_sight: @stale_sight,
+  })
+
   var witnessed = List<Oddity>()
   if not @visitor.skip() { return witnessed }
   @is_paused = false
@@ -104,6 +139,10 @@ pub fn Visit.skip(edit self) -> ignorable List<Oddity> {
   if @reach_sought() is some(earned) { witnessed.push(earned) }
   if @notice_sight() is some(sight) { witnessed.push(sight) }
   witnessed
+}
+
+spec fn is_at_door(visit: Visit, house: House?) -> Bool {
+  house is not none and visit.door() == house
 }
 
 // The sight where she is, unless she has been there ever since a fresh start.

@@ -137,10 +137,38 @@ pub fn Visitor.can_skip(self) -> Bool { @errand is :heading_for(_) and not @is_i
 
 // Puts her at the end of her trip, and returns whether she was on one.
 pub fn Visitor.skip(edit self) -> Bool {
+  claim result == old @can_skip()
+  claim if old @errand is :heading_for(goal) and not old @is_in_air() {
+    result and @footing() == goal.place() and @errand == :resting and @lap.walked == 0
+  } else {
+    not result and identical(self, old self)
+  }
+
   :heading_for(goal) = @errand else return false
   if not @can_skip() { return false }
   self = Visitor { place: goal.place(), errand: :resting, lap: Lap { start: goal.spot } }
   true
+}
+
+// A skip leads to the same place from every step of a trip, and the trip's last step ends there.
+pub proof fn skip_ends_where_the_trip_does(before: Visitor, reach: Reach) {
+  require before.can_skip()
+
+  spec after = after_step(before, reach)
+  claim after.can_skip() or after.errand == :resting
+  claim after_skip(after).footing() == after_skip(before).footing()
+}
+
+spec fn after_step(visitor: Visitor, reach: Reach) -> Visitor {
+  var walker = visitor
+  _ = walker.step(reach)
+  walker
+}
+
+spec fn after_skip(visitor: Visitor) -> Visitor {
+  var skipper = visitor
+  _ = skipper.skip()
+  skipper
 }
 
 // Takes one step, and returns whether it finished a lap.
