@@ -3,6 +3,7 @@ import test_tabs { BrowserTab, css, wait }
 import ../driver { open_town }
 import ../rules/camera { Camera }
 import ../rules/lens { Lens }
+import ../rules/place { Place }
 import ../rules/vector { Vector }
 import ../watcher { Color, difference }
 
@@ -91,4 +92,26 @@ test "on any screen and from any view, an apple at the hub hides none of her fac
     expect before.has(part)
     expect after.count(color => color == part) == before.count(color => color == part)
   }
+}
+
+test "after a skip across town, she's painted at the new place, from inside and outside" {
+  set_time_limit(2m)
+  is_outside = each(false, true)
+  tab = open_town()
+  tab.resize(360, 300)
+
+  // The pauses keep the drum from turning, so from outside the inn's side stays at the bottom.
+  tab.press("p")
+  if is_outside { tab.press("v") }
+  wait(3s)
+  tab.press("g")
+  tab.click("Take me there: The Paper Moon")
+  for key in ["s", "p"] { tab.press(key) }
+  tab.resize(1280, 800)
+  wait(250ms)
+  expect (tab.attribute("View from outside", "aria-pressed") == "true") == is_outside
+  place = Place { spot: 195_000, depth: 90_000 }
+  (bottom, zoom) = if is_outside { (Place { spot: 15_000 }, 1.0) } else { (place, 0.0) }
+  camera = Camera { ..Camera.on(bottom), depth: 90.0, zoom }
+  expect color_of(tab, Lens(camera, 1280.0, 800.0).project(place.hands(), 90.0)) == coat_red
 }
