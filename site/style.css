@@ -583,4 +583,10 @@ dialog.help {
     font-size: 0.75rem;
     line-height: 1.2;
   }
+
+  /* Two pieces of news, of three lines each, have to end above the journey. */
+  .toast {
+    padding-block: 2px;
+    line-height: 1.15;
+  }
 }

@@ -255,6 +255,35 @@ test "with every panel showing, no sight's name is too long to go beside Skip an
   }
 }
 
+test "when she skips from sight to sight, their news lies over only the title" {
+  set_time_limit(5m)
+  phone = each(Phone.all)
+  tab = open_small_town()
+  tab.press("h")
+  tab.resize(phone.width, phone.height)
+  for sight in [Oddity.fountain, :swings, :ball_game, :spiral, :windfalls, :moon] {
+    set_off_for(tab, sight)
+    tab.press("s")
+    tab.press("r")
+    expect tab.has_text(css(".toast:first-child"), sight.title) and tab.is_visible("Skip")
+    wait(500ms)
+    expect_readable_panels(tab, phone)
+  }
+}
+
+test "so it does if the longest name is the one that fills the guidebook" {
+  set_time_limit(2m)
+  tab = open_small_town()
+  others = Oddity.all.filter(oddity => oddity != :ball_game)
+  entries = others.map(oddity => "\"{oddity.name}\"").join(",")
+  tab.store(:local, "guidebook", "\{\"entries\":[{entries}]}")
+  tab.press("h")
+  set_off_for(tab, :ball_game)
+  for key in ["s", "r"] { tab.press(key) }
+  expect_room_on_both_phones(tab)
+  expect tab.count(css(".toast")) == 2 and tab.is_visible("Skip")
+}
+
 test "Skip and Stop stay put all the way there" {
   set_time_limit(2m)
   phone = each(Phone.all)
