@@ -55,3 +55,57 @@ crosses Spiral Parade at 180 m, which is 9.9 m from that sight's viewpoint.
 - **A guidebook that can't be saved gives no warning.** With storage full or blocked, the page still
   says "New in your guidebook", though nothing is kept for the next visit. A test shows that carrying
   on is deliberate.
+
+## 2027-01-09, at 483a8e3
+
+I looked where the review above didn't, with the released site in Chromium. I tried single taps on
+the town, keys in the dialogs and after a button has gone, Caps Lock and other keyboard layouts, dark
+mode, a damaged save, and a tab that's frozen or left and then returned to. I checked the panels at
+23 window sizes, and looked at all eight sights on both phones and at every page of the guidebook.
+About 29,000 random keys, clicks, drags, waits and resizes on the painted page gave no panic and no
+garbled report. Touch was emulated, as I had no real phone. I didn't try the three bugs above again.
+
+### Bugs, worst first
+
+**1. One tap on the town can also press Skip, Stop or "Forget that house".** It happens where that
+button is about to appear. Each case starts at the inn with an empty guidebook, and is one tap of one
+finger on the picture, with no button there beforehand. Points are pixels from the top left.
+
+| Input | Right | What it did |
+|-|-|-|
+| At 390x800, tap the house overhead at (310, 120) | She sets off for 16 Orchard Row | She's at its door at once, and the book has The House Overhead |
+| At 390x800, tap (362, 120) | She sets off for Orchard Row | She stays at the inn |
+| At 667x375, tap (108, 130) | She sets off along Fountain Street | She's there at once |
+| At 667x375, tap (160, 130) | She sets off for the swings | She stays at the inn |
+| At 667x375, press H, Escape and U, wait 2 s, and tap (160, 183) | She sets off, and 20 Fountain Street stays pinned | She sets off, and the pin is gone |
+
+README.md says that a tap on a house or a spot takes her there, and the ticket says that "a visitor
+who never skips gets about just as she does today". A mouse click at the first four points does the
+right thing. On an upright phone these points are among the houses overhead, which the inn's welcome
+asks her to pick. The first case is the same for a press of 30 ms or 300 ms, and Skip and Stop do
+this at 1024x768 too. It takes no second press, so it isn't the double click above.
+
+**2. A tab that was away during "Start fresh" puts an erased oddity in the new guidebook.** In tab A,
+press R and S, so that she rests at the hub, and then go to another page. In tab B, start a fresh
+guidebook, and press H and S. In tab A, press the browser's Back button.
+
+- Right: 1/14, with The House Overhead alone, as it is if tab A stays on the page. README.md says that
+  "Start fresh" reaches every open tab, and that waiting doesn't collect the hub until she has left it
+  and come back.
+- What it did: with no key pressed, tab A said "New in your guidebook: The Still Center", and saved
+  2/14. It does the same if tab A stays on the page but the browser freezes it, as it may a
+  background tab. If tab B has collected nothing yet, Back rightly leaves the book empty.
+
+### For the owner to decide
+
+- **The hub that shows on the first screen can't be clicked.** At 1280x800, the plainest spoke and
+  hub are Orchard Row's, and her own hub is off the screen. A click on that hub, at (640, 83), gives
+  "To 20 Meadow End · 299 m". README.md does say that only her own street's spoke takes a click.
+- **The guidebook still parts a number from its unit.** At 1280x800 and 1920x1080, The Long Way Down
+  breaks its line inside "209.7 m", and at 667x375 Slantwise Falls does inside "16.7 m". The ticket
+  named only reports, journeys and plaques.
+- **Calling off an aim also stops her.** Press L, Shift+↑ and Escape, and she stops walking her lap.
+  README.md says only that Escape calls off the throw.
+- **On a short phone on its side, the toolbar covers the end of a report.** Press H and T, and 3 s
+  later R, so that a journey, a pin and a report all show. That's 24 pixels at 568x320, and 44 at
+  640x280. It's clear at 667x331.
