@@ -61,3 +61,48 @@ test "a tap where a pinned house's buttons are about to be leaves it pinned" {
   expect tab.has_text(css(".journey p"), "To Slantwise Falls")
   expect tab.is_visible("On to 20 Fountain Street")
 }
+
+fn middles(tab: BrowserTab, selector: Str) -> List<(F64, F64)> {
+  tab.bounding_boxes(css(selector)).map(box => (box.x + box.width / 2.0, box.y + box.height / 2.0))
+}
+
+test "wherever a button is about to be, a tap does just what a click does" {
+  set_time_limit(3m)
+  (width, height) = each((390, 800), (667, 375), (1024, 768))
+  by_mouse = open_window(width, height, browser: "mouse")
+  by_finger = open_window(width, height, browser: "finger")
+  for keys in ["r", "h r"] {
+    for key in keys.words() { by_mouse.press(key) }
+    for (x, y) in middles(by_mouse, ".notices button") {
+      for tab in [by_mouse, by_finger] {
+        for key in "{keys} escape".words() { tab.press(key) }
+      }
+
+      press_at(by_mouse, :mouse, x, y)
+      press_at(by_finger, :finger, x, y)
+      expect by_finger.screen() == by_mouse.screen()
+      expect by_finger.count(css("button:focus")) == by_mouse.count(css("button:focus"))
+    }
+
+    wait(500ms)
+  }
+}
+
+test "a press does nothing to a button that comes while it's down" {
+  pointer = each(Pointer.all)
+  tab = open_window(390, 800)
+  for key in ["r", "s", "down"] { tab.press(key) }
+  wait(250ms)
+  tab.press("up")
+  if pointer == :mouse {
+    tab.hover("Stop")
+    tab.pointer_down()
+  } else {
+    tab.finger_down("Stop", 20.0, 20.0)
+  }
+
+  wait(250ms)
+  expect tab.is_visible("Come down the far side")
+  if pointer == :mouse { tab.pointer_up() } else { tab.finger_up() }
+  expect journey(tab).is_empty()
+}
