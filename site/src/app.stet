@@ -8,6 +8,7 @@ import ./collection
 import ./commands
 import ./help { Help }
 import ./plaque { Plaque }
+import ./presses
 import ./rules/ring { Direction }
 import ./stage { Stage }
 import ./state
@@ -21,7 +22,7 @@ claim never uses Storage.set except [collection.collect, collection.erase]
 var listener = shortcuts.Listener()
 
 view Page() {
-  <main class="light" on.keydown={press_key(event)} on.keyup={lift_key(event)}>
+  <main class="light" on.mount={presses.listen()} on.keydown={press_key(event)} on.keyup={lift_key(event)}>
     <Stage/>
     <div class="notices">
       <Whereabouts/>
