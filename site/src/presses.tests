@@ -1,5 +1,5 @@
 // What one click or tap does, where buttons come and go under it.
-import test_tabs { BrowserTab, css, open_blank_tab, wait }
+import test_tabs { BoundingBox, BrowserTab, css, open_blank_tab, wait }
 
 with test_tabs
 
@@ -17,14 +17,16 @@ fn open_window(width: Int, height: Int, browser: Str = "tab") -> BrowserTab {
 
 // Presses whatever is at a point of the window.
 fn press_at(tab: BrowserTab, pointer: Pointer, x: F64, y: F64) {
+  front = css(["main", "dialog", "dialog:not(.book)"][tab.count(css("dialog"))])
+  box = tab.bounding_box(front)
   match pointer {
     :mouse => {
-      tab.point_at(css("main"), x, y)
+      tab.point_at(front, x - box.x, y - box.y)
       tab.pointer_down()
       tab.pointer_up()
     }
     :finger => {
-      tab.finger_down(css("main"), x, y)
+      tab.finger_down(front, x - box.x, y - box.y)
       tab.finger_up()
     }
   }
@@ -62,9 +64,7 @@ test "a tap where a pinned house's buttons are about to be leaves it pinned" {
   expect tab.is_visible("On to 20 Fountain Street")
 }
 
-fn middles(tab: BrowserTab, selector: Str) -> List<(F64, F64)> {
-  tab.bounding_boxes(css(selector)).map(box => (box.x + box.width / 2.0, box.y + box.height / 2.0))
-}
+fn middle(box: BoundingBox) -> (F64, F64) { (box.x + box.width / 2.0, box.y + box.height / 2.0) }
 
 test "wherever a button is about to be, a tap does just what a click does" {
   set_time_limit(3m)
@@ -73,7 +73,7 @@ test "wherever a button is about to be, a tap does just what a click does" {
   by_finger = open_window(width, height, browser: "finger")
   for keys in ["r", "h r"] {
     for key in keys.words() { by_mouse.press(key) }
-    for (x, y) in middles(by_mouse, ".notices button") {
+    for (x, y) in by_mouse.bounding_boxes(css(".notices button")).map(middle) {
       for tab in [by_mouse, by_finger] {
         for key in "{keys} escape".words() { tab.press(key) }
       }
@@ -105,4 +105,58 @@ test "a press does nothing to a button that comes while it's down" {
   expect tab.is_visible("Come down the far side")
   if pointer == :mouse { tab.pointer_up() } else { tab.finger_up() }
   expect journey(tab).is_empty()
+}
+
+fn press_twice(tab: BrowserTab, pointer: Pointer, x: F64, y: F64) {
+  press_at(tab, pointer, x, y)
+  wait(120ms)
+  press_at(tab, pointer, x, y)
+}
+
+// Where a control is, once it has been scrolled into view.
+fn middle_of(tab: BrowserTab, label: Str) -> (F64, F64) {
+  tab.hover(label)
+  middle(tab.bounding_box(label))
+}
+
+test "a double click in the guidebook does only what its button says" {
+  (label, trip) = each(
+    ("Take me there: The Paper Moon", "To The Paper Moon · 270 m"),
+    ("Take me there: The Same Door", "0 of 12 blocks · 360 m"),
+    ("Close", ""),
+  )
+  tab = open_window(1280, 800)
+  tab.press("g")
+  (x, y) = middle_of(tab, label)
+  press_twice(tab, :mouse, x, y)
+  expect journey(tab).join("") == trip and tab.count(css("dialog")) == 0
+}
+
+test "after a double press on Skip or Stop she rests, and a second later the town is there again" {
+  set_time_limit(3m)
+  (width, height) = each((1280, 800), (390, 800), (667, 375))
+  (label, pointer) = (each("Skip", "Stop"), each(Pointer.all))
+  tab = open_window(width, height)
+  tab.press("g")
+  tab.click("Take me there: The Paper Moon")
+  wait(1s)
+  (x, y) = middle_of(tab, label)
+  press_twice(tab, pointer, x, y)
+  expect journey(tab).is_empty()
+  wait(1s)
+  if label == "Skip" {
+    expect tab.stored(:local, "guidebook") == `{"entries":["moon"]}`
+    expect tab.texts(css(".street, .block")) == ["Lantern Walk", "Joiners’ Block"]
+  } else {
+    expect tab.texts(css(".doorstep small")) == ["3 Fountain Street"] and tally(tab) == ["0/14"]
+  }
+
+  press_at(tab, pointer, x, y)
+  expect journey(tab).size == 1
+}
+
+test "a double press on the house overhead leaves her on her way" {
+  tab = open_window(390, 800)
+  press_twice(tab, each(Pointer.all), 310.0, 120.0)
+  expect journey(tab) == ["To 16 Orchard Row · 172 m"] and tally(tab) == ["0/14"]
 }
