@@ -22,7 +22,12 @@ claim never uses Storage.set except [collection.collect, collection.erase]
 var listener = shortcuts.Listener()
 
 view Page() {
-  <main class="light" on.mount={presses.listen()} on.keydown={press_key(event)} on.keyup={lift_key(event)}>
+  <main
+    class="light"
+    on.mount={presses.listen()}
+    on.keydown={press_key(event)}
+    on.keyup={lift_key(event)}
+  >
     <Stage/>
     <div class="notices">
       <Whereabouts/>

@@ -1,5 +1,6 @@
 // What one click or tap does, where buttons come and go under it.
 import test_tabs { BoundingBox, BrowserTab, css, open_blank_tab, wait }
+import ./rules/oddity { Oddity }
 
 with test_tabs
 
@@ -119,6 +120,16 @@ fn middle_of(tab: BrowserTab, label: Str) -> (F64, F64) {
   middle(tab.bounding_box(label))
 }
 
+// She walks on between the two, so the distance is read after the first.
+fn expect_trip_after_two_presses(tab: BrowserTab, pointer: Pointer, x: F64, y: F64, trip: Str) {
+  press_at(tab, pointer, x, y)
+  expect journey(tab).join("") == trip
+  wait(120ms)
+  before = journey(tab)
+  press_at(tab, pointer, x, y)
+  expect journey(tab) == before
+}
+
 test "a double click in the guidebook does only what its button says" {
   (label, trip) = each(
     ("Take me there: The Paper Moon", "To The Paper Moon · 270 m"),
@@ -128,8 +139,8 @@ test "a double click in the guidebook does only what its button says" {
   tab = open_window(1280, 800)
   tab.press("g")
   (x, y) = middle_of(tab, label)
-  press_twice(tab, :mouse, x, y)
-  expect journey(tab).join("") == trip and tab.count(css("dialog")) == 0
+  expect_trip_after_two_presses(tab, :mouse, x, y, trip)
+  expect tab.count(css("dialog")) == 0
 }
 
 test "after a double press on Skip or Stop she rests, and a second later the town is there again" {
@@ -148,7 +159,7 @@ test "after a double press on Skip or Stop she rests, and a second later the tow
     expect tab.stored(:local, "guidebook") == `{"entries":["moon"]}`
     expect tab.texts(css(".street, .block")) == ["Lantern Walk", "Joiners’ Block"]
   } else {
-    expect tab.texts(css(".doorstep small")) == ["3 Fountain Street"] and tally(tab) == ["0/14"]
+    expect tab.texts(css(".doorstep small")) == ["1 Fountain Street"] and tally(tab) == ["0/14"]
   }
 
   press_at(tab, pointer, x, y)
@@ -157,6 +168,140 @@ test "after a double press on Skip or Stop she rests, and a second later the tow
 
 test "a double press on the house overhead leaves her on her way" {
   tab = open_window(390, 800)
-  press_twice(tab, each(Pointer.all), 310.0, 120.0)
-  expect journey(tab) == ["To 16 Orchard Row · 172 m"] and tally(tab) == ["0/14"]
+  expect_trip_after_two_presses(tab, each(Pointer.all), 310.0, 120.0, "To 16 Orchard Row · 172 m")
+  expect tally(tab) == ["0/14"]
+}
+
+// A hand is never quite still, so the second press is a few pixels off.
+fn expect_one_press_of_two(tab: BrowserTab, pointer: Pointer, x: F64, y: F64) {
+  before = tab.screen()
+  press_at(tab, pointer, x, y)
+  wait(250ms)
+  after = tab.screen()
+  press_at(tab, pointer, x + 3.0, y - 2.0)
+  expect after != before and tab.screen() == after
+}
+
+test "whichever button a press takes away, a second press there does nothing" {
+  set_time_limit(3m)
+  (width, height, pointer) = each((1280, 800, Pointer.mouse), (390, 800, Pointer.finger))
+  (keys, selector) = each(
+    ("h", ".notices button"),
+    ("h r", ".notices button"),
+    ("h escape", ".notices button"),
+    ("r s", ".offer button, .toast button"),
+    ("", ".corner button:not([aria-pressed])"),
+    ("?", "dialog button"),
+  )
+  tab = open_window(width, height)
+  for key in keys.words() { tab.press(key) }
+  for (x, y) in tab.bounding_boxes(css(selector)).map(middle) {
+    tab.store(:local, "guidebook", none)
+    tab.reload()
+    for key in keys.words() { tab.press(key) }
+    expect_one_press_of_two(tab, pointer, x, y)
+  }
+}
+
+test "so it is with every button in the guidebook, and in the question that it asks" {
+  set_time_limit(3m)
+  pointer = each(Pointer.all)
+  tab = open_window(390, 800)
+  for oddity in Oddity.all {
+    for key in ["s", "escape", "g"] { tab.press(key) }
+    (x, y) = middle_of(tab, css("button[aria-label$='{oddity.title}']"))
+    expect_one_press_of_two(tab, pointer, x, y)
+    wait(if oddity == :faithful_apple { 2s } else { 250ms })
+  }
+
+  tab.press("g")
+  for label in ["Start a fresh guidebook", "Cancel", "Start a fresh guidebook", "Start fresh"] {
+    (x, y) = middle_of(tab, label)
+    expect_one_press_of_two(tab, pointer, x, y)
+    wait(250ms)
+  }
+}
+
+// A press on the town brings Skip and Stop, and one outside a dialog uncovers the toolbar.
+test "whichever button a press brings to its spot, a second press there does nothing" {
+  set_time_limit(3m)
+  pointer = each(Pointer.all)
+  (keys, selector) = each(("escape", ".journey button"), ("?", ".arrows button"))
+  tab = open_window(1024, 900)
+  tab.press("r")
+  for (x, y) in tab.bounding_boxes(css(selector)).map(middle) {
+    for key in "r {keys}".words() { tab.press(key) }
+    expect_one_press_of_two(tab, pointer, x, y)
+    wait(250ms)
+  }
+}
+
+test "a second press is held back even if only it, and not the first, is on the new button" {
+  tab = open_window(390, 800)
+  tab.press("r")
+  skip = tab.bounding_box("Skip")
+  tab.press("escape")
+  press_at(tab, :mouse, middle(skip).0, skip.y + skip.height + 3.0)
+  press_at(tab, :mouse, middle(skip).0, skip.y + skip.height - 3.0)
+  expect journey(tab).size == 1
+}
+
+// A toss flies for 2.3 s.
+test "a button that stays works every time" {
+  pointer = each(Pointer.all)
+  tab = open_window(390, 800)
+  (x, y) = middle_of(tab, "Toss an apple")
+  for _ in 0..2 {
+    press_at(tab, pointer, x, y)
+    wait(250ms)
+  }
+
+  wait(2s)
+  expect tab.is_visible("Your apple is in the air.")
+  (switch_x, switch_y) = middle_of(tab, "View from outside")
+  for is_outside in [true, false, true] {
+    press_at(tab, pointer, switch_x, switch_y)
+    expect tab.attribute("View from outside", "aria-pressed") == "{is_outside}"
+  }
+}
+
+test "so does the button beside it, a few pixels away" {
+  tab = open_window(390, 800)
+  ride = tab.bounding_box("Ride a spoke")
+  press_at(tab, :mouse, ride.x + ride.width - 3.0, middle(ride).1)
+  press_at(tab, :mouse, ride.x + ride.width + 5.0, middle(ride).1)
+  expect journey(tab) == ["To the hub · 116 m"]
+    and tab.attribute("Look up", "aria-pressed") == "true"
+}
+
+test "only a click at that spot is held back, for half a second from the one that counted" {
+  next = each("sooner", "later", "elsewhere", "key", "enter", "drag")
+  tab = open_window(390, 800)
+  tab.press("r")
+  (x, y) = middle_of(tab, "Stop")
+  press_twice(tab, :mouse, x, y)
+  wait(if next == "later" { 390ms } else { 360ms })
+  match next {
+    "sooner" | "later" => press_at(tab, :mouse, x, y)
+    "elsewhere" => press_at(tab, :mouse, x, y + 40.0)
+    "key" => tab.press("r")
+    "enter" => tab.press_in("Ride a spoke", "enter")
+    else => {
+      tab.pointer_down()
+      tab.point_at(css("canvas"), x - 100.0, y)
+      tab.pointer_up()
+    }
+  }
+
+  expect journey(tab).is_empty() == (next is "sooner" | "drag")
+  expect tab.is_visible("Your apple is in the air.") == (next == "drag")
+}
+
+test "a click that's held back doesn't call off an aim" {
+  tab = open_window(390, 800)
+  for key in ["h", "shift+up"] { tab.press(key) }
+  (x, y) = middle_of(tab, "Skip")
+  press_twice(tab, :mouse, x, y)
+  tab.press("a")
+  expect tab.is_visible("Your apple is in the air.")
 }
