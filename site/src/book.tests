@@ -61,11 +61,10 @@ test "the guidebook outlasts a reload, and is erased only after a yes" {
   expect tally(tab) == ["0/14"]
 }
 
+// By keys, since the page measures clicks that come this quickly, which takes Chromium.
 fn start_fresh(tab: BrowserTab) {
   tab.press("g")
-  tab.click("Start a fresh guidebook")
-  tab.click("Start fresh")
-  tab.click("Close")
+  for label in ["Start a fresh guidebook", "Start fresh", "Close"] { tab.press_in(label, "enter") }
 }
 
 fn take_me_to(tab: BrowserTab, oddity: Oddity) {

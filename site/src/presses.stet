@@ -2,22 +2,79 @@
 // there when it came down. Keys don't come this way.
 import browser
 
-// `control` is the button or the dialog that it came down on. It's none for the town.
-data Press { control: Element? }
+// How soon a second press comes, and how many pixels away, if it's part of a double click or tap.
+const double_time = 500ms
+const double_distance = 20.0
 
-// The press that last came down, until its click has come.
+data Press {
+  // Its position is read only when it's needed, since any test that reads one needs Chromium.
+  start: browser.PointerEvent,
+  // The button or the dialog that it came down on, which is none for the town.
+  control: Element?,
+  // All the buttons that the page had then.
+  buttons: List<Element>,
+  is_held_back: Bool,
+}
+
+// By pointer.
+var down = Map<Int, Press>()
+
+// The press that last came down or was lifted, until its click has come.
 var latest: Press? = none
+
+// The presses that have counted in the last half second, and when each was lifted.
+var recent: List<(Press, MonotonicTime)> = []
 
 pub fn listen() {
   window.on_pointerdown(event => come_down(event), capture: true)
+  window.on_pointerup(event => lift(event), capture: true)
+  window.on_pointercancel(event => _ = @down.swap_remove(event.pointer_id), capture: true)
   window.on_mousedown(event => drop_if_stray(event), capture: true)
   window.on_click(event => click(event), capture: true)
 }
 
+// Whether the press that's being handled is a second half that should do nothing. The town still
+// hears such a press, since it may turn into a drag, and so has to ask.
+pub fn is_held_back() -> Bool { @latest is some(press) and press.is_held_back }
+
 fn control_around(element: Element?) -> Element? { element?.closest("button, dialog") }
 
 fn come_down(event: browser.PointerEvent) {
-  @latest = Press { control: control_around(event.target_element) }
+  now = Clock.monotonic()
+  @recent.retain(((_, lifted_at)) => now - lifted_at < double_time)
+  control = control_around(event.target_element)
+  press = Press {
+    start: event,
+    control,
+    buttons: document.query_selector_all("button, dialog"),
+    is_held_back: @recent.any(((first, _)) => first.holds_back(event, control)),
+  }
+
+  @down[event.pointer_id] = copy press
+  hear(event, press)
+}
+
+// Whether this press has taken a button away from the spot of a second one, or brought one there.
+fn Press.holds_back(self, second: browser.PointerEvent, control: Element?) -> Bool {
+  if control == @control { return false }
+  (x, y) = (@start.client_x, @start.client_y)
+  if (second.client_x - x).hypot(second.client_y - y) > double_distance { return false }
+
+  // A press just across the edge of a button that stays is a press of its own.
+  control_around(document.element_from_point(x, y)) != @control
+    or (control is some(found) and not @buttons.has(found))
+}
+
+fn lift(event: browser.PointerEvent) {
+  @latest = none
+  press = @down.swap_remove(event.pointer_id) else return
+  if not press.is_held_back { @recent.push((copy press, Clock.monotonic())) }
+  hear(event, press)
+}
+
+fn hear(event: browser.PointerEvent, press: Press) {
+  @latest = press
+  if press.is_held_back and press.control is not none { event.stop_propagation() }
 }
 
 fn click(event: browser.PointerEvent) {
@@ -30,7 +87,7 @@ fn click(event: browser.PointerEvent) {
 // A browser aims a tap's mouse events after the finger has lifted, at whatever is there by then.
 fn drop_if_stray(event: MouseEvent) {
   press = @latest else return
-  if control_around(event.target_element) == press.control { return }
+  if control_around(event.target_element) == press.control and not press.is_held_back { return }
   event.prevent_default()
   event.stop_propagation()
 }

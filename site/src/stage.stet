@@ -3,6 +3,7 @@ import browser
 import extra/gestures
 import ./paint/easel { Easel }
 import ./paint/scene
+import ./presses
 import ./rules/lens { Lens }
 import ./rules/houses { House }
 import ./rules/pointing
@@ -37,7 +38,7 @@ fn press(event: PointerEvent) {
   if event.button != 0 { return }
   @pointers.press(event)
   @gesture = if @pointers.count() > 1 { :pinch } else { :press }
-  state.cancel_aim()
+  if not presses.is_held_back() { state.cancel_aim() }
 }
 
 fn move(event: PointerEvent) {
@@ -68,6 +69,7 @@ fn cancel(event: PointerEvent) {
 }
 
 fn choose(event: PointerEvent) {
+  if presses.is_held_back() { return }
   @mouse = none
   match pointing.target_at(current_lens(), Vector { x: event.x, y: event.y }) {
     :house(house) => state.seek(house)
