@@ -305,3 +305,29 @@ test "a click that's held back doesn't call off an aim" {
   tab.press("a")
   expect tab.is_visible("Your apple is in the air.")
 }
+
+fn tap_with_second_finger(tab: BrowserTab, label: Str) {
+  tab.finger_down(label, 15.0, 15.0, finger: 2)
+  tab.finger_up(finger: 2)
+}
+
+test "with one finger on a walk button, another makes a running jump, drops an apple or switches" {
+  (label, report) = each(
+    ("Jump", "You flew for 1.2 s and landed 13.3 m with the spin from where you jumped."),
+    (
+      "Drop an apple",
+      "Your apple flew for 0.4 s and landed 3.0 m with the spin from where you let go.",
+    ),
+    ("View from outside", ""),
+  )
+  tab = open_window(390, 800)
+  tab.finger_down("Walk with the spin", 20.0, 20.0)
+  wait(1s)
+  tap_with_second_finger(tab, label)
+  wait(1500ms)
+  expect tab.texts(css(".apple-report p")).join("") == report
+  expect tab.attribute("View from outside", "aria-pressed") == "{report == ""}"
+  expect tab.texts(css(".weight")) == ["178% of your weight"]
+  tab.finger_up()
+  expect tab.texts(css(".weight")) == ["100% of your weight"]
+}
