@@ -1,5 +1,6 @@
 // What one click or tap does, where buttons come and go under it.
 import test_tabs { BoundingBox, BrowserTab, css, open_blank_tab, wait }
+import ./commands
 import ./rules/oddity { Oddity }
 
 with test_tabs
@@ -31,6 +32,16 @@ fn press_at(tab: BrowserTab, pointer: Pointer, x: F64, y: F64) {
       tab.finger_up()
     }
   }
+}
+
+fn hold_down(tab: BrowserTab, pointer: Pointer, label: Str) {
+  if pointer == :finger { return tab.finger_down(label, 20.0, 20.0) }
+  tab.hover(label)
+  tab.pointer_down()
+}
+
+fn let_go(tab: BrowserTab, pointer: Pointer) {
+  if pointer == :finger { tab.finger_up() } else { tab.pointer_up() }
 }
 
 fn journey(tab: BrowserTab) -> List<Text> { tab.texts(css(".journey p")) }
@@ -95,16 +106,10 @@ test "a press does nothing to a button that comes while it's down" {
   for key in ["r", "s", "down"] { tab.press(key) }
   wait(250ms)
   tab.press("up")
-  if pointer == :mouse {
-    tab.hover("Stop")
-    tab.pointer_down()
-  } else {
-    tab.finger_down("Stop", 20.0, 20.0)
-  }
-
+  hold_down(tab, pointer, "Stop")
   wait(250ms)
   expect tab.is_visible("Come down the far side")
-  if pointer == :mouse { tab.pointer_up() } else { tab.finger_up() }
+  let_go(tab, pointer)
   expect journey(tab).is_empty()
 }
 
@@ -330,4 +335,65 @@ test "with one finger on a walk button, another makes a running jump, drops an a
   expect tab.texts(css(".weight")) == ["178% of your weight"]
   tab.finger_up()
   expect tab.texts(css(".weight")) == ["100% of your weight"]
+}
+
+// A browser sends a click for a lone finger, so with a mouse on the walk button a tap could count
+// twice.
+test "while a walk button is held, a tap on any button does what a click does with that key held" {
+  set_time_limit(5m)
+  (holder, key, walk) = each(
+    (Pointer.finger, "right", "Walk with the spin"),
+    (Pointer.mouse, "left", "Walk against the spin"),
+  )
+  by_key = open_window(390, 800, browser: "key")
+  by_finger = open_window(390, 800, browser: "finger")
+  labels =
+    commands.Command.all.map(command => command.label).filter(label => by_key.is_visible(label))
+  expect labels.size == 13
+  for label in labels + ["Stop", "Skip", "On to 20 Fountain Street", "Forget that house"] {
+    for tab in [by_key, by_finger] { tab.reload() }
+    by_key.key_down(key)
+    hold_down(by_finger, holder, walk)
+
+    // From the inn itself, a millimeter decides which way she goes to the house overhead.
+    wait(250ms)
+    if not labels.has(label) {
+      for tab in [by_key, by_finger] {
+        for pick in ["h", "r"] { tab.press(pick) }
+      }
+    }
+
+    by_key.click(label)
+    tap_with_second_finger(by_finger, label)
+    expect by_finger.screen() == by_key.screen()
+    by_key.key_up(key)
+    let_go(by_finger, holder)
+    expect by_finger.screen() == by_key.screen()
+  }
+}
+
+test "a second finger counts whichever comes down or lifts first, unless it slides off or is canceled" {
+  set_time_limit(2m)
+  (steps, counts) = each(
+    ("walk press stop lift", true),
+    ("press walk lift stop", true),
+    ("press walk stop lift", true),
+    ("walk press slide lift stop", false),
+    ("walk press cancel", false),
+  )
+  tab = open_window(390, 800)
+  for step in steps.words() {
+    match step {
+      "walk" => tab.finger_down("Walk with the spin", 20.0, 20.0)
+      "stop" => tab.finger_up()
+      "press" => tab.finger_down("Look up", 15.0, 15.0, finger: 2)
+      "lift" => tab.finger_up(finger: 2)
+      "slide" => tab.finger_move("Look up", 15.0, -200.0, finger: 2)
+      else => tab.cancel_touch()
+    }
+  }
+
+  expect tab.attribute("Look up", "aria-pressed") == "{counts}"
+  tab.tap("Look up")
+  expect tab.attribute("Look up", "aria-pressed") == "{not counts}"
 }
