@@ -14,6 +14,9 @@ data Press {
   // All the buttons that the page had then.
   buttons: List<Element>,
   is_held_back: Bool,
+  // Whether another pointer has been down at the same time.
+  has_company: Bool,
+  has_acted: Bool = false,
 }
 
 // By pointer.
@@ -37,17 +40,33 @@ pub fn listen() {
 // hears such a press, since it may turn into a drag, and so has to ask.
 pub fn is_held_back() -> Bool { @latest is some(press) and press.is_held_back }
 
+// A browser may send no click for a finger that wasn't alone. So a button asks this at
+// `on.pointerup`, and acts at once if it's true. Any click that follows is then dropped.
+pub fn take_second_finger(event: PointerEvent) -> Bool {
+  if edit @latest is some(press) and event.touch and press.has_company {
+    press.has_acted =
+      press.control is not none and press.control == control_at(event.client_x, event.client_y)
+    return press.has_acted
+  }
+
+  false
+}
+
+fn control_at(x: F64, y: F64) -> Element? { control_around(document.element_from_point(x, y)) }
+
 fn control_around(element: Element?) -> Element? { element?.closest("button, dialog") }
 
 fn come_down(event: browser.PointerEvent) {
   now = Clock.monotonic()
   @recent.retain(((_, lifted_at)) => now - lifted_at < double_time)
   control = control_around(event.target_element)
+  for _, edit other in @down { other.has_company = true }
   press = Press {
     start: event,
     control,
     buttons: document.query_selector_all("button, dialog"),
     is_held_back: @recent.any(((first, _)) => first.holds_back(event, control)),
+    has_company: not @down.is_empty(),
   }
 
   @down[event.pointer_id] = copy press
@@ -61,8 +80,7 @@ fn Press.holds_back(self, second: browser.PointerEvent, control: Element?) -> Bo
   if (second.client_x - x).hypot(second.client_y - y) > double_distance { return false }
 
   // A press just across the edge of a button that stays is a press of its own.
-  control_around(document.element_from_point(x, y)) != @control
-    or (control is some(found) and not @buttons.has(found))
+  control_at(x, y) != @control or (control is some(found) and not @buttons.has(found))
 }
 
 fn lift(event: browser.PointerEvent) {
@@ -87,7 +105,8 @@ fn click(event: browser.PointerEvent) {
 // A browser aims a tap's mouse events after the finger has lifted, at whatever is there by then.
 fn drop_if_stray(event: MouseEvent) {
   press = @latest else return
-  if control_around(event.target_element) == press.control and not press.is_held_back { return }
+  is_spent = press.is_held_back or press.has_acted
+  if control_around(event.target_element) == press.control and not is_spent { return }
   event.prevent_default()
   event.stop_propagation()
 }

@@ -2,6 +2,7 @@
 import icons { Icon }
 import ./collection
 import ./commands { Command }
+import ./presses
 import ./rules/oddity { Oddity }
 import ./rules/ring { Direction }
 import ./state
@@ -35,11 +36,11 @@ pub view Corner() {
   live is_paused = state.visit.is_paused
 
   <div class="corner panel">
-    <button class="ghost" aria-label="Guidebook" on.click={commands.run(:guidebook)}>
+    <PanelButton class="ghost" aria-label="Guidebook" on.press={commands.run(:guidebook)}>
       <Icon name={icons.book_open}/>
       <span class="wide-only">"Guidebook"</span>
       <span class="badge tally">"{collection.book.entries.size}/{Oddity.all.size}"</span>
-    </button>
+    </PanelButton>
     <IconButton command={:pause} aria-pressed={@is_paused}><Icon name={icons.pause}/></IconButton>
     <IconButton command={:help}><Icon name={icons.circle_question_mark}/></IconButton>
   </div>
@@ -49,21 +50,32 @@ pub view Corner() {
 pub view Button(command: Command, children: view(), ...button) {
   live is_available = commands.is_available(command)
 
-  <button class="ghost" aria-disabled={not @is_available} on.click={commands.run(command)} ...>
+  <PanelButton class="ghost" aria-disabled={not @is_available} on.press={commands.run(command)} ...>
     children()
     <span>{command.label}</span>
-  </button>
+  </PanelButton>
 }
 
 pub view IconButton(command: Command, children: view(), ...button) {
   live is_available = commands.is_available(command)
 
-  <button
+  <PanelButton
     class="ghost icon"
     aria-label={command.label}
     data-tip={command.label}
     aria-disabled={not @is_available}
-    on.click={commands.run(command)}
+    on.press={commands.run(command)}
+    ...
+  >
+    children()
+  </PanelButton>
+}
+
+// A button that works even while another finger is down, as one may be on a walk button.
+pub view PanelButton(on.press, children: view(), ...button) {
+  <button
+    on.click={on.press()}
+    on.pointerup={if presses.take_second_finger(event) { on.press() }}
     ...
   >
     children()

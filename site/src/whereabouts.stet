@@ -9,7 +9,7 @@ import ./rules/ring { block_count, lap_length }
 import ./rules/streets
 import ./rules/visitor { Visitor }
 import ./state
-import ./toolbar { Button }
+import ./toolbar { Button, PanelButton }
 
 pub view Whereabouts() {
   live place = state.visit.visitor.place
@@ -78,13 +78,17 @@ pub view Journey() {
 
   if @sought is some(house) and @visitor.errand != :heading_for(house.doorstep()) {
     <div class="sought panel">
-      <button class="ghost" on.click={state.seek(house)}>
+      <PanelButton class="ghost" on.press={state.seek(house)}>
         <Icon name={icons.map_pin}/>
         "On to {house.address()}"
-      </button>
-      <button class="ghost icon" aria-label="Forget that house" on.click={state.forget_house()}>
+      </PanelButton>
+      <PanelButton
+        class="ghost icon"
+        aria-label="Forget that house"
+        on.press={state.forget_house()}
+      >
         <Icon name={icons.x}/>
-      </button>
+      </PanelButton>
     </div>
   }
 }
