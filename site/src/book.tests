@@ -266,3 +266,21 @@ test "both of a jump's oddities are collected on landing, whichever tab starts f
   wait(1s)
   expect tab.stored(:local, "guidebook") == `{"entries":["faithful_apple","short_cut"]}`
 }
+
+// She crosses Spiral Parade 9.9 m from the viewpoint of The Long Way Down.
+test "a sight on a street that she only crosses counts at any frame rate, unless she skips" {
+  set_time_limit(3m)
+  (rate, does_skip) =
+    each((8, false), (30, false), (50, false), (60, false), (120, false), (60, true))
+  tab = open_town()
+  tab.set_frame_rate(rate)
+  for key in ["h", "s"] { tab.press(key) }
+  take_me_to(tab, :moon)
+  expect tab.texts(css(".journey p")) == ["To The Paper Moon · 120 m"]
+  if does_skip { tab.press("s") } else { wait(16s) }
+  tab.press("g")
+  expect tab.count(css(".journey")) == 0
+  expect tab.texts(css(".seen h3")).filter(title => title != "The Long Way Down")
+    == ["The Paper Moon", "The House Overhead"]
+  expect has_saved(tab, :spiral) == not does_skip
+}
