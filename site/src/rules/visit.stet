@@ -8,6 +8,7 @@ import ./jump { Jump }
 import ./oddity { Oddity }
 import ./place { Destination, Place, hub_height }
 import ./ring { Spot }
+import ./streets { Street }
 import ./vector { Vector }
 import ./visitor { Visitor, pace }
 
@@ -60,6 +61,21 @@ pub fn Visit.advance(edit self, elapsed: F64) -> ignorable List<Oddity> {
     @stale_sight is none
   }
 
+  // A sight on a street that she steps right over counts too. No other sight does.
+  claim every street: Street {
+    if sight_in_crossing(old @visitor.place, @visitor.place, street) is some(passed) {
+      result.has(passed)
+    }
+  }
+
+  claim every seen in result {
+    seen is :house_overhead | :lap | :straight_line | :faithful_apple | :short_cut
+      or @sight() == seen
+      or (any street: Street {
+        sight_in_crossing(old @visitor.place, @visitor.place, street) == seen
+      })
+  }
+
   // However long the frames are, the one that uses up a jump's time leaves her on its mark.
   claim if old @visitor.jump is some(jump) and not @is_paused {
     @visitor.footing()
@@ -92,6 +108,12 @@ pub fn Visit.advance(edit self, elapsed: F64) -> ignorable List<Oddity> {
   }
 
   witnessed
+}
+
+spec fn sight_in_crossing(from: Place, to: Place, street: Street) -> Oddity? {
+  crossing = Destination { street, spot: from.spot }.place()
+  if not (min(from.depth, to.depth) < crossing.depth < max(from.depth, to.depth)) { return none }
+  oddity.at(crossing)
 }
 
 // Puts her at the end of her trip, and returns the oddities that she witnesses there. They can't

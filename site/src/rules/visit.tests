@@ -561,3 +561,50 @@ test "a skip changes nothing if she's resting, strolling, on a lap or in the air
   before = visit
   expect not visit.visitor.can_skip() and visit.skip().is_empty() and visit == before
 }
+
+// A model with no frames. It goes a meter at a time, so in a lane it sets foot on every street.
+fn sights_along(from: Place, goal: Destination) -> Set<Oddity> {
+  var here = from, sights = Set<Oddity>()
+  loop {
+    if oddity.at(here) is some(sight) { sights.add(sight) }
+    if here == goal.place() { return sights }
+    here = here.toward(goal, 1_000)
+  }
+}
+
+// The frames take turns at these lengths, as they do on a screen that stutters.
+fn expect_the_sights_along(start: Destination, goal: Goal, frames: [Frame]) {
+  var visit = Visit {}
+  visit.head_for(start)
+  var earned = Set.of(visit.skip()), count = 0
+  set_off(edit visit, goal)
+  :heading_for(end) = visit.visitor.errand else panic("she has just set off")
+  while visit.visitor.errand != :resting {
+    for sight in visit.advance(F64(frames[count % frames.size]) / 1000.0) { earned.add(sight) }
+    count += 1
+  }
+
+  _ = earned.swap_remove(:house_overhead)
+  expect earned == sights_along(start.place(), end)
+}
+
+test "any walk earns just the sights along it, at any frame rate" (
+  street: streets.Street,
+  spot: Spot,
+  goal: Goal,
+  frames: (Frame, Frame),
+) {
+  expect_the_sights_along(Destination { street, spot }, goal, [frames.0, frames.1])
+}
+
+test "so does a walk down any lane, from any street to any other" {
+  ms = each(8, 17, 33, 110, 250)
+  for lane in 0..360_000 by 30_000 {
+    for from in 0..5 {
+      for to in 0..5 {
+        start = Destination { street: streets.Street(from), spot: Spot(lane) }
+        expect_the_sights_along(start, :spot(streets.Street(to), Spot(lane)), [Frame(ms)])
+      }
+    }
+  }
+}
