@@ -8,7 +8,7 @@ import ./jump { Jump }
 import ./oddity { Oddity }
 import ./place { Destination, Place, hub_height }
 import ./ring { Spot }
-import ./streets { Street }
+import ./streets { Street, street_spacing }
 import ./vector { Vector }
 import ./visitor { Visitor, pace }
 
@@ -99,8 +99,10 @@ pub fn Visit.advance(edit self, elapsed: F64) -> ignorable List<Oddity> {
   claim if has_done_nothing(old self) { result.is_empty() and has_done_nothing(self) }
 
   seconds = elapsed.clamp(0.0, longest_frame)
+  before = @visitor.place
   var witnessed = if @is_paused { List<Oddity>() } else { @let_time_pass(seconds) }
   @camera.follow(Subject(@visitor, @seconds), @viewpoint, @zoom, seconds)
+  if sight_crossed(before, @visitor.place) is some(sight) { witnessed.push(sight) }
   if @notice_sight() is some(sight) { witnessed.push(sight) }
   fresh_apples = @apples[max(@apples.size - @fresh_throws, 0)..]
   if @camera.stillness == 1.0 and fresh_apples.any(apple => @shows_line_of(apple)) {
@@ -108,6 +110,21 @@ pub fn Visit.advance(edit self, elapsed: F64) -> ignorable List<Oddity> {
   }
 
   witnessed
+}
+
+// A step along a lane can go right over a street, so that no frame finds her on it.
+fn sight_crossed(from: Place, to: Place) -> Oddity? {
+  require (to.depth - from.depth).abs() <= street_spacing
+  claim every street: Street {
+    sight_in_crossing(from, to, street) is none or sight_in_crossing(from, to, street) == result
+  }
+
+  claim result is none or (any street: Street { sight_in_crossing(from, to, street) == result })
+  claim result is none or to.is_in_lane()
+
+  street = min(from.depth, to.depth) / street_spacing + 1
+  if street * street_spacing >= max(from.depth, to.depth) { return none }
+  oddity.at(Destination { street, spot: from.spot }.place())
 }
 
 spec fn sight_in_crossing(from: Place, to: Place, street: Street) -> Oddity? {
@@ -217,6 +234,8 @@ spec fn has_done_nothing(visit: Visit) -> Bool {
 }
 
 fn Visit.let_time_pass(edit self, seconds: F64) -> List<Oddity> {
+  claim (@visitor.place.depth - old @visitor.place.depth).abs() <= 10_000
+
   var done = List<Oddity>()
   @seconds += seconds
   @camera.let_town_turn(seconds)
