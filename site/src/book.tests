@@ -1,4 +1,4 @@
-import test_tabs { BrowserTab, becomes_true, css, wait }
+import test_tabs { BrowserTab, becomes_true, css, open_tab, wait }
 import ./driver { hold, open_town, rest_up_the_spoke }
 
 with test_tabs
@@ -283,4 +283,38 @@ test "a sight on a street that she only crosses counts at any frame rate, unless
   expect tab.texts(css(".seen h3")).filter(title => title != "The Long Way Down")
     == ["The Paper Moon", "The House Overhead"]
   expect has_saved(tab, :spiral) == not does_skip
+}
+
+// A tab that's frozen, or kept for the Back button, hears nothing while it's away. Here the other
+// tab is in another browser, and what it saved is copied across.
+fn while_away(tab: BrowserTab, is_told: Bool, steps: fn(BrowserTab)) {
+  tab.hide()
+  other = open_tab("/", browser: "other")
+  other.set_frame_rate(4)
+  other.store(:local, "guidebook", tab.stored(:local, "guidebook"))
+  steps(other)
+  tab.store(:local, "guidebook", other.stored(:local, "guidebook"), is_heard: is_told)
+  other.close()
+  tab.show()
+}
+
+fn seen(tab: BrowserTab) -> List<Text> {
+  tab.press("g")
+  titles = tab.texts(css(".seen h3"))
+  tab.press("escape")
+  titles
+}
+
+test "a tab that was away during a fresh start doesn't bring back the hub until she returns to it" {
+  tab = open_town()
+  for key in ["r", "s"] { tab.press(key) }
+  while_away(tab, each(true, false), other => {
+    start_fresh(other)
+    for key in ["h", "s"] { other.press(key) }
+  })
+
+  wait(20s)
+  expect tally(tab) == ["1/14"] and seen(tab) == ["The House Overhead"]
+  for key in ["down", "s", "r", "s"] { tab.press(key) }
+  expect seen(tab) == ["The Still Center", "The House Overhead"]
 }
