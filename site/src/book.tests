@@ -318,3 +318,59 @@ test "a tab that was away during a fresh start doesn't bring back the hub until 
   for key in ["down", "s", "r", "s"] { tab.press(key) }
   expect seen(tab) == ["The Still Center", "The House Overhead"]
 }
+
+// She has tossed an apple, whose line would earn The Straight Truth from outside. The other tab may
+// leave the very entries that this one last saw.
+test "whatever another tab did meanwhile, a fresh guidebook gains only what she earns afterward" {
+  set_time_limit(3m)
+  here = each("t", "r s t", "r s fresh t")
+  there = each("h s", "h s fresh", "h s fresh h s", "h s fresh r s", "r s fresh h s fresh r s")
+  tab = open_town()
+  play(tab, here)
+  wait(1s)
+  while_away(tab, each(true, false), other => play(other, there))
+  before = tab.stored(:local, "guidebook")
+  tab.press("v")
+  wait(3s)
+  if there.contains("fresh") {
+    expect tab.stored(:local, "guidebook") == before
+    play(tab, "t")
+    wait(1s)
+  }
+
+  expect has_saved(tab, :straight_line)
+}
+
+fn play(tab: BrowserTab, steps: Str) {
+  for step in steps.words() {
+    if step == "fresh" { start_fresh(tab) } else { tab.press(step) }
+  }
+}
+
+// She's at the fountain, and the trip's end is the first thing that happens on her return.
+test "a tab that comes back as a lap or a skip ends there earns the lap, but not the sight" {
+  is_lap = each(true, false)
+  tab = open_town()
+  hold(tab, "right", 4s)
+  if is_lap {
+    tab.press("l")
+    wait(44_750ms)
+  } else {
+    tab.press_in("Walk against the spin", "enter")
+  }
+
+  while_away(tab, each(true, false), other => play(other, "fresh r s"))
+  tab.press("s")
+  wait(2s)
+  expect has_saved(tab, :lap) == is_lap and has_saved(tab, :hub) and not has_saved(tab, :fountain)
+}
+
+test "a guidebook that the browser has cleared is a fresh one too" {
+  tab = open_town()
+  play(tab, "r s")
+  text = each(none, some(`{"entries":["moon"]}`))
+  tab.store(:local, "guidebook", text, is_heard: each(true, false))
+  wait(1s)
+  expect tab.stored(:local, "guidebook") == text
+  expect tally(tab) == [if text is none { "0/14" } else { "1/14" }]
+}
