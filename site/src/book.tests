@@ -22,6 +22,7 @@ test "the guidebook leads to each of its oddities, and collects it on arrival" {
   tab = open_town()
   tab.click("Guidebook")
   expect tab.is_visible("You have seen 0 of its 14 oddities.") and tab.count(css(".seen")) == 0
+  wait(500ms)
   tab.click("Take me there: {oddity.title}")
   do_her_part(tab, oddity)
   expect becomes_true(46s, () => tab.is_visible("New in your guidebook: {oddity.title}"))
@@ -264,7 +265,8 @@ test "both of a jump's oddities are collected on landing, whichever tab starts f
   wait(5s)
   expect tally(tab) == ["0/14"]
   wait(1s)
-  expect tab.stored(:local, "guidebook") == `{"entries":["faithful_apple","short_cut"]}`
+  expect tab.stored(:local, "guidebook")
+    == `{"entries":["faithful_apple","short_cut"],"fresh_starts":1}`
 }
 
 // She crosses Spiral Parade 9.9 m from the viewpoint of The Long Way Down.
@@ -373,4 +375,17 @@ test "a guidebook that the browser has cleared is a fresh one too" {
   wait(1s)
   expect tab.stored(:local, "guidebook") == text
   expect tally(tab) == [if text is none { "0/14" } else { "1/14" }]
+}
+
+test "a guidebook that can't be saved keeps all that she collects, until she starts fresh" {
+  tab = open_town()
+  tab.set_storage_full(true)
+  for _ in 0..2 {
+    play(tab, "down s h s r s")
+    wait(1s)
+    expect tally(tab) == ["2/14"]
+    start_fresh(tab)
+    wait(1s)
+    expect tally(tab) == ["0/14"]
+  }
 }

@@ -25,6 +25,8 @@ var held: List<Direction> = []
 var pressed_since_pick = Set<Direction>()
 
 pub fn advance(seconds: F64) {
+  collection.catch_up()
+
   // A key that went down in a lane or a lift takes effect when she's back on a street.
   if @held.last() is some(direction) and @visit.visitor.errand == :resting {
     @visit.visitor.stroll(direction)
@@ -89,6 +91,7 @@ pub fn start_lap() {
 }
 
 pub fn skip() {
+  collection.catch_up()
   for oddity in @visit.skip() { collection.collect(oddity) }
 }
 
