@@ -1,5 +1,7 @@
 # Reviews
 
+The five bugs in the two reviews of 2027-01-09 have since been fixed. Their other points stand.
+
 ## 2027-01-09, at 319033a
 
 I drove the page in Chromium with a mouse, keys and emulated touch, at seven window sizes and at 8 to
