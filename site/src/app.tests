@@ -1,5 +1,6 @@
 import test_tabs { BrowserTab, becomes_true, css, open_blank_tab, wait }
-import ./driver { hold, open_town }
+import ./testing/driver { click_town, hold, open_town, open_window }
+import ./testing/readings { is_on, journey, report }
 
 with test_tabs
 
@@ -17,7 +18,7 @@ test "she takes a lane to the next street, and can't go past the first" {
   tab = open_town()
   expect tab.is_disabled("Previous street, or lift down")
   tab.press("up")
-  expect tab.texts(css(".journey p")) == ["To Orchard Row · 45 m"]
+  expect journey(tab) == ["To Orchard Row · 45 m"]
   wait(6s)
   expect tab.texts(css(".street")) == ["Orchard Row"] and tab.count(css(".journey")) == 0
   tab.click("Previous street, or lift down")
@@ -28,7 +29,7 @@ test "she takes a lane to the next street, and can't go past the first" {
 test "she grows lighter up a spoke, floats at the hub, and comes down on the far side" {
   tab = open_town()
   tab.click("Ride a spoke")
-  expect tab.texts(css(".journey p")) == ["To the hub · 116 m"]
+  expect journey(tab) == ["To the hub · 116 m"]
   expect tab.texts(css(".weight")) == ["178% of your weight"]
   wait(11s)
   tab.click("Stop")
@@ -51,9 +52,9 @@ test "from high up a spoke, she goes through the hub to the house overhead, and 
   tab.press("escape")
   expect tab.texts(css(".block")) == ["50 m up the spoke"]
   tab.click("Spot a house")
-  expect tab.texts(css(".journey p")) == ["To 25 Fountain Street · 70 m"]
+  expect journey(tab) == ["To 25 Fountain Street · 70 m"]
   always(() => tab.count(css(".plaque")) == 0, () => wait(750ms))
-  expect tab.texts(css(".journey p")) == ["To 25 Fountain Street · 64 m"]
+  expect journey(tab) == ["To 25 Fountain Street · 64 m"]
   wait(8_500ms)
   expect tab.texts(css(".doorstep small")) == ["25 Fountain Street"]
   tab.press("g")
@@ -88,10 +89,10 @@ test "a pause holds her where she is, until she's sent somewhere" {
   wait(1s)
   tab.click("Pause")
   wait(5s)
-  expect tab.texts(css(".journey p")) == ["To the hub · 108 m"]
+  expect journey(tab) == ["To the hub · 108 m"]
   tab.click("Ride a spoke")
   wait(1s)
-  expect tab.texts(css(".journey p")) == ["To the hub · 100 m"]
+  expect journey(tab) == ["To the hub · 100 m"]
 }
 
 test "the town starts paused for someone who has asked for less motion" {
@@ -99,35 +100,33 @@ test "the town starts paused for someone who has asked for less motion" {
   is_reduced = each(false, true)
   tab.set_reduced_motion(is_reduced)
   tab.visit("/")
-  expect tab.attribute("Pause", "aria-pressed") == "{is_reduced}"
+  expect is_on(tab, "Pause") == is_reduced
 }
 
 test "walking, throwing or jumping ends a pause" {
   tab = open_town()
   tab.press("p")
-  expect tab.attribute("Pause", "aria-pressed") == "true"
+  expect is_on(tab, "Pause")
   tab.press(each("left", "right", "up", "h", "l", "d", "t", "j"))
-  expect tab.attribute("Pause", "aria-pressed") == "false"
+  expect not is_on(tab, "Pause")
 }
-
-fn apple_report(tab: BrowserTab) -> List<Text> { tab.texts(css(".apple-report p")) }
 
 // By hand, the toss leaves at (23.46, 16) from 56 m below the axis, and meets the ground after
 // 2.301 s, 1.229 radians on. The ground has turned 0.964, which leaves 15.2 m.
 test "a dropped apple lands against the spin, and a tossed one with it" {
   tab = open_town()
-  expect apple_report(tab).is_empty()
+  expect report(tab).is_empty()
   tab.click("Drop an apple")
-  expect apple_report(tab) == ["Your apple is in the air."]
+  expect report(tab) == ["Your apple is in the air."]
   wait(1s)
-  expect apple_report(tab)
+  expect report(tab)
     == ["Your apple flew for 0.5 s and landed 19 cm against the spin from where you let go."]
   tab.press("t")
   wait(3s)
-  expect apple_report(tab)
+  expect report(tab)
     == ["Your apple flew for 2.3 s and landed 15.2 m with the spin from where you let go."]
   wait(20s)
-  expect apple_report(tab).is_empty()
+  expect report(tab).is_empty()
 }
 
 test "an apple that's dropped on the move is measured from where she let go" {
@@ -135,7 +134,7 @@ test "an apple that's dropped on the move is measured from where she let go" {
   tab.key_down("right")
   tab.press("d")
   wait(1s)
-  expect apple_report(tab)
+  expect report(tab)
     == ["Your apple flew for 0.4 s and landed 3.0 m with the spin from where you let go."]
 }
 
@@ -147,9 +146,9 @@ test "an apple that's dropped high up a spoke says how long its flight is, all t
   tab.press("escape")
   expect tab.texts(css(".block")) == ["54 m up the spoke"]
   tab.press("d")
-  expect apple_report(tab) == ["Your apple is in the air, on a flight of 68 s."]
+  expect report(tab) == ["Your apple is in the air, on a flight of 68 s."]
   wait(65s)
-  expect apple_report(tab) == ["Your apple is in the air, on a flight of 68 s."]
+  expect report(tab) == ["Your apple is in the air, on a flight of 68 s."]
 }
 
 test "there's no throwing in a lane" {
@@ -158,14 +157,14 @@ test "there's no throwing in a lane" {
   wait(3s)
   expect tab.is_disabled("Drop an apple")
   tab.press("t")
-  expect apple_report(tab).is_empty()
+  expect report(tab).is_empty()
 }
 
 test "she spots the house straight overhead, and walks half a lap to its door" {
   tab = open_town()
   expect tab.texts(css(".doorstep small")) == ["2 Fountain Street"]
   tab.click("Spot a house")
-  expect tab.texts(css(".journey p")) == ["To 20 Fountain Street · 180 m"]
+  expect journey(tab) == ["To 20 Fountain Street · 180 m"]
   expect tab.count(css(".doorstep")) == 0
   wait(23s)
   expect tab.texts(css(".doorstep small")) == ["20 Fountain Street"]
@@ -178,7 +177,7 @@ test "a house stays pinned if she's interrupted, until she goes on or forgets it
   wait(5s)
   hold(tab, "left", 1s)
   tab.click("On to 20 Fountain Street")
-  expect tab.texts(css(".journey p")) == ["To 20 Fountain Street · 148 m"]
+  expect journey(tab) == ["To 20 Fountain Street · 148 m"]
   tab.press("escape")
   tab.click("Forget that house")
   expect tab.count(css(".sought")) == 0 and tab.count(css(".journey")) == 0
@@ -192,9 +191,7 @@ test "a lap passes every block once, and ends at the same door" {
     wait(3750ms)
     passed.append(tab.texts(css(".block")))
     expect tab.count(css(".blocks .entered")) == i
-    if i == 4 {
-      expect tab.texts(css(".journey p")) == ["4 of 12 blocks · 240 m"]
-    }
+    if i == 4 { expect journey(tab) == ["4 of 12 blocks · 240 m"] }
   }
 
   expect passed.map(name => name.replace("’ Block", "")).join(" ")
@@ -216,12 +213,9 @@ test "the blocks that she has passed are cleared when she takes a lane" {
 }
 
 test "a click on a house that's overhead sends her there" {
-  tab = open_town()
-  tab.resize(1280, 800)
-  tab.point_at(css("canvas"), 640.0, 125.0)
-  tab.pointer_down()
-  tab.pointer_up()
-  expect tab.texts(css(".journey p")) == ["To 20 Meadow End · 300 m"]
+  tab = open_window(1280, 800)
+  click_town(tab, 640.0, 125.0)
+  expect journey(tab) == ["To 20 Meadow End · 300 m"]
 }
 
 // Her spoke runs up the middle of the window, and the hub is about 300 pixels from the top.
@@ -234,10 +228,8 @@ test "a click on her spoke takes her on up, even if it's beyond the hub" {
   tab.resize(1280, 800)
   wait(1s)
   expect tab.texts(css(".block")) == ["44 m up the spoke"]
-  tab.point_at(css("canvas"), 640.0, 200.0)
-  tab.pointer_down()
-  tab.pointer_up()
-  expect tab.texts(css(".journey p")) == ["To the hub · 12 m"]
+  click_town(tab, 640.0, 200.0)
+  expect journey(tab) == ["To the hub · 12 m"]
 }
 
 // A drag of 128 pixels is 16 meters a second, which is the same as a toss.
@@ -247,11 +239,11 @@ test "a drag throws an apple when it's let go, and doesn't send her anywhere" {
   tab.pointer_down()
   tab.point_at(css("canvas"), 520.0, 350.0)
   tab.point_at(css("canvas"), 500.0, 272.0)
-  expect apple_report(tab).is_empty()
+  expect report(tab).is_empty()
   tab.pointer_up()
   expect tab.count(css(".journey")) == 0
   wait(3s)
-  expect apple_report(tab)
+  expect report(tab)
     == ["Your apple flew for 2.3 s and landed 15.2 m with the spin from where you let go."]
 }
 
@@ -261,10 +253,10 @@ test "a throw can be aimed with the keyboard alone" {
   tab.press("shift+right")
   for _ in 0..8 { tab.press("shift+up") }
   tab.press("shift+left")
-  expect apple_report(tab).is_empty() and tab.count(css(".journey")) == 0
+  expect report(tab).is_empty() and tab.count(css(".journey")) == 0
   tab.press("a")
   wait(3s)
-  expect apple_report(tab)
+  expect report(tab)
     == ["Your apple flew for 2.3 s and landed 15.2 m with the spin from where you let go."]
 }
 
@@ -280,7 +272,7 @@ test "a key that's held aims no farther than the hardest throw, and doesn't walk
   for _ in 0..8 { tab.press("shift+up") }
   tab.press("a")
   wait(3s)
-  expect apple_report(tab)
+  expect report(tab)
     == ["Your apple flew for 2.3 s and landed 15.2 m with the spin from where you let go."]
 }
 
@@ -290,7 +282,7 @@ test "Escape calls off a throw that the keys have aimed, and a right click doesn
   tab.right_click(css("canvas"))
   tab.press("escape")
   tab.press("a")
-  expect apple_report(tab).is_empty()
+  expect report(tab).is_empty()
 }
 
 // A press is worth 16 pixels of drag. The last two are more than the hardest throw. The second
@@ -318,9 +310,9 @@ test "the keys make the same throw as a drag, whichever way it goes" {
 }
 
 fn report_on_landing(tab: BrowserTab, in_the_air: Text) -> List<Text> {
-  expect apple_report(tab) == [in_the_air]
+  expect report(tab) == [in_the_air]
   expect becomes_true(15s, () => tab.has_text(css(".apple-report p"), "landed"))
-  apple_report(tab)
+  report(tab)
 }
 
 test "a drag that was called off throws nothing when it's let go, and the next one throws" {
@@ -334,11 +326,11 @@ test "a drag that was called off throws nothing when it's let go, and the next o
   tab.press("escape")
   tab.point_at(css("canvas"), 500.0, last_height)
   tab.pointer_up()
-  expect apple_report(tab).is_empty() and tab.count(css(".journey")) == 0
+  expect report(tab).is_empty() and tab.count(css(".journey")) == 0
   tab.pointer_down()
   tab.point_at(css("canvas"), 500.0, last_height - 50.0)
   tab.pointer_up()
-  expect apple_report(tab) == ["Your apple is in the air."]
+  expect report(tab) == ["Your apple is in the air."]
 }
 
 test "a touch that's canceled throws nothing, and nor does a pinch, which zooms" {
@@ -355,8 +347,8 @@ test "a touch that's canceled throws nothing, and nor does a pinch, which zooms"
   tab.finger_up(finger: 2)
   tab.finger_move(css("canvas"), 350.0, 200.0)
   tab.finger_up()
-  expect apple_report(tab).is_empty() and tab.count(css(".journey")) == 0
-  expect tab.attribute("Look up", "aria-pressed") == "true"
+  expect report(tab).is_empty() and tab.count(css(".journey")) == 0
+  expect is_on(tab, "Look up")
 }
 
 test "walking up to a sight shows its story, and collects it just once" {
@@ -379,9 +371,9 @@ test "the help lists the keys, which do nothing while it's open" {
   expect tab.has_text(css("dl.shortcuts"), "Drop an apple")
   tab.press("d")
   tab.press("escape")
-  expect tab.count(css("dialog")) == 0 and apple_report(tab).is_empty()
+  expect tab.count(css("dialog")) == 0 and report(tab).is_empty()
   tab.press("d")
-  expect apple_report(tab).size == 1
+  expect report(tab).size == 1
 }
 
 test "the help lists every key in a window of any size" {
@@ -433,7 +425,7 @@ test "a key that's held down does its thing once" {
   tab.key_down("v")
   tab.key_repeat("v")
   tab.key_up("v")
-  expect tab.attribute("View from outside", "aria-pressed") == "true"
+  expect is_on(tab, "View from outside")
 }
 
 test "a walk button that's pressed by the keyboard takes her a few paces" {

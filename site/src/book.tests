@@ -1,9 +1,8 @@
 import test_tabs { BrowserTab, becomes_true, css, open_tab, wait }
-import ./driver { hold, open_town, rest_up_the_spoke }
+import ./testing/driver { hold, open_town, press_keys, rest_up_the_spoke, start_fresh, take_me_to }
+import ./testing/readings { has_saved, is_on, journey, seen, tally }
 
 with test_tabs
-
-fn tally(tab: BrowserTab) -> List<Text> { tab.texts(css(".tally")) }
 
 // For The Short Cut, the guidebook leaves her 30 m up. She goes on to 44 m, and jumps.
 fn do_her_part(tab: BrowserTab, oddity: Oddity) {
@@ -34,13 +33,12 @@ test "the guidebook leads to each of its oddities, and collects it on arrival" {
 test "going to The Long Way Down stands back to show the whole drum, the first time and again" {
   set_time_limit(2m)
   tab = open_town()
-  for invitation in ["Take me there", "Go again"] {
-    expect tab.attribute("Look up", "aria-pressed") == "false"
-    tab.press("g")
-    tab.click("{invitation}: The Long Way Down")
+  for is_seen in [false, true] {
+    expect not is_on(tab, "Look up")
+    take_me_to(tab, :spiral, is_seen: is_seen)
     expect becomes_true(31s, () => tab.count(css(".journey")) == 0)
     expect tab.texts(css(".plaque h2")) == ["The Long Way Down"]
-    expect tab.attribute("Look up", "aria-pressed") == "true"
+    expect is_on(tab, "Look up")
     tab.press("u")
   }
 }
@@ -60,18 +58,6 @@ test "the guidebook outlasts a reload, and is erased only after a yes" {
   tab.click("Start fresh")
   tab.reload()
   expect tally(tab) == ["0/14"]
-}
-
-// By keys, since the page measures clicks that come this quickly, which takes Chromium.
-fn start_fresh(tab: BrowserTab) {
-  tab.press("g")
-  for label in ["Start a fresh guidebook", "Start fresh", "Close"] { tab.press_in(label, "enter") }
-}
-
-fn take_me_to(tab: BrowserTab, oddity: Oddity) {
-  tab.press("g")
-  tab.click("Take me there: {oddity.title}")
-  do_her_part(tab, oddity)
 }
 
 test "after a fresh start, the sight where she stands counts once she comes back or asks for it" {
@@ -110,6 +96,7 @@ test "whatever she last earned, and whichever tab starts fresh, she has to earn 
   (oddity, is_from_another_tab) = (each(Oddity.all), each(false, true))
   tab = open_town()
   take_me_to(tab, oddity)
+  do_her_part(tab, oddity)
   wait(2s)
   expect becomes_true(46s, () => tab.count(css(".journey")) == 0)
   expect has_saved(tab, oddity)
@@ -121,11 +108,8 @@ test "whatever she last earned, and whichever tab starts fresh, she has to earn 
   }
 
   take_me_to(tab, oddity)
+  do_her_part(tab, oddity)
   expect becomes_true(46s, () => has_saved(tab, oddity))
-}
-
-fn has_saved(tab: BrowserTab, oddity: Oddity) -> Bool {
-  (tab.stored(:local, "guidebook") else "").contains("\"{oddity.name}\"")
 }
 
 test "a lap or a trip to a house that's under way still counts after a fresh start" {
@@ -247,13 +231,12 @@ test "going to The Short Cut rides 30 m up the nearer half, and shows the whole 
   (is_from_hub, keys, way) = each((false, "", 90), (true, "", 26), (true, "j", 42))
   tab = open_town()
   if is_from_hub { rest_up_the_spoke(tab, 56) }
-  for key in keys.words() { tab.press(key) }
-  tab.press("g")
-  tab.click("Take me there: The Short Cut")
-  expect tab.texts(css(".journey p")) == ["To 30 m up the spoke · {way} m"]
+  press_keys(tab, keys)
+  take_me_to(tab, :short_cut)
+  expect journey(tab) == ["To 30 m up the spoke · {way} m"]
   wait(15s)
   expect tab.texts(css(".block")) == ["30 m up the spoke"] and not has_saved(tab, :short_cut)
-  expect tab.attribute("Look up", "aria-pressed") == "true"
+  expect is_on(tab, "Look up")
 }
 
 test "both of a jump's oddities are collected on landing, whichever tab starts fresh in the air" {
@@ -276,9 +259,9 @@ test "a sight on a street that she only crosses counts at any frame rate, unless
     each((8, false), (30, false), (50, false), (60, false), (120, false), (60, true))
   tab = open_town()
   tab.set_frame_rate(rate)
-  for key in ["h", "s"] { tab.press(key) }
+  press_keys(tab, "h s")
   take_me_to(tab, :moon)
-  expect tab.texts(css(".journey p")) == ["To The Paper Moon · 120 m"]
+  expect journey(tab) == ["To The Paper Moon · 120 m"]
   if does_skip { tab.press("s") } else { wait(16s) }
   tab.press("g")
   expect tab.count(css(".journey")) == 0
@@ -291,8 +274,7 @@ test "a sight on a street that she only crosses counts at any frame rate, unless
 // tab is in another browser, and what it saved is copied across.
 fn while_away(tab: BrowserTab, is_told: Bool, steps: fn(BrowserTab)) {
   tab.hide()
-  other = open_tab("/", browser: "other")
-  other.set_frame_rate(4)
+  other = open_town(browser: "other")
   other.store(:local, "guidebook", tab.stored(:local, "guidebook"))
   steps(other)
   tab.store(:local, "guidebook", other.stored(:local, "guidebook"), is_heard: is_told)
@@ -300,24 +282,17 @@ fn while_away(tab: BrowserTab, is_told: Bool, steps: fn(BrowserTab)) {
   tab.show()
 }
 
-fn seen(tab: BrowserTab) -> List<Text> {
-  tab.press("g")
-  titles = tab.texts(css(".seen h3"))
-  tab.press("escape")
-  titles
-}
-
 test "a tab that was away during a fresh start doesn't bring back the hub until she returns to it" {
   tab = open_town()
-  for key in ["r", "s"] { tab.press(key) }
+  press_keys(tab, "r s")
   while_away(tab, each(true, false), other => {
     start_fresh(other)
-    for key in ["h", "s"] { other.press(key) }
+    press_keys(other, "h s")
   })
 
   wait(20s)
   expect tally(tab) == ["1/14"] and seen(tab) == ["The House Overhead"]
-  for key in ["down", "s", "r", "s"] { tab.press(key) }
+  press_keys(tab, "down s r s")
   expect seen(tab) == ["The Still Center", "The House Overhead"]
 }
 

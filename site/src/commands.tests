@@ -1,24 +1,9 @@
 // Skipping, by the page's key and button.
 import test_tabs { BrowserTab, css, wait }
-import ./driver { open_town }
+import ./testing/driver { open_town, press_keys, take_me_to }
+import ./testing/readings { is_on, journey, report, seen, tally, whereabouts }
 
 with test_tabs
-
-fn journey(tab: BrowserTab) -> List<Text> { tab.texts(css(".journey p")) }
-fn whereabouts(tab: BrowserTab) -> List<Text> { tab.texts(css(".street, .block, .weight")) }
-fn is_on(tab: BrowserTab, switch: Str) -> Bool { tab.attribute(switch, "aria-pressed") == "true" }
-
-fn seen(tab: BrowserTab) -> List<Text> {
-  tab.press("g")
-  titles = tab.texts(css(".seen h3"))
-  tab.click("Close")
-  titles
-}
-
-fn take_me_to(tab: BrowserTab, title: Str) {
-  tab.press("g")
-  tab.click("Take me there: {title}")
-}
 
 // The page gives no spot, so each test reads it from the length of a new trip.
 fn trip_by(tab: BrowserTab, key: Str) -> List<Text> {
@@ -28,14 +13,14 @@ fn trip_by(tab: BrowserTab, key: Str) -> List<Text> {
 
 test "she skips to The Paper Moon, and collects it alone" {
   tab = open_town()
-  take_me_to(tab, "The Paper Moon")
+  take_me_to(tab, :moon)
   expect journey(tab) == ["To The Paper Moon · 270 m"]
   wait(1s)
   tab.click("Skip")
   expect whereabouts(tab) == ["Lantern Walk", "Joiners’ Block", "100% of your weight"]
   expect tab.texts(css(".plaque h2")) == ["The Paper Moon"] and tab.count(css(".journey")) == 0
   wait(1s)
-  expect tab.texts(css(".tally")) == ["1/14"] and seen(tab) == ["The Paper Moon"]
+  expect tally(tab) == ["1/14"] and seen(tab) == ["The Paper Moon"]
 
   // This street's spoke has a foot at 135 m.
   expect trip_by(tab, "r") == ["To the hub · 116 m"]
@@ -43,10 +28,10 @@ test "she skips to The Paper Moon, and collects it alone" {
 
 test "she skips to the hub and down the far side, and the hub counts even if no frame sees it" {
   tab = open_town()
-  for key in ["r", "s"] { tab.press(key) }
+  press_keys(tab, "r s")
   wait(each(0s, 1s))
   expect whereabouts(tab) == ["Fountain Street", "At the hub", "Weightless"]
-  for key in ["f", "s"] { tab.press(key) }
+  press_keys(tab, "f s")
   wait(1s)
   expect whereabouts(tab) == ["Fountain Street", "Potters’ Block", "100% of your weight"]
   expect seen(tab) == ["The Still Center"] and trip_by(tab, "r") == ["To the hub · 56 m"]
@@ -54,7 +39,7 @@ test "she skips to the hub and down the far side, and the hub counts even if no 
 
 test "she skips to the house overhead, which is unpinned, with the whole drum still in view" {
   tab = open_town()
-  for key in ["h", "s"] { tab.press(key) }
+  press_keys(tab, "h s")
   wait(each(0s, 1s))
   expect tab.texts(css(".doorstep small")) == ["20 Fountain Street"]
   expect tab.count(css(".sought, .journey")) == 0 and is_on(tab, "Look up")
@@ -76,12 +61,12 @@ test "she skips out of a lane, which ends a pause" {
 
 test "she skips 30 m up the spoke for The Short Cut, and has earned nothing yet" {
   tab = open_town()
-  take_me_to(tab, "The Short Cut")
+  take_me_to(tab, :short_cut)
   tab.click("Skip")
   wait(1s)
   expect tab.texts(css(".block")) == ["30 m up the spoke"] and journey(tab).is_empty()
   expect is_on(tab, "Look up") and seen(tab).is_empty()
-  for key in ["down", "s"] { tab.press(key) }
+  press_keys(tab, "down s")
   expect tab.texts(css(".block")) == ["Dyers’ Block"]
 }
 
@@ -90,10 +75,10 @@ test "no time passes for an apple when she skips" {
   tab.set_frame_rate(20)
   tab.press("t")
   wait(1s)
-  for key in ["h", "s"] { tab.press(key) }
+  press_keys(tab, "h s")
   always(() => tab.is_visible("Your apple is in the air."), () => wait(1250ms))
   wait(100ms)
-  expect tab.texts(css(".apple-report p"))
+  expect report(tab)
     == ["Your apple flew for 2.3 s and landed 15.2 m with the spin from where you let go."]
 }
 
@@ -114,7 +99,7 @@ test "with nowhere to skip to, there's no button, and S changes nothing" {
 
 test "a place that's picked in the air can be skipped to once she has landed" {
   tab = open_town()
-  for key in ["j", "r", "s"] { tab.press(key) }
+  press_keys(tab, "j r s")
   wait(2s)
   expect journey(tab) == ["To the hub · 108 m"]
   tab.click("Skip")
@@ -123,8 +108,8 @@ test "a place that's picked in the air can be skipped to once she has landed" {
 
 test "a skip past the hub doesn't collect it" {
   tab = open_town()
-  take_me_to(tab, "The Short Cut")
-  for key in ["s", "h"] { tab.press(key) }
+  take_me_to(tab, :short_cut)
+  press_keys(tab, "s h")
   expect journey(tab) == ["To 25 Fountain Street · 90 m"]
   tab.press("s")
   wait(1s)
@@ -134,7 +119,7 @@ test "a skip past the hub doesn't collect it" {
 test "an arrow that's still held takes effect after a skip, and the house still counts" {
   tab = open_town()
   tab.key_down("right")
-  for key in ["h", "s"] { tab.press(key) }
+  press_keys(tab, "h s")
   wait(250ms)
   expect whereabouts(tab) == ["Fountain Street", "Joiners’ Block", "178% of your weight"]
   expect seen(tab) == ["The House Overhead"]

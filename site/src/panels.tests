@@ -1,6 +1,6 @@
-// Where the panels are on a phone, once the view of the whole drum has settled.
+// Where the panels are on a phone, once the view of the whole drum has settled. Most of these
+// have a touch screen, since that gets larger buttons, which leave less room.
 import test_tabs { BoundingBox, BrowserTab, becomes_true, css, open_blank_tab, wait }
-import ./driver { rest_up_the_spoke }
 import ./rules/camera { Camera }
 import ./rules/drum
 import ./rules/houses
@@ -9,7 +9,9 @@ import ./rules/oddity { Oddity }
 import ./rules/place { Destination, Place }
 import ./rules/vector { Vector }
 import ./rules/visit { Visit }
-import ./watcher { Color, difference }
+import ./testing/driver { open_small_town, press_keys, rest_up_the_spoke, take_me_to }
+import ./testing/readings { journey, tally }
+import ./testing/watcher { Color, difference }
 
 with test_tabs
 
@@ -26,16 +28,6 @@ table Phone | width: Int | height: Int | least_radius: F64 {
 
 fn Phone.lens(self, place: Place = Place { spot: 0 }) -> Lens {
   Lens(Camera { ..Camera.on(place), zoom: 1.0 }, F64(@width), F64(@height))
-}
-
-// A touch screen gets larger buttons, which leave less room. A small window is quicker to paint.
-fn open_small_town(has_touch: Bool = true) -> BrowserTab {
-  tab = open_blank_tab()
-  if has_touch { tab.add_touch_screen() }
-  tab.visit("/")
-  tab.set_frame_rate(4)
-  tab.resize(360, 300)
-  tab
 }
 
 fn has_color(tab: BrowserTab, pixel: Vector, wanted: Color) -> Bool {
@@ -90,7 +82,7 @@ test "as she passes the fountain, the journey, the report, the plaque and the wh
   wait(2s)
   tab.press("p")
   wait(2s)
-  expect tab.texts(css(".journey p")) == ["To 20 Fountain Street · 148 m"]
+  expect journey(tab) == ["To 20 Fountain Street · 148 m"]
   expect tab.has_text(css(".apple-report p"), "landed 20.0 m with the spin from where you let go.")
   expect tab.texts(css(".plaque h2")) == ["The Leaning Fountain"] and tab.count(css(".toast")) == 1
   expect_clear_drum(tab, phone)
@@ -114,22 +106,17 @@ fn expect_room_on_both_phones(tab: BrowserTab) {
   }
 }
 
-fn set_off_for(tab: BrowserTab, sight: Oddity) {
-  tab.press("g")
-  tab.click(css("button[aria-label$='{sight.title}']"))
-}
-
 // She pins a house and then leaves for somewhere with a long name, which fills every panel.
 test "at every sight, with every panel showing, none covers the drum or another" {
   set_time_limit(5m)
   sight = each(Oddity.all.filter(oddity => oddity.site() is not none))
-  tab = open_small_town()
-  set_off_for(tab, sight)
+  tab = open_small_town(has_touch: true)
+  take_me_to(tab, sight)
   expect becomes_true(40s, () => tab.count(css(".journey")) == 0)
   tab.press("d")
   wait(1s)
   tab.press("h")
-  set_off_for(tab, if sight == :ball_game { :swings } else { :ball_game })
+  take_me_to(tab, if sight == :ball_game { :swings } else { :ball_game })
   expect tab.texts(css(".plaque h2")) == [sight.title] and tab.count(css(".notices .panel")) == 4
   expect_room_on_both_phones(tab)
 }
@@ -137,8 +124,8 @@ test "at every sight, with every panel showing, none covers the drum or another"
 test "after a lap and at the hub, no panel covers the drum or another" {
   set_time_limit(3m)
   (keys, time, panels) = each(("u l", 46s, ".lap-done, .doorstep"), ("h r", 15s, ".offer, .sought"))
-  tab = open_small_town()
-  for key in keys.words() { tab.press(key) }
+  tab = open_small_town(has_touch: true)
+  press_keys(tab, keys)
   wait(time)
   tab.press("d")
   wait(1s)
@@ -148,14 +135,14 @@ test "after a lap and at the hub, no panel covers the drum or another" {
 
 test "from outside, with the report of a long fall, no panel covers the drum or another" {
   set_time_limit(3m)
-  tab = open_small_town()
+  tab = open_small_town(has_touch: true)
   tab.press("r")
   wait(13_500ms)
   tab.press("escape")
   tab.press("d")
   wait(17s)
   tab.press("h")
-  set_off_for(tab, :ball_game)
+  take_me_to(tab, :ball_game)
   tab.press("v")
   expect tab.has_text(css(".apple-report p"), "16.9 s") and tab.count(css(".notices .panel")) == 4
   expect_room_on_both_phones(tab)
@@ -165,7 +152,7 @@ test "from outside, with the report of a long fall, no panel covers the drum or 
 test "all through a jump from 44 m, she and the mark show, and no panel covers the drum" {
   set_time_limit(3m)
   phone = each(Phone.all)
-  tab = open_small_town()
+  tab = open_small_town(has_touch: true)
   tab.press("u")
   rest_up_the_spoke(tab, 44)
   wait(2s)
@@ -194,15 +181,15 @@ test "with every panel showing, a jump's news and refusals lie over only the tit
     (52, "j j j", 0s, "You’d drift for 33 s. Jump from lower down, or from the hub."),
     (44, "j d", 11s, "That’s every oddity in town. You’re practically a local."),
   )
-  tab = open_small_town()
+  tab = open_small_town(has_touch: true)
   entries = Oddity.all[..12].map(oddity => "\"{oddity.name}\"").join(",")
   tab.store(:local, "guidebook", "\{\"entries\":[{entries}]}")
   tab.press("h")
   tab.press("v")
   rest_up_the_spoke(tab, height)
   tab.press("d")
-  for key in keys.words() { tab.press(key) }
-  set_off_for(tab, :ball_game)
+  press_keys(tab, keys)
+  take_me_to(tab, :ball_game, is_seen: true)
   wait(time)
   expect tab.count(css(".toast")) == 3 and tab.count(css(".notices .panel")) == 4
   expect_room_on_both_phones(tab)
@@ -224,7 +211,7 @@ test "on her way to the longest name, its words, Skip and Stop can be read, and 
   set_time_limit(2m)
   tab = open_small_town(has_touch: each(false, true))
   tab.press("u")
-  set_off_for(tab, :ball_game)
+  take_me_to(tab, :ball_game)
   expect_room_on_both_phones(tab)
   for phone in Phone.all {
     tab.resize(phone.width, phone.height)
@@ -238,12 +225,13 @@ test "on her way to the longest name, its words, Skip and Stop can be read, and 
 
 test "with every panel showing, no sight's name is too long to go beside Skip and Stop" {
   set_time_limit(5m)
-  tab = open_small_town()
+  tab = open_small_town(has_touch: true)
   tab.press("h")
   tab.press("t")
   wait(3s)
   for sight in Oddity.all.filter(oddity => oddity.site() is not none) {
-    set_off_for(tab, sight)
+    // She has already passed the fountain, on her way to the house.
+    take_me_to(tab, sight, is_seen: sight == :fountain)
     tab.press("p")
     expect tab.count(css(".notices .panel")) == 4 and tab.is_visible("Skip")
     for phone in Phone.all {
@@ -258,11 +246,11 @@ test "with every panel showing, no sight's name is too long to go beside Skip an
 test "when she skips from sight to sight, their news lies over only the title" {
   set_time_limit(5m)
   phone = each(Phone.all)
-  tab = open_small_town()
+  tab = open_small_town(has_touch: true)
   tab.press("h")
   tab.resize(phone.width, phone.height)
   for sight in [Oddity.fountain, :swings, :ball_game, :spiral, :windfalls, :moon] {
-    set_off_for(tab, sight)
+    take_me_to(tab, sight)
     tab.press("s")
     tab.press("r")
     expect tab.has_text(css(".toast:first-child"), sight.title) and tab.is_visible("Skip")
@@ -273,13 +261,13 @@ test "when she skips from sight to sight, their news lies over only the title" {
 
 test "so it does if the longest name is the one that fills the guidebook" {
   set_time_limit(2m)
-  tab = open_small_town()
+  tab = open_small_town(has_touch: true)
   others = Oddity.all.filter(oddity => oddity != :ball_game)
   entries = others.map(oddity => "\"{oddity.name}\"").join(",")
   tab.store(:local, "guidebook", "\{\"entries\":[{entries}]}")
   tab.press("h")
-  set_off_for(tab, :ball_game)
-  for key in ["s", "r"] { tab.press(key) }
+  take_me_to(tab, :ball_game)
+  press_keys(tab, "s r")
   expect_room_on_both_phones(tab)
   expect tab.count(css(".toast")) == 2 and tab.is_visible("Skip")
 }
@@ -287,9 +275,9 @@ test "so it does if the longest name is the one that fills the guidebook" {
 test "Skip and Stop stay put all the way there" {
   set_time_limit(2m)
   phone = each(Phone.all)
-  tab = open_small_town()
+  tab = open_small_town(has_touch: true)
   tab.resize(phone.width, phone.height)
-  set_off_for(tab, :ball_game)
+  take_me_to(tab, :ball_game)
   buttons = tab.bounding_boxes(css(".journey button"))
   for _ in 0..14 {
     wait(1s)
@@ -310,10 +298,10 @@ test "the toolbar fits on each side of the widths where its layout changes" {
 
 test "a full guidebook's tally fits its panel" {
   phone = each(Phone.all)
-  tab = open_small_town()
+  tab = open_small_town(has_touch: true)
   entries = Oddity.all.map(oddity => "\"{oddity.name}\"").join(",")
   tab.store(:local, "guidebook", "\{\"entries\":[{entries}]}")
   tab.resize(phone.width, phone.height)
-  expect tab.texts(css(".tally")) == ["14/14"]
+  expect tally(tab) == ["14/14"]
   expect_readable_panels(tab, phone)
 }

@@ -2,20 +2,12 @@
 import test_tabs { BoundingBox, BrowserTab, css, open_blank_tab, wait }
 import ./commands
 import ./rules/oddity { Oddity }
+import ./testing/driver { open_window, press_keys, take_me_to }
+import ./testing/readings { is_on, journey, report, tally }
 
 with test_tabs
 
 type Pointer = mouse | finger
-
-// Tabs that name different browsers have different guidebooks.
-fn open_window(width: Int, height: Int, browser: Str = "tab") -> BrowserTab {
-  tab = open_blank_tab(browser: browser)
-  if width < 760 { tab.add_touch_screen() }
-  tab.resize(width, height)
-  tab.visit("/")
-  tab.set_frame_rate(4)
-  tab
-}
 
 // Presses whatever is at a point of the window.
 fn press_at(tab: BrowserTab, pointer: Pointer, x: F64, y: F64) {
@@ -44,9 +36,6 @@ fn let_go(tab: BrowserTab, pointer: Pointer) {
   if pointer == :finger { tab.finger_up() } else { tab.pointer_up() }
 }
 
-fn journey(tab: BrowserTab) -> List<Text> { tab.texts(css(".journey p")) }
-fn tally(tab: BrowserTab) -> List<Text> { tab.texts(css(".tally")) }
-
 test "a tap on the house overhead sets her off, and it takes another to skip" {
   tab = open_window(390, 800)
   press_at(tab, :finger, 310.0, 120.0)
@@ -69,7 +58,7 @@ test "a tap where Stop is about to be sets her off" {
 
 test "a tap where a pinned house's buttons are about to be leaves it pinned" {
   tab = open_window(667, 375)
-  for key in ["h", "escape", "u"] { tab.press(key) }
+  press_keys(tab, "h escape u")
   wait(2s)
   press_at(tab, :finger, 160.0, 183.0)
   expect tab.has_text(css(".journey p"), "To Slantwise Falls")
@@ -84,11 +73,9 @@ test "wherever a button is about to be, a tap does just what a click does" {
   by_mouse = open_window(width, height, browser: "mouse")
   by_finger = open_window(width, height, browser: "finger")
   for keys in ["r", "h r"] {
-    for key in keys.words() { by_mouse.press(key) }
+    press_keys(by_mouse, keys)
     for (x, y) in by_mouse.bounding_boxes(css(".notices button")).map(middle) {
-      for tab in [by_mouse, by_finger] {
-        for key in "{keys} escape".words() { tab.press(key) }
-      }
+      for tab in [by_mouse, by_finger] { press_keys(tab, "{keys} escape") }
 
       press_at(by_mouse, :mouse, x, y)
       press_at(by_finger, :finger, x, y)
@@ -103,7 +90,7 @@ test "wherever a button is about to be, a tap does just what a click does" {
 test "a press does nothing to a button that comes while it's down" {
   pointer = each(Pointer.all)
   tab = open_window(390, 800)
-  for key in ["r", "s", "down"] { tab.press(key) }
+  press_keys(tab, "r s down")
   wait(250ms)
   tab.press("up")
   hold_down(tab, pointer, "Stop")
@@ -153,8 +140,7 @@ test "after a double press on Skip or Stop she rests, and a second later the tow
   (width, height) = each((1280, 800), (390, 800), (667, 375))
   (label, pointer) = (each("Skip", "Stop"), each(Pointer.all))
   tab = open_window(width, height)
-  tab.press("g")
-  tab.click("Take me there: The Paper Moon")
+  take_me_to(tab, :moon)
   wait(1s)
   (x, y) = middle_of(tab, label)
   press_twice(tab, pointer, x, y)
@@ -199,11 +185,11 @@ test "whichever button a press takes away, a second press there does nothing" {
     ("?", "dialog button"),
   )
   tab = open_window(width, height)
-  for key in keys.words() { tab.press(key) }
+  press_keys(tab, keys)
   for (x, y) in tab.bounding_boxes(css(selector)).map(middle) {
     tab.store(:local, "guidebook", none)
     tab.reload()
-    for key in keys.words() { tab.press(key) }
+    press_keys(tab, keys)
     expect_one_press_of_two(tab, pointer, x, y)
   }
 }
@@ -213,7 +199,7 @@ test "so it is with every button in the guidebook, and in the question that it a
   pointer = each(Pointer.all)
   tab = open_window(390, 800)
   for oddity in Oddity.all {
-    for key in ["s", "escape", "g"] { tab.press(key) }
+    press_keys(tab, "s escape g")
     (x, y) = middle_of(tab, css("button[aria-label$='{oddity.title}']"))
     expect_one_press_of_two(tab, pointer, x, y)
     wait(if oddity == :faithful_apple { 2s } else { 250ms })
@@ -235,7 +221,7 @@ test "whichever button a press brings to its spot, a second press there does not
   tab = open_window(1024, 900)
   tab.press("r")
   for (x, y) in tab.bounding_boxes(css(selector)).map(middle) {
-    for key in "r {keys}".words() { tab.press(key) }
+    press_keys(tab, "r {keys}")
     expect_one_press_of_two(tab, pointer, x, y)
     wait(250ms)
   }
@@ -266,7 +252,7 @@ test "a button that stays works every time" {
   (switch_x, switch_y) = middle_of(tab, "View from outside")
   for is_outside in [true, false, true] {
     press_at(tab, pointer, switch_x, switch_y)
-    expect tab.attribute("View from outside", "aria-pressed") == "{is_outside}"
+    expect is_on(tab, "View from outside") == is_outside
   }
 }
 
@@ -275,8 +261,7 @@ test "so does the button beside it, a few pixels away" {
   ride = tab.bounding_box("Ride a spoke")
   press_at(tab, :mouse, ride.x + ride.width - 3.0, middle(ride).1)
   press_at(tab, :mouse, ride.x + ride.width + 5.0, middle(ride).1)
-  expect journey(tab) == ["To the hub · 116 m"]
-    and tab.attribute("Look up", "aria-pressed") == "true"
+  expect journey(tab) == ["To the hub · 116 m"] and is_on(tab, "Look up")
 }
 
 test "only a click at that spot is held back, for half a second from the one that counted" {
@@ -317,7 +302,7 @@ fn tap_with_second_finger(tab: BrowserTab, label: Str) {
 }
 
 test "with one finger on a walk button, another makes a running jump, drops an apple or switches" {
-  (label, report) = each(
+  (label, words) = each(
     ("Jump", "You flew for 1.2 s and landed 13.3 m with the spin from where you jumped."),
     (
       "Drop an apple",
@@ -330,8 +315,8 @@ test "with one finger on a walk button, another makes a running jump, drops an a
   wait(1s)
   tap_with_second_finger(tab, label)
   wait(1500ms)
-  expect tab.texts(css(".apple-report p")).join("") == report
-  expect tab.attribute("View from outside", "aria-pressed") == "{report == ""}"
+  expect report(tab).join("") == words
+  expect is_on(tab, "View from outside") == (words == "")
   expect tab.texts(css(".weight")) == ["178% of your weight"]
   tab.finger_up()
   expect tab.texts(css(".weight")) == ["100% of your weight"]
@@ -358,9 +343,7 @@ test "while a walk button is held, a tap on any button does what a click does wi
     // From the inn itself, a millimeter decides which way she goes to the house overhead.
     wait(250ms)
     if not labels.has(label) {
-      for tab in [by_key, by_finger] {
-        for pick in ["h", "r"] { tab.press(pick) }
-      }
+      for tab in [by_key, by_finger] { press_keys(tab, "h r") }
     }
 
     by_key.click(label)
@@ -393,7 +376,7 @@ test "a second finger counts whichever comes down or lifts first, unless it slid
     }
   }
 
-  expect tab.attribute("Look up", "aria-pressed") == "{counts}"
+  expect is_on(tab, "Look up") == counts
   tab.tap("Look up")
-  expect tab.attribute("Look up", "aria-pressed") == "{not counts}"
+  expect is_on(tab, "Look up") == not counts
 }

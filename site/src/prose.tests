@@ -1,5 +1,5 @@
 import test_tabs { BrowserTab, css, wait }
-import ./driver { open_town }
+import ./testing/driver { open_town, press_keys, take_me_to }
 
 with test_tabs
 
@@ -18,7 +18,7 @@ test "after a toss at the inn, each number in the report is on the same line as 
   tab = open_town()
   tab.press("t")
   wait(1s)
-  for key in ["h", "s"] { tab.press(key) }
+  press_keys(tab, "h s")
   wait(1500ms)
   expect_unbroken(tab, ".apple-report", ["2.3 s", "15.2 m"])
 }
@@ -27,11 +27,9 @@ test "after a toss at the inn, each number in the report is on the same line as 
 test "so it is in a journey and on a plaque" {
   set_time_limit(2m)
   tab = open_town()
-  tab.press("g")
-  tab.click("Take me there: Newton’s Mistake")
+  take_me_to(tab, :windfalls)
   tab.press("s")
-  tab.press("g")
-  tab.click("Take me there: The Short Cut")
+  take_me_to(tab, :short_cut)
   expect_unbroken(tab, ".plaque", ["12 m,", "6.2 m"])
   expect_unbroken(tab, ".journey", ["30 m", "88 m"])
 }

@@ -1,22 +1,17 @@
 // These read pixels back from the canvas, at places that were worked out by hand.
 import test_tabs { BrowserTab, css, wait }
-import ./driver { open_town }
 import ./rules/camera { Camera }
 import ./rules/drum
 import ./rules/place { Place }
 import ./rules/ring
+import ./testing/driver { click_town, open_town, open_window }
+import ./testing/readings { journey }
 
 with test_tabs
 
 const trail_yellow = (255, 212, 94)
 const basin_blue = (47, 159, 224)
 const apple_red = (226, 53, 42)
-
-fn open_window() -> BrowserTab {
-  tab = open_town()
-  tab.resize(1280, 800)
-  tab
-}
 
 fn has_color(tab: BrowserTab, pixel: Vector, wanted: (Int, Int, Int)) -> Bool {
   color = tab.color_at(css("canvas"), pixel.x, pixel.y)
@@ -35,7 +30,7 @@ fn drum_pixel(point: Vector) -> Vector {
 }
 
 test "the basins are painted where the water comes down" {
-  tab = open_window()
+  tab = open_window(1280, 800)
   wait(500ms)
 
   // The falls land 16.7 m before their tower at 354 m, and the fountain 16 m past its nozzle at 36.
@@ -68,10 +63,8 @@ test "basins and apples are painted in their places, and clicks land, on other s
   }
 
   door = lens.project(drum.point_above(23_400, 1.0), 6.5)
-  tab.point_at(css("canvas"), door.x, door.y)
-  tab.pointer_down()
-  tab.pointer_up()
-  expect tab.texts(css(".journey p")) == ["To 3 Fountain Street · 8 m"]
+  click_town(tab, door.x, door.y)
+  expect journey(tab) == ["To 3 Fountain Street · 8 m"]
 }
 
 // A drop leaves the spout, 37.3 m from the axis and 6 degrees before the seam, at 15.62 m/s.
@@ -81,7 +74,7 @@ fn falls_pixel(age: F64) -> Vector {
 }
 
 test "the falls are painted along their curve, as a blue sheet with white drops in it" {
-  tab = open_window()
+  tab = open_window(1280, 800)
   wait(500ms)
 
   // The drops are a seventh of a second apart, so some of these points are on one and some between.
@@ -93,7 +86,7 @@ test "the falls are painted along their curve, as a blue sheet with white drops 
 }
 
 test "an apple is painted where its report says that it landed" {
-  tab = open_window()
+  tab = open_window(1280, 800)
   tab.press("t")
   wait(3s)
   expect has_color(tab, street_pixel(30_200, 0.0, 0.0), apple_red)
@@ -101,7 +94,7 @@ test "an apple is painted where its report says that it landed" {
 
 test "an apple stays where it fell, and still shows from the next street" {
   set_time_limit(2m)
-  tab = open_window()
+  tab = open_window(1280, 800)
   tab.press("up")
   wait(6s)
   tab.press("d")
@@ -121,7 +114,7 @@ fn tossed(age: F64, turned_for: F64) -> Vector {
 
 test "one trail is painted as a curve from inside, and as a straight line from outside" {
   set_time_limit(2m)
-  tab = open_window()
+  tab = open_window(1280, 800)
   tab.press("u")
   wait(3s)
   tab.press("t")
@@ -153,7 +146,7 @@ test "one trail is painted as a curve from inside, and as a straight line from o
 test "the dots of a throw that's being aimed curve from inside, and are in line from outside" {
   set_time_limit(2m)
   is_outside = each(false, true)
-  tab = open_window()
+  tab = open_window(1280, 800)
   tab.press("p")
   tab.press(if is_outside { "v" } else { "u" })
   wait(3s)
@@ -171,7 +164,7 @@ test "the dots of a throw that's being aimed curve from inside, and are in line 
 // second. The spout is 21 degrees behind her, and 4.4 m farther off, which shrinks it by 0.958.
 test "from outside, a drop of the falls is painted with a straight trail" {
   set_time_limit(2m)
-  tab = open_window()
+  tab = open_window(1280, 800)
   wait(2s)
   tab.press("p")
   tab.press("v")

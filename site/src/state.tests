@@ -1,19 +1,16 @@
 // Jumping, by the page's keys and buttons.
 import test_tabs { BrowserTab, css, wait }
-import ./driver { open_town, rest_up_the_spoke }
+import ./testing/driver { click_town, open_small_town, open_town, press_keys, rest_up_the_spoke }
+import ./testing/readings { is_on, journey, report, whereabouts }
 
 with test_tabs
-
-fn report(tab: BrowserTab) -> List<Text> { tab.texts(css(".apple-report p")) }
-fn journey(tab: BrowserTab) -> List<Text> { tab.texts(css(".journey p")) }
-fn whereabouts(tab: BrowserTab) -> List<Text> { tab.texts(css(".block, .weight")) }
 
 test "she jumps from the inn, is weightless, and lands next door" {
   tab = open_town()
   if each(false, true) { tab.press("j") } else { tab.click("Jump") }
   always(
     () => {
-      whereabouts(tab) == ["In the air", "Weightless"]
+      whereabouts(tab) == ["Fountain Street", "In the air", "Weightless"]
         and report(tab) == ["You’re in the air."]
         and tab.count(css(".doorstep")) == 0
     },
@@ -34,7 +31,7 @@ test "she keeps her walking speed, and walks on as she lands if the key is still
   tab.press("j")
   wait(time)
   expect report(tab) == ["You flew for {words} the spin from where you jumped."]
-  expect whereabouts(tab) == ["Bakers’ Block", "{weight}% of your weight"]
+  expect whereabouts(tab) == ["Fountain Street", "Bakers’ Block", "{weight}% of your weight"]
 }
 
 test "she jumps over the seam to Slantwise Falls, whose card waits until she lands" {
@@ -62,7 +59,7 @@ test "she can't jump in a lane, and in the air she can't jump, walk a lap or cha
   tab.press("j")
   wait(1s)
   for label in labels { expect tab.is_disabled(label) }
-  for key in ["j", "l", "up", "down"] { tab.press(key) }
+  press_keys(tab, "j l up down")
   wait(1s)
   for label in labels { expect not tab.is_disabled(label) }
   expect journey(tab).is_empty() and tab.texts(css(".street")) == ["Orchard Row"]
@@ -76,23 +73,20 @@ test "from 52 m up she's told why not, and stays in the lift, still paused" {
   wait(1s)
   expect tab.is_visible("You’d drift for 33 s. Jump from lower down, or from the hub.")
   expect tab.texts(css(".block")) == ["52 m up the spoke"] and report(tab).is_empty()
-  expect tab.attribute("Pause", "aria-pressed") == "true"
+  expect is_on(tab, "Pause")
 }
 
 // With her half's foot at the bottom of the whole drum, the inn is 60° to the left of it.
 test "from the hub she picks the inn in the air, and walks there from the mark unless she stops" {
   set_time_limit(2m)
   does_stop = each(false, true)
-  tab = open_town()
-  tab.resize(360, 300)
+  tab = open_small_town()
   rest_up_the_spoke(tab, 56)
   wait(2s)
   tab.press("j")
   expect tab.count(css(".offer, .plaque")) == 0
   tab.resize(1280, 800)
-  tab.point_at(css("canvas"), 394.0, 504.0)
-  tab.pointer_down()
-  tab.pointer_up()
+  click_town(tab, 394.0, 504.0)
   tab.resize(360, 300)
   always(() => journey(tab) == ["To 2 Fountain Street · 108 m"], () => wait(6750ms))
   if does_stop { tab.press("escape") }
@@ -101,7 +95,7 @@ test "from the hub she picks the inn in the air, and walks there from the mark u
   expect journey(tab).is_empty()
   if does_stop {
     tab.press("r")
-    expect whereabouts(tab)[0] == "Potters’ Block" and journey(tab) == ["To the hub · 68 m"]
+    expect whereabouts(tab)[1] == "Potters’ Block" and journey(tab) == ["To the hub · 68 m"]
   } else {
     expect tab.texts(css(".doorstep small")) == ["2 Fountain Street"]
   }
@@ -135,6 +129,6 @@ test "of a key that's held and a place that's picked in the air, the later one w
   }
 
   wait(2s)
-  expect whereabouts(tab) == ["Bakers’ Block", "{weight}% of your weight"]
+  expect whereabouts(tab) == ["Fountain Street", "Bakers’ Block", "{weight}% of your weight"]
   expect (journey(tab) == ["To the hub · 108 m"]) == is_on_trip
 }

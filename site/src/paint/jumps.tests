@@ -1,9 +1,9 @@
 // These read a jump back from the canvas. From outside the camera is still, so places on it can be
 // worked out by hand.
 import test_tabs { BrowserTab, css, wait }
-import ../driver { open_town, rest_up_the_spoke }
 import ../rules/vector { Vector }
-import ../watcher { Color, difference }
+import ../testing/driver { open_small_town, open_town, rest_up_the_spoke }
+import ../testing/watcher { Color, difference }
 
 with test_tabs
 
@@ -16,10 +16,7 @@ const lift_glass = (216, 241, 251)
 
 // She's at rest, with her half's foot at the bottom of the whole drum.
 fn ride_up(meters: Int) -> BrowserTab {
-  tab = open_town()
-
-  // A small window is quicker to paint on the way.
-  tab.resize(360, 300)
+  tab = open_small_town()
   tab.press("u")
   rest_up_the_spoke(tab, meters)
   wait(3s)

@@ -1,11 +1,12 @@
 // These find the visitor on the canvas by the colors of her clothes.
 import test_tabs { BrowserTab, css, wait }
-import ../driver { open_town }
 import ../rules/camera { Camera }
 import ../rules/lens { Lens }
 import ../rules/place { Place }
 import ../rules/vector { Vector }
-import ../watcher { Color, difference }
+import ../testing/driver { open_small_town, press_keys, take_me_to }
+import ../testing/readings { is_on, report }
+import ../testing/watcher { Color, difference }
 
 with test_tabs
 
@@ -15,14 +16,11 @@ const coat_red = (226, 67, 47)
 const legs_gray = (52, 48, 74)
 const apple_red = (226, 53, 42)
 
-fn float_at_the_hub(width: Int, height: Int, keys: [Str] = []) -> BrowserTab {
-  tab = open_town()
-
-  // A small window is quicker to paint on the way.
-  tab.resize(360, 300)
+fn float_at_the_hub(width: Int, height: Int, keys: Str = "") -> BrowserTab {
+  tab = open_small_town()
   tab.press("r")
   wait(16s)
-  for key in keys { tab.press(key) }
+  press_keys(tab, keys)
   wait(3s)
   tab.resize(width, height)
   wait(250ms)
@@ -53,7 +51,7 @@ test "at the hub she's 24 pixels tall or more, beside an apple that hangs on the
   expect [12, 13, 14, 15].any(up => has_in_row(tab, axis, -up, hat_yellow))
   expect [12, 13, 14, 15].any(down => has_in_row(tab, axis, down, legs_gray))
   expect color_of(tab, axis) == apple_red
-  expect tab.texts(css(".apple-report p")) == ["Your apple hangs right where you left it."]
+  expect report(tab) == ["Your apple hangs right where you left it."]
 }
 
 // Every other pixel of a square round the axis.
@@ -78,7 +76,7 @@ test "on any screen and from any view, an apple at the hub hides none of her fac
     (390, 800, "", 1.0),
     (667, 375, "", 1.0),
   )
-  tab = float_at_the_hub(width, height, keys: keys.words().list())
+  tab = float_at_the_hub(width, height, keys: keys)
   camera = Camera { down: 0.0, upright: 0.0, rise: 1.0, zoom }
   axis = Lens(camera, F64(width), F64(height)).project(Vector {}, 0.0)
   tab.press("p")
@@ -97,19 +95,17 @@ test "on any screen and from any view, an apple at the hub hides none of her fac
 test "after a skip across town, she's painted at the new place, from inside and outside" {
   set_time_limit(2m)
   is_outside = each(false, true)
-  tab = open_town()
-  tab.resize(360, 300)
+  tab = open_small_town()
 
   // The pauses keep the drum from turning, so from outside the inn's side stays at the bottom.
   tab.press("p")
   if is_outside { tab.press("v") }
   wait(3s)
-  tab.press("g")
-  tab.click("Take me there: The Paper Moon")
-  for key in ["s", "p"] { tab.press(key) }
+  take_me_to(tab, :moon)
+  press_keys(tab, "s p")
   tab.resize(1280, 800)
   wait(250ms)
-  expect (tab.attribute("View from outside", "aria-pressed") == "true") == is_outside
+  expect is_on(tab, "View from outside") == is_outside
   place = Place { spot: 195_000, depth: 90_000 }
   (bottom, zoom) = if is_outside { (Place { spot: 15_000 }, 1.0) } else { (place, 0.0) }
   camera = Camera { ..Camera.on(bottom), depth: 90.0, zoom }

@@ -1,7 +1,7 @@
 // These go to each sight, and read it back from the canvas.
 import test_tabs
 import ../rules/vector { Vector }
-import ../watcher { Watcher, difference, watch }
+import ../testing/watcher { Watcher, difference, watch }
 
 with test_tabs
 

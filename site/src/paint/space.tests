@@ -1,6 +1,6 @@
 // These read the stars and the planet back from the canvas.
 import test_tabs { BrowserTab, css, wait }
-import ../driver { hold, open_town }
+import ../testing/driver { hold, open_town }
 
 with test_tabs
 

@@ -3,7 +3,7 @@ import test_tabs
 import ../rules/oddity { Oddity }
 import ../rules/resident
 import ../rules/ring
-import ../watcher { Color, Watcher }
+import ../testing/watcher { Color, Watcher }
 
 with test_tabs
 

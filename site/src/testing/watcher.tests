@@ -1,10 +1,11 @@
 // A paused town whose canvas is read back by where things are in the drum.
 import test_tabs { BoundingBox, BrowserTab, css, wait }
-import ./driver { open_town }
-import ./rules/camera { Camera }
-import ./rules/lens { Lens }
-import ./rules/oddity { Oddity }
-import ./rules/vector { Vector }
+import ../rules/camera { Camera }
+import ../rules/lens { Lens }
+import ../rules/oddity { Oddity }
+import ../rules/vector { Vector }
+import ./driver { open_small_town, take_me_to }
+import ./readings { is_on }
 
 pub type Color = (Int, Int, Int)
 
@@ -14,18 +15,14 @@ pub data Watcher { tab: BrowserTab, camera: Camera, depth: F64, is_looking_up: B
 // Takes her to a sight, and pauses when the visit is `time` old. She has to have stood there for
 // two seconds by then, for the camera to settle.
 pub fn watch(sight: Oddity, time: Duration, depth: F64) -> Watcher {
-  tab = open_town()
-
-  // A small window is quicker to paint on the way.
-  tab.resize(360, 300)
-  tab.press("g")
-  tab.click("Take me there: {sight.title}")
+  tab = open_small_town()
+  take_me_to(tab, sight)
   wait(time)
   tab.press("p")
   tab.resize(1280, 800)
   wait(250ms)
   site = sight.site() else panic("it isn't a sight")
-  is_looking_up = tab.attribute("Look up", "aria-pressed") == "true"
+  is_looking_up = is_on(tab, "Look up")
   zoom = if is_looking_up { 1.0 } else { 0.0 }
   Watcher {
     tab,
