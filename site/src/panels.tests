@@ -9,16 +9,12 @@ import ./rules/oddity { Oddity }
 import ./rules/place { Destination, Place }
 import ./rules/vector { Vector }
 import ./rules/visit { Visit }
+import ./testing/colors { coat_red, cream, pin_red, soil_brown }
 import ./testing/driver { open_small_town, press_keys, rest_up_the_spoke, take_me_to }
+import ./testing/pixels { has_color }
 import ./testing/readings { journey, tally }
-import ./testing/watcher { Color, difference }
 
 with test_tabs
-
-const soil_brown = (107, 74, 56)
-const pin_red = (194, 64, 42)
-const coat_red = (226, 67, 47)
-const cream = (255, 250, 240)
 
 // The drum has to have at least this radius, in pixels, with its hull.
 table Phone | width: Int | height: Int | least_radius: F64 {
@@ -28,11 +24,6 @@ table Phone | width: Int | height: Int | least_radius: F64 {
 
 fn Phone.lens(self, place: Place = Place { spot: 0 }) -> Lens {
   Lens(Camera { ..Camera.on(place), zoom: 1.0 }, F64(@width), F64(@height))
-}
-
-fn has_color(tab: BrowserTab, pixel: Vector, wanted: Color) -> Bool {
-  color = tab.color_at(css("canvas"), pixel.x, pixel.y)
-  difference((color.r, color.g, color.b), wanted) < 30
 }
 
 fn distance_to(box: BoundingBox, pixel: Vector) -> F64 {

@@ -4,29 +4,17 @@ import ./rules/camera { Camera }
 import ./rules/drum
 import ./rules/place { Place }
 import ./rules/ring
+import ./testing/colors { apple_red, basin_blue, foam_white, hazy_apple_red, trail_yellow, white }
 import ./testing/driver { click_town, open_town, open_window }
+import ./testing/pixels { color_of, drum_pixel, has_color }
 import ./testing/readings { journey }
 
 with test_tabs
-
-const trail_yellow = (255, 212, 94)
-const basin_blue = (47, 159, 224)
-const apple_red = (226, 53, 42)
-
-fn has_color(tab: BrowserTab, pixel: Vector, wanted: (Int, Int, Int)) -> Bool {
-  color = tab.color_at(css("canvas"), pixel.x, pixel.y)
-  (color.r - wanted.0).abs() + (color.g - wanted.1).abs() + (color.b - wanted.2).abs() < 30
-}
 
 // The pixel on the first screen for a place in town.
 fn street_pixel(spot: ring.Spot, height: F64, depth: F64) -> Vector {
   Lens(Camera.on(Place { spot: 15_000 }), 1280.0, 800.0)
     .project(drum.point_above(spot, height), depth)
-}
-
-// While the whole drum shows, its axis is at (640, 362) and a meter is 5.46 pixels.
-fn drum_pixel(point: Vector) -> Vector {
-  Vector { x: 640.0 + 5.46 * point.x, y: 362.0 - 5.46 * point.y }
 }
 
 test "the basins are painted where the water comes down" {
@@ -40,7 +28,7 @@ test "the basins are painted where the water comes down" {
     expect not has_color(tab, street_pixel(landing + 3_500, 0.6, 3.3), basin_blue)
 
     // There's foam on the water there.
-    expect has_color(tab, street_pixel(landing, 0.75, 4.4), (242, 252, 255))
+    expect has_color(tab, street_pixel(landing, 0.75, 4.4), foam_white)
   }
 }
 
@@ -59,7 +47,7 @@ test "basins and apples are painted in their places, and clicks land, on other s
   lens = Lens(camera, F64(width), F64(height))
   expect has_color(tab, lens.project(drum.point_above(30_200, 0.0), 0.0), apple_red)
   for landing in [337_300, 52_000] {
-    expect has_color(tab, lens.project(drum.point_above(landing, 0.75), 4.4), (242, 252, 255))
+    expect has_color(tab, lens.project(drum.point_above(landing, 0.75), 4.4), foam_white)
   }
 
   door = lens.project(drum.point_above(23_400, 1.0), 6.5)
@@ -78,11 +66,9 @@ test "the falls are painted along their curve, as a blue sheet with white drops 
   wait(500ms)
 
   // The drops are a seventh of a second apart, so some of these points are on one and some between.
-  colors = List
-    .filled_by(15, i => falls_pixel(2.0 + F64(i) / 100.0))
-    .map(pixel => tab.color_at(css("canvas"), pixel.x, pixel.y))
-  expect colors.all(color => color.b > 200 and color.b > color.r)
-  expect colors.any(color => color.r > 230) and colors.any(color => color.r < 140)
+  shades = List.filled_by(15, i => color_of(tab, falls_pixel(2.0 + F64(i) / 100.0)))
+  expect shades.all(((red, _, blue)) => blue > 200 and blue > red)
+  expect shades.any(((red, _, _)) => red > 230) and shades.any(((red, _, _)) => red < 140)
 }
 
 test "an apple is painted where its report says that it landed" {
@@ -104,7 +90,7 @@ test "an apple stays where it fell, and still shows from the next street" {
   // She's at the lane's mouth, which is at 0 m. The apple is 19 cm behind it, and paler for the
   // haze.
   lens = Lens(Camera.on(Place { spot: 0 }), 1280.0, 800.0)
-  expect has_color(tab, lens.project(drum.point_above(359_812, 0.0), 30.0), (225, 81, 73))
+  expect has_color(tab, lens.project(drum.point_above(359_812, 0.0), 30.0), hazy_apple_red)
 }
 
 // The toss leaves (0, -56) at (23.457, 16) meters a second, and the drum turns 0.4189 a second.
@@ -171,7 +157,7 @@ test "from outside, a drop of the falls is painted with a straight trail" {
   wait(3s)
   for age in [0.3, 0.7, 1.1, 1.5] {
     point = Vector { x: 15.62 * age, y: -37.3 }.turned(-0.3665 - 0.4189 * 2.0) * 0.958
-    color = tab.color_at(css("canvas"), drum_pixel(point).x, drum_pixel(point).y)
-    expect color.b > 180 and color.g > 160
+    (_, green, blue) = color_of(tab, drum_pixel(point))
+    expect blue > 180 and green > 160
   }
 }

@@ -2,17 +2,11 @@
 // worked out by hand.
 import test_tabs { BrowserTab, css, wait }
 import ../rules/vector { Vector }
+import ../testing/colors { Color, apple_red, coat_red, cream, ink, lift_glass, trail_yellow }
 import ../testing/driver { open_small_town, open_town, rest_up_the_spoke }
-import ../testing/watcher { Color, difference }
+import ../testing/pixels { color_of, drum_pixel, has_color }
 
 with test_tabs
-
-const coat_red = (226, 67, 47)
-const apple_red = (226, 53, 42)
-const trail_yellow = (255, 212, 94)
-const cream = (255, 250, 240)
-const ink = (47, 42, 58)
-const lift_glass = (216, 241, 251)
 
 // She's at rest, with her half's foot at the bottom of the whole drum.
 fn ride_up(meters: Int) -> BrowserTab {
@@ -37,14 +31,9 @@ fn look_after(tab: BrowserTab, time: Duration) {
   wait(250ms)
 }
 
-fn color_of(tab: BrowserTab, x: F64, y: F64) -> Color {
-  color = tab.color_at(css("canvas"), x, y)
-  (color.r, color.g, color.b)
-}
-
-// While the whole drum shows, its axis is at (640, 362) and a meter is 5.46 pixels.
+// Her coat and an apple differ by only 19, so these tests need a closer match than most.
 fn sees(tab: BrowserTab, wanted: Color, point: Vector) -> Bool {
-  difference(color_of(tab, 640.0 + 5.46 * point.x, 362.0 - 5.46 * point.y), wanted) < 15
+  has_color(tab, drum_pixel(point), wanted, tolerance: 15)
 }
 
 // `along` is in meters with the spin, from the bottom of the picture.
@@ -79,7 +68,7 @@ test "a mark that's off the screen has a label at the edge" {
   tab = ride_up(44)
   for is_off_screen in [false, true] {
     look_after(tab, 2s)
-    expect (color_of(tab, 664.0, 6.0) == ink) == is_off_screen
+    expect (color_of(tab, Vector { x: 664.0, y: 6.0 }) == ink) == is_off_screen
     tab.press("u")
   }
 }

@@ -4,17 +4,12 @@ import ../rules/camera { Camera }
 import ../rules/lens { Lens }
 import ../rules/place { Place }
 import ../rules/vector { Vector }
+import ../testing/colors { Color, apple_red, coat_red, hat_yellow, legs_gray, skin_brown }
 import ../testing/driver { open_small_town, press_keys, take_me_to }
+import ../testing/pixels { axis_pixel, color_of, has_color }
 import ../testing/readings { is_on, report }
-import ../testing/watcher { Color, difference }
 
 with test_tabs
-
-const hat_yellow = (255, 212, 94)
-const skin_brown = (185, 121, 79)
-const coat_red = (226, 67, 47)
-const legs_gray = (52, 48, 74)
-const apple_red = (226, 53, 42)
 
 fn float_at_the_hub(width: Int, height: Int, keys: Str = "") -> BrowserTab {
   tab = open_small_town()
@@ -27,16 +22,11 @@ fn float_at_the_hub(width: Int, height: Int, keys: Str = "") -> BrowserTab {
   tab
 }
 
-fn color_of(tab: BrowserTab, pixel: Vector) -> Color {
-  color = tab.color_at(css("canvas"), pixel.x, pixel.y)
-  (color.r, color.g, color.b)
-}
-
 // Whether a row of pixels near the axis has this color.
-fn has_in_row(tab: BrowserTab, axis: Vector, down: Int, wanted: Color) -> Bool {
+fn has_in_row(tab: BrowserTab, down: Int, wanted: Color) -> Bool {
   for across in -20..=20 {
-    pixel = axis + Vector { x: F64(across), y: F64(down) }
-    if difference(color_of(tab, pixel), wanted) < 20 { return true }
+    pixel = axis_pixel + Vector { x: F64(across), y: F64(down) }
+    if has_color(tab, pixel, wanted, tolerance: 20) { return true }
   }
 
   false
@@ -47,23 +37,22 @@ test "at the hub she's 24 pixels tall or more, beside an apple that hangs on the
   tab = float_at_the_hub(1280, 800)
   tab.press("d")
   wait(2s)
-  axis = Vector { x: 640.0, y: 362.0 }
-  expect [12, 13, 14, 15].any(up => has_in_row(tab, axis, -up, hat_yellow))
-  expect [12, 13, 14, 15].any(down => has_in_row(tab, axis, down, legs_gray))
-  expect color_of(tab, axis) == apple_red
+  expect [12, 13, 14, 15].any(up => has_in_row(tab, -up, hat_yellow))
+  expect [12, 13, 14, 15].any(down => has_in_row(tab, down, legs_gray))
+  expect color_of(tab, axis_pixel) == apple_red
   expect report(tab) == ["Your apple hangs right where you left it."]
 }
 
 // Every other pixel of a square round the axis.
 fn picture_of_the_hub(tab: BrowserTab, axis: Vector, reach: Int) -> List<Color> {
-  var colors = List<Color>()
+  var picture = List<Color>()
   for down in -reach..=reach by 2 {
     for across in -reach..=reach by 2 {
-      colors.push(color_of(tab, axis + Vector { x: F64(across), y: F64(down) }))
+      picture.push(color_of(tab, axis + Vector { x: F64(across), y: F64(down) }))
     }
   }
 
-  colors
+  picture
 }
 
 // Her pose and the drum hold still in a pause, so all that changes is the apple.

@@ -1,16 +1,15 @@
 // These go to each sight, and read it back from the canvas.
 import test_tabs
 import ../rules/vector { Vector }
-import ../testing/watcher { Watcher, difference, watch }
+import ../testing/colors {
+  Color, ball_purple, moon_cream, rope_brown, seat_gray, track_brown, white,
+}
+import ../testing/pixels { difference }
+import ../testing/watcher { Watcher, watch }
 
 with test_tabs
 
 const turn_rate = 0.418879
-const white = (255, 255, 255)
-const ball_purple = (122, 63, 209)
-const moon_cream = (255, 243, 196)
-const seat_gray = (52, 48, 74)
-const rope_brown = (90, 64, 48)
 
 // A throw takes 2.2 s, from hands that are 56 m from the axis. This is its line from outside, in
 // the town's axes as they are `now` seconds after it was thrown.
@@ -54,7 +53,7 @@ test "the ball is painted on its flight, with trails that curve in town and not 
 fn moon_at(seconds: F64) -> Vector { drum.point_at(-turn_rate * seconds, 9.0) }
 
 // The colors along the arc that it has covered in the two seconds up to 29 s.
-fn moon_arc(view: Watcher) -> List<watcher.Color> {
+fn moon_arc(view: Watcher) -> List<Color> {
   [27.25, 27.75, 28.25].map(seconds => view.color_at(moon_at(seconds)))
 }
 
@@ -105,6 +104,6 @@ test "each swing's seat is painted off to one side and then the other, over its 
   for share in [0.125, 0.375, 0.625, 0.875] {
     seat = swing.seat_at(share * swing.period)
     below = drum.point_at(drum.angle_of(311_600) + drum.angle_to(seat.across()), 0.0)
-    expect view.sees_line((185, 128, 60), below, behind: seat.z)
+    expect view.sees_line(track_brown, below, behind: seat.z)
   }
 }

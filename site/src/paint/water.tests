@@ -3,14 +3,13 @@ import test_tabs
 import ../rules/oddity { Oddity }
 import ../rules/resident
 import ../rules/ring
-import ../testing/watcher { Color, Watcher }
+import ../testing/colors {
+  Color, apple_red, bark_brown, basin_blue, basket_red, copper_green, drop_trail_blue, foam_white,
+  marble_white, white, windfall_trail_pink,
+}
+import ../testing/watcher { Watcher }
 
 with test_tabs
-
-const basin_blue = (47, 159, 224)
-const basket_red = (216, 56, 44)
-const apple_red = (226, 53, 42)
-const foam_white = (242, 252, 255)
 
 // By each of these times, she has got there, and no neighbor is in front of the basin.
 table arrival(cascade: Cascade) -> Duration {
@@ -89,17 +88,17 @@ fn expect_water(view: Watcher, cascade: Cascade) {
   // on the blue sheet.
   stream = cascade.waterfall().middle_stream()
   ages = List.filled_by(30, i => stream.seconds - 0.6 + F64(i) * 0.005)
-  colors = ages.map(age => view.color_at(drop_at(stream, age)))
-  expect colors.all(((red, _, blue)) => blue > 200 and blue > red)
-  expect colors.any(color => color.0 > 230) and colors.any(color => color.0 < 140)
+  shades = ages.map(age => view.color_at(drop_at(stream, age)))
+  expect shades.all(((red, _, blue)) => blue > 200 and blue > red)
+  expect shades.any(color => color.0 > 230) and shades.any(color => color.0 < 140)
 }
 
 // Part of what it comes out of: its spot, its height and its color. The boomerang's is under water.
 table landmark(cascade: Cascade) -> (ring.Spot, F64, Color)? {
-  :fountain  => (36_000, 0.7, (233, 226, 211))
-  :falls     => (354_000, 23.2, (74, 165, 160))
-  :windfalls => (50_000, 0.7, (122, 82, 56))
-  :spiral    => (45_000, 50.0, (74, 165, 160))
+  :fountain  => (36_000, 0.7, marble_white)
+  :falls     => (354_000, 23.2, copper_green)
+  :windfalls => (50_000, 0.7, bark_brown)
+  :spiral    => (45_000, 50.0, copper_green)
   :boomerang => none
 }
 
@@ -115,9 +114,9 @@ fn expect_straight_trail(view: Watcher, cascade: Cascade) {
   gap = if cascade == :windfalls { 0.5 } else { max(stream.seconds / 5.0, 0.9) }
   youngest = (F64(arrival(cascade).ms()) / 1000.0).floor_mod(gap)
   now = youngest + gap * ((stream.seconds - youngest) / gap).floor()
-  head: Color = if cascade == :windfalls { apple_red } else { (255, 255, 255) }
+  head: Color = if cascade == :windfalls { apple_red } else { white }
   expect view.sees_line(head, drop_at(stream, now))
-  tint: Color = if cascade == :windfalls { (255, 176, 156) } else { (143, 230, 255) }
+  tint: Color = if cascade == :windfalls { windfall_trail_pink } else { drop_trail_blue }
   for share in [0.2, 0.45, 0.7] {
     point = stream.flight.start + stream.flight.velocity * (share * now)
     expect view.sees_line(tint, point.turned(-0.418879 * now))
@@ -143,7 +142,7 @@ test "from outside, a windfall has its own straight trail behind it" {
   view.switch_view()
   for now in [1.0, 1.5] {
     point = Vector { x: 18.974 * now * 0.85, y: -45.296 }.turned(0.87266 - 0.41888 * now)
-    expect view.sees_line((255, 176, 156), point)
+    expect view.sees_line(windfall_trail_pink, point)
   }
 }
 
@@ -161,7 +160,7 @@ test "from outside, at any moment, every windfall has a trail and every trail ha
     trails = ages.filter(age => {
       [0.6, 0.85].all(share => {
         point = stream.flight.start + stream.flight.velocity * (share * age)
-        view.sees_line((255, 176, 156), point.turned(-0.418879 * age))
+        view.sees_line(windfall_trail_pink, point.turned(-0.418879 * age))
       })
     })
 

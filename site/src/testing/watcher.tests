@@ -4,10 +4,10 @@ import ../rules/camera { Camera }
 import ../rules/lens { Lens }
 import ../rules/oddity { Oddity }
 import ../rules/vector { Vector }
+import ./colors { Color }
 import ./driver { open_small_town, take_me_to }
+import ./pixels { color_of, has_color }
 import ./readings { is_on }
-
-pub type Color = (Int, Int, Int)
 
 // `depth` is in meters along the axis, from the middle of her street.
 pub data Watcher { tab: BrowserTab, camera: Camera, depth: F64, is_looking_up: Bool = false }
@@ -79,25 +79,16 @@ pub fn Watcher.has_in_view(self, points: [Vector]) -> Bool {
   })
 }
 
-fn Watcher.read(self, pixel: Vector) -> Color {
-  color = @tab.color_at(css("canvas"), pixel.x, pixel.y)
-  (color.r, color.g, color.b)
-}
-
-pub fn Watcher.color_at(self, point: Vector) -> Color { @read(@pixel_for(point, 0.0)) }
+pub fn Watcher.color_at(self, point: Vector) -> Color { color_of(@tab, @pixel_for(point, 0.0)) }
 
 pub fn Watcher.sees(self, wanted: Color, point: Vector, behind: F64 = 0.0) -> Bool {
-  difference(@read(@pixel_for(point, behind)), wanted) < 30
+  has_color(@tab, @pixel_for(point, behind), wanted)
 }
 
 // A thin line fills only some of the four pixels round a point, and may be a little see-through.
 pub fn Watcher.sees_line(self, wanted: Color, point: Vector, behind: F64 = 0.0) -> Bool {
   pixel = @pixel_for(point, behind)
   [(-0.5, -0.5), (-0.5, 0.5), (0.5, -0.5), (0.5, 0.5)].any(((x, y)) => {
-    difference(@read(pixel + Vector { x, y }), wanted) < 60
+    has_color(@tab, pixel + Vector { x, y }, wanted, tolerance: 60)
   })
-}
-
-pub fn difference(first: Color, second: Color) -> Int {
-  (first.0 - second.0).abs() + (first.1 - second.1).abs() + (first.2 - second.2).abs()
 }
