@@ -1,5 +1,5 @@
-// Where the panels are on a phone, once the view of the whole drum has settled. Most of these
-// have a touch screen, since that gets larger buttons, which leave less room.
+// Where the panels are, above all on a phone once the view of the whole drum has settled. Most of
+// these have a touch screen, since that gets larger buttons, which leave less room.
 import test_tabs { BoundingBox, BrowserTab, becomes_true, css, open_blank_tab, wait }
 import ./rules/camera { Camera }
 import ./rules/drum
@@ -10,7 +10,9 @@ import ./rules/place { Destination, Place }
 import ./rules/vector { Vector }
 import ./rules/visit { Visit }
 import ./testing/colors { coat_red, cream, pin_red, soil_brown }
-import ./testing/driver { open_small_town, press_keys, rest_up_the_spoke, take_me_to }
+import ./testing/driver {
+  hold, open_small_town, open_town, press_keys, rest_up_the_spoke, take_me_to,
+}
 import ./testing/pixels { has_color }
 import ./testing/readings { journey, tally }
 
@@ -250,7 +252,7 @@ test "when she skips from sight to sight, their news lies over only the title" {
   }
 }
 
-test "so it does if the longest name is the one that fills the guidebook" {
+test "news lies over only the title when the longest name is the one that fills the guidebook" {
   set_time_limit(2m)
   tab = open_small_town(has_touch: true)
   others = Oddity.all.filter(oddity => oddity != :ball_game)
@@ -295,4 +297,34 @@ test "a full guidebook's tally fits its panel" {
   tab.resize(phone.width, phone.height)
   expect tally(tab) == ["14/14"]
   expect_readable_panels(tab, phone)
+}
+
+test "the controls fit the window, and don't cover each other" {
+  (width, height) = each((360, 700), (667, 375), (844, 390), (768, 1024), (1121, 700))
+  tab = open_town()
+  tab.resize(width, height)
+  panels = tab.bounding_boxes(css(".panel"))
+  expect panels.size == 4
+  for i, box in panels {
+    expect box.x >= 0.0 and box.x + box.width <= F64(width) and box.y + box.height <= F64(height)
+    expect not panels[..i].any(other => other.overlaps(box))
+  }
+
+  expect not tab.overflows_horizontally(css(".toolbar"))
+}
+
+test "the news of an oddity covers no button, with every panel showing" {
+  set_time_limit(2m)
+  (width, height) = each((360, 640), (667, 375), (844, 390), (768, 1024), (1121, 700))
+  tab = open_town()
+  tab.press("h")
+  hold(tab, "left", 3s)
+  tab.press("d")
+  tab.press("l")
+  tab.resize(width, height)
+  wait(1s)
+  expect tab.count(css(".notices .panel")) == 4
+  toast = tab.bounding_box(css(".toast"))
+  expect toast.x >= 0.0 and toast.x + toast.width <= F64(width)
+  expect not tab.bounding_boxes(css(".panel button")).any(button => button.overlaps(toast))
 }

@@ -194,7 +194,7 @@ test "whichever button a press takes away, a second press there does nothing" {
   }
 }
 
-test "so it is with every button in the guidebook, and in the question that it asks" {
+test "a second press does nothing after any button in the guidebook, or in its question" {
   set_time_limit(3m)
   pointer = each(Pointer.all)
   tab = open_window(390, 800)
@@ -256,7 +256,7 @@ test "a button that stays works every time" {
   }
 }
 
-test "so does the button beside it, a few pixels away" {
+test "a press on one button doesn't hold back its neighbor, a few pixels away" {
   tab = open_window(390, 800)
   ride = tab.bounding_box("Ride a spoke")
   press_at(tab, :mouse, ride.x + ride.width - 3.0, middle(ride).1)

@@ -24,7 +24,7 @@ test "after a toss at the inn, each number in the report is on the same line as 
 }
 
 // The sight is 47 m round Orchard Row, whose spoke has a foot at 105 m.
-test "so it is in a journey and on a plaque" {
+test "in a journey and on a plaque, each number is on the same line as its unit" {
   set_time_limit(2m)
   tab = open_town()
   take_me_to(tab, :windfalls)

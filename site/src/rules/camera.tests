@@ -70,7 +70,9 @@ test "the camera keeps her on the screen and moves smoothly, even as she skims t
   expect_smooth(frames)
 }
 
-test "so it does from any height" (height: Height) {
+test "the camera keeps her on the screen and moves smoothly, in a jump from any height" (
+  height: Height,
+) {
   frames = film(about_to_jump(height, each(0, 1, -1), each(-1.5, 0.0), :inside))
   expect_on_screen(frames)
   expect_smooth(frames)

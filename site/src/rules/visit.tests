@@ -84,7 +84,7 @@ test "the hardest throw meets the flight proofs' conditions, from every spot on 
   }
 }
 
-test "so does any throw, anywhere on her way to a hub" (
+test "any throw meets the flight proofs' conditions, anywhere on her way to a hub" (
   street: streets.Street,
   steps: u8,
   reach: place.Reach,
@@ -597,7 +597,7 @@ test "any walk earns just the sights along it, at any frame rate" (
   expect_the_sights_along(Destination { street, spot }, goal, [frames.0, frames.1])
 }
 
-test "so does a walk down any lane, from any street to any other" {
+test "a walk down any lane, from any street to any other, earns just the sights along it" {
   ms = each(8, 17, 33, 110, 250)
   for lane in 0..360_000 by 30_000 {
     for from in 0..5 {

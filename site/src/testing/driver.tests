@@ -1,5 +1,5 @@
 // The steps that the page's tests take. readings.tests has what they then read from the panels.
-import test_tabs { BrowserTab, css, open_blank_tab, open_tab, wait }
+import test_tabs { BrowserTab, becomes_true, css, open_blank_tab, open_tab, wait }
 import ../rules/oddity { Oddity }
 
 // Tabs that name different browsers have different guidebooks.
@@ -58,6 +58,18 @@ pub fn rest_up_the_spoke(tab: BrowserTab, meters: Int) {
 pub fn take_me_to(tab: BrowserTab, oddity: Oddity, is_seen: Bool = false) {
   tab.press("g")
   tab.click("{if is_seen { "Go again" } else { "Take me there" }}: {oddity.title}")
+}
+
+// The guidebook does all but one oddity for her. For The Short Cut it leaves her 30 m up, so she
+// goes on to 44 m, and jumps.
+pub fn do_her_part(tab: BrowserTab, oddity: Oddity) {
+  if oddity != :short_cut { return }
+  expect becomes_true(30s, () => tab.count(css(".journey")) == 0)
+  tab.press("up")
+  wait(1750ms)
+  tab.press("escape")
+  tab.press("j")
+  wait(11s)
 }
 
 // By keys, since the page measures clicks that come this quickly, which takes Chromium.

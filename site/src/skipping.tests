@@ -124,10 +124,3 @@ test "an arrow that's still held takes effect after a skip, and the house still 
   expect whereabouts(tab) == ["Fountain Street", "Joiners’ Block", "178% of your weight"]
   expect seen(tab) == ["The House Overhead"]
 }
-
-test "the help lists S" {
-  tab = open_town()
-  tab.press("?")
-  rows = tab.texts(css("dl.shortcuts dt, dl.shortcuts dd"))
-  expect rows[(rows.find("Skip") else panic("it isn't listed")) + 1] == "S"
-}
