@@ -1,6 +1,6 @@
 // The guidebook that's saved in the browser.
 import test_tabs { css, wait }
-import ./testing/driver { hold, open_town }
+import ./testing/driver { hold, open_town, open_window, press_keys }
 import ./testing/readings { tally }
 
 with test_tabs
@@ -71,4 +71,12 @@ test "a guidebook that can't be read starts empty, and one that can't be saved s
   hold(tab, "right", 4s)
   expect tally(tab) == ["1/14"]
   expect tab.count(css(".toast", text: "New in your guidebook: The Leaning Fountain")) <= 1
+}
+
+test "collecting keeps the saved count of fresh starts" {
+  tab = open_window(1280, 800)
+  tab.store(:local, "guidebook", `{"entries":["moon"],"fresh_starts":3}`)
+  tab.reload()
+  press_keys(tab, "r s")
+  expect tab.stored(:local, "guidebook") == `{"entries":["moon","hub"],"fresh_starts":3}`
 }

@@ -1,7 +1,7 @@
 // Getting about the streets, lanes and spokes, and walking a lap.
 import test_tabs { css, wait }
-import ./testing/driver { click_town, hold, open_town }
-import ./testing/readings { journey }
+import ./testing/driver { click_town, hold, open_town, open_window }
+import ./testing/readings { journey, tally }
 
 with test_tabs
 
@@ -132,4 +132,26 @@ test "the blocks that she has passed are cleared when she takes a lane" {
   tab.press("up")
   wait(7s)
   expect tab.texts(css(".street")) == ["Orchard Row"] and tab.count(css(".blocks .entered")) == 0
+}
+
+test "a lap sets off with the spin, even if she last walked against it" {
+  tab = open_window(1280, 800)
+  hold(tab, "left", 1s)
+  tab.press("l")
+  expect tab.texts(css(".weight")) == ["178% of your weight"]
+  wait(3750ms)
+  expect tab.texts(css(".block")) == ["Coopers’ Block"]
+  expect journey(tab) == ["1 of 12 blocks · 330 m"]
+  wait(42s)
+  expect tab.texts(css(".doorstep h2")) == ["Plum Cottage 1 Fountain Street"]
+  expect tally(tab) == ["3/14"]
+}
+
+test "an arrow that's held with Ctrl or Alt doesn't walk" {
+  tab = open_window(1280, 800)
+  tab.key_down(each("ctrl", "alt"))
+  tab.key_down("right")
+  wait(2s)
+  expect tab.texts(css(".doorstep h2")) == ["The Halfway Inn 2 Fountain Street"]
+  expect tab.texts(css(".weight")) == ["100% of your weight"]
 }
