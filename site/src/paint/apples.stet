@@ -1,6 +1,6 @@
 // The visitor's apples, and their trails.
 import ../rules/drum
-import ../rules/streets { Street, street_spacing }
+import ../rules/streets { Street }
 import ../rules/vector { Vector }
 import ../rules/visit { Visit }
 import ./easel { Easel }
@@ -10,7 +10,7 @@ import ./trails { Trail }
 const most_dots = 160
 
 pub fn paint_trails(easel: Easel, street: Street, visit: Visit) {
-  depth = drum.meters(street * street_spacing)
+  depth = streets.road_depth(street)
   for i, apple in visit.apples {
     (flown, now) = (apple.time_in_air(visit.seconds), apple.age(visit.seconds))
     glow = apple.glow(visit.seconds) * easel.opacity_at(depth)
@@ -25,7 +25,7 @@ pub fn paint_trails(easel: Easel, street: Street, visit: Visit) {
 }
 
 pub fn paint_apples(easel: Easel, street: Street, visit: Visit) {
-  depth = drum.meters(street * street_spacing)
+  depth = streets.road_depth(street)
   for apple in visit.apples {
     if apple.street == street { paint_fruit(easel, apple.position(visit.seconds), depth) }
   }
@@ -33,7 +33,7 @@ pub fn paint_apples(easel: Easel, street: Street, visit: Visit) {
 
 pub fn paint_aim(easel: Easel, visit: Visit) {
   apple = visit.aimed_apple() else return
-  depth = drum.meters(apple.street * street_spacing)
+  depth = streets.road_depth(apple.street)
   if easel.opacity_at(depth) == 0.0 { return }
   dots = List.filled_by(((apple.seconds else 0.0) * 10.0).to_int_clamped(0, most_dots), i => {
     easel.lens.project(apple.flight.trail_at(F64(i + 1) / 10.0, 0.0, visit.camera.stillness), depth)

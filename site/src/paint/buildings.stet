@@ -1,7 +1,6 @@
 // Houses, as solids whose roofs and side walls run back toward the far end.
 import ../rules/drum
-import ../rules/houses { House, house_depth, setback, storey_height }
-import ../rules/streets { street_spacing }
+import ../rules/houses { House, house_depth, storey_height }
 import ./easel { Easel }
 import ./prop { Prop }
 
@@ -31,7 +30,7 @@ pub fn paint_houses(easel: Easel, row: [House]) {
   // A house that's nearer the eye hides the side wall of the next one.
   eye = easel.lens.eye
   for house in row.sorted_by(house => drum.point_above(house.door, 0.0).dot(eye)) {
-    depth = drum.meters(house.street * street_spacing) + setback
+    depth = houses.front_depth(house.street)
     prop = easel.stand(drum.angle_of(house.door), depth, 20.0) else continue
     paint_house(prop, house)
   }

@@ -2,6 +2,7 @@
 import math { tau }
 import ../rules/drum
 import ../rules/ring { block_count, block_length }
+import ../rules/streets { Street }
 import ./easel { Easel }
 
 const crops: List<Text> = [
@@ -12,12 +13,13 @@ const crops: List<Text> = [
 pub const strip_front = -4.0
 pub const strip_back = 26.0
 
-pub fn paint_strip(easel: Easel, depth: F64) {
+pub fn paint_strip(easel: Easel, street: Street) {
+  depth = streets.road_depth(street)
   easel.use_pixels()
   easel.ground("#84b85f", depth + strip_front, depth + strip_back + 0.3)
   for block in 0..block_count {
     (from, to) = (corner_angle(block, 3.5), corner_angle(block + 1, -3.5))
-    crop = crops[(block * 3 + depth.to_int_clamped(0, 1000) / 30) % crops.size]
+    crop = crops[(block * 3 + street) % crops.size]
     easel.ground(crop, depth + 16.5, depth + 23.5, from: from, to: to)
   }
 

@@ -1,6 +1,7 @@
 // People are drawn larger than life, as in a picture book, so that they show from across the drum.
 import ../rules/drum
 import ../rules/place { hand_height, hub_height }
+import ../rules/streets { Street }
 import ../rules/vector { Vector }
 import ../rules/visit { Visit }
 import ./easel { Easel }
@@ -38,11 +39,12 @@ pub fn outfit(person: Int) -> Outfit {
 }
 
 // A few neighbors on each street, going round and round at their own speeds.
-pub fn paint_townsfolk(easel: Easel, street: Int, depth: F64, seconds: F64) {
+pub fn paint_townsfolk(easel: Easel, street: Street, seconds: F64) {
+  depth = streets.road_depth(street) + 1.3
   for i in 0..6 {
     facing = if i % 2 == 0 { 1.0 } else { -1.0 }
     along = F64(i * 62 + street * 23 + 38) + facing * (1.1 + 0.1 * F64(i)) * seconds
-    prop = easel.stand(along / drum.radius, depth + 1.3, 3.0) else continue
+    prop = easel.stand(along / drum.radius, depth, 3.0) else continue
     paint_person(prop, outfit(street + i), Pose {
       facing,
       stride: 0.6 * (seconds * 4.5 + F64(i)).sin(),

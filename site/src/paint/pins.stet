@@ -2,13 +2,12 @@
 import browser
 import ../rules/doorsteps
 import ../rules/drum
-import ../rules/houses { House, setback }
-import ../rules/streets { street_spacing }
+import ../rules/houses { House }
 import ../rules/vector { Vector }
 import ./easel { Easel }
 
 pub fn paint_pin(easel: Easel, house: House, color: Str) {
-  depth = drum.meters(house.street * street_spacing) + setback
+  depth = houses.front_depth(house.street)
   if depth <= easel.lens.cut_depth() { return }
   middle = easel.lens.project(drum.point_above(house.door, house.height() / 2.0), depth)
   size = (house.height() / 2.0 + 1.5) * easel.lens.scale_at(depth)

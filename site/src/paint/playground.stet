@@ -2,15 +2,15 @@
 import ../rules/drum
 import ../rules/games { games_street }
 import ../rules/ring { Spot }
-import ../rules/streets { street_spacing }
+import ../rules/streets
 import ../rules/swing { bar_height, swing_spot, swing_street }
 import ../rules/visit { Visit }
 import ./easel { Easel }
 import ./people { Pose }
 import ./trails { Trail }
 
-const swing_depth = drum.meters(swing_street * street_spacing) + 11.5
-const games_depth = drum.meters(games_street * street_spacing)
+const swing_depth = streets.road_depth(swing_street) + 11.5
+const games_depth = streets.road_depth(games_street)
 
 pub fn paint_swings(easel: Easel, seconds: F64) {
   middle = drum.angle_of(swing_spot)

@@ -3,7 +3,7 @@ import browser
 import ../rules/drum
 import ../rules/games { games_street }
 import ../rules/houses { House }
-import ../rules/streets { Street, street_count, street_spacing }
+import ../rules/streets { Street, meters_between_streets, street_count }
 import ../rules/swing { swing_street }
 import ../rules/visit { Visit }
 import ../rules/waterworks { Cascade }
@@ -51,7 +51,7 @@ fn paint_foreground(easel: Easel, visit: Visit) {
 }
 
 fn paint_country(easel: Easel, visit: Visit) {
-  town_edge = drum.meters((street_count - 1) * street_spacing) + strip_back
+  town_edge = streets.road_depth(street_count - 1) + strip_back
   row_depth = (space.far_end - town_edge) / F64(field_rows)
   for row in reverse 0..field_rows {
     near = town_edge + F64(row) * row_depth
@@ -62,14 +62,14 @@ fn paint_country(easel: Easel, visit: Visit) {
 }
 
 fn paint_street(easel: Easel, street: Street, visit: Visit) {
-  depth = drum.meters(street * street_spacing)
+  depth = streets.road_depth(street)
   if depth + strip_back <= easel.lens.cut_depth() { return }
-  land.paint_strip(easel, depth)
+  land.paint_strip(easel, street)
   lanes_end = if street == street_count - 1 { 0.0 } else { strip_back + 0.3 }
   land.paint_lanes(easel, depth + strip_front, depth + lanes_end)
   trees.paint_gardens(easel, street, depth)
   buildings.paint_houses(easel, houses.houses[street])
-  ahead = ((depth - easel.lens.depth) / drum.meters(street_spacing)).clamp(0.0, 1.0)
+  ahead = ((depth - easel.lens.depth) / meters_between_streets).clamp(0.0, 1.0)
   paint_haze(easel, depth + strip_front, 0.11 * visit.camera.stillness * (1.0 - ahead), visit)
   paint_sights(easel, street, visit)
   if street != visit.visitor.place.nearest_street() {
@@ -88,7 +88,7 @@ fn paint_sights(easel: Easel, street: Street, visit: Visit) {
   }
 
   if street == games_street { playground.paint_catch(easel, visit) }
-  people.paint_townsfolk(easel, street, drum.meters(street * street_spacing), visit.seconds)
+  people.paint_townsfolk(easel, street, visit.seconds)
   spokes.paint_spoke(
     easel,
     street,

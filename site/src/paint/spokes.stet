@@ -13,7 +13,7 @@ const hub_radius = 4.2
 
 // Her lift is enlarged by `size`, as she is, and her half is painted last so that it's in front.
 pub fn paint_spoke(easel: Easel, street: Street, visitor: Place, size: F64) {
-  depth = drum.meters(street * street_spacing) + streets.spoke_setback
+  depth = streets.spoke_depth(street)
   foot = streets.nearest_spoke(street, visitor.spot)
   for spot in [ring.opposite(foot), foot] {
     prop = easel.stand(drum.angle_of(spot), depth, drum.radius) else continue

@@ -2,11 +2,11 @@
 import math { pi }
 import random
 import ./place { Destination, Place }
-import ./ring { Block, Spot, block_count, lap_length }
+import ./ring { Block, Spot, block_count }
 import ./streets { Street, street_count }
 
 // In meters. A house's front is set back from the middle of its road.
-pub const setback = 6.5
+const setback = 6.5
 pub const house_depth = 7.0
 pub const storey_height = 2.7
 
@@ -70,6 +70,10 @@ pub fn House.height(self) -> F64 { @wall_height() + @roof.rise }
 pub fn House.doorstep(self) -> Destination { Destination { street: @street, spot: @door } }
 pub fn House.address(self) -> Text { "{@number} {streets.street_name(@street)}" }
 
+// How many meters along the axis the fronts of a street's houses are. Painting and pointing both go
+// by this, so that a click lands on the house that's painted there.
+pub fn front_depth(street: Street) -> F64 { streets.road_depth(street) + setback }
+
 // A convex part of a house's front, clockwise, in meters from the foot of its door. Painting and
 // pointing both go by these.
 pub type Outline = List<(F64, F64)>
@@ -104,12 +108,11 @@ fn rectangle(width: F64, bottom: F64, top: F64) -> Outline {
   [(-half, bottom), (-half, top), (half, top), (half, bottom)]
 }
 
-// A house is overhead if it's within an eighth of a lap of straight up.
 pub fn House.is_overhead(self, from: Spot) -> Bool {
   // A degree is 1,000 mm of street, and the far side is at 180.
   claim result == (((@door - from).floor_mod(360_000) - 180_000).abs() <= 45_000)
 
-  ring.distance(from, @door) >= lap_length * 3 / 8
+  ring.is_on_far_side(@door, from)
 }
 
 pub fn nearest(street: Street, spot: Spot) -> House {

@@ -3,7 +3,7 @@ import ./drum
 import ./fall
 import ./flight { Flight }
 import ./place { Place, hub_height }
-import ./ring { Spot, lap_length }
+import ./ring { Spot }
 import ./vector { Vector }
 
 // In meters a second.
@@ -70,16 +70,14 @@ pub fn Jump.refusal(self) -> Text {
 
 pub fn Jump.landing(self) -> Place { Place { spot: @mark, depth: @from.depth } }
 
-// It's from a lift, and lands within an eighth of a lap of the far half's foot.
+// It's from a lift, and lands near the far half's foot.
 pub fn Jump.is_short_cut(self) -> Bool {
   // A degree is 1,000 mm of street, and the far side is at 180.
   claim result
     == (0 < @from.height < 56_000
       and ((@mark - @from.spot).floor_mod(360_000) - 180_000).abs() <= 45_000)
 
-  @from.is_in_lift()
-    and not @from.is_at_hub()
-    and ring.distance(@mark, ring.opposite(@from.spot)) <= lap_length / 8
+  @from.is_in_lift() and not @from.is_at_hub() and ring.is_on_far_side(@mark, @from.spot)
 }
 
 pub fn Jump.age(self, now: F64) -> F64 { now - @began_at }

@@ -1,11 +1,11 @@
 // What's under the pointer.
 import ./drum
 import ./flight { Flight }
-import ./houses { House, Outline, house_depth, setback }
+import ./houses { House, Outline, house_depth }
 import ./lens { Lens }
 import ./place { Destination, hub_height }
 import ./ring { Spot }
-import ./streets { Street, street_count, street_spacing }
+import ./streets { Street, meters_between_streets, street_count }
 import ./vector { Vector }
 import ./waterworks { Cascade }
 
@@ -22,7 +22,7 @@ pub fn target_at(lens: Lens, pixel: Vector) -> Target {
 }
 
 fn house_at(lens: Lens, pixel: Vector, street: Street) -> House? {
-  front = drum.meters(street * street_spacing) + setback
+  front = houses.front_depth(street)
   if front <= lens.cut_depth() { return none }
   (near, far) = (lens.point_under(pixel, front), lens.point_under(pixel, front + house_depth))
   hits = houses.houses[street].filter_map(house => {
@@ -59,13 +59,13 @@ fn way_across(outline: Outline, from: Vector, to: Vector) -> F64? {
 
 // A spoke leads to its hub, and a tower or a tree to its own foot.
 fn landmark_at(lens: Lens, pixel: Vector, street: Street) -> Destination? {
-  depth = drum.meters(street * street_spacing)
+  depth = streets.road_depth(street)
   if depth <= lens.cut_depth() { return none }
-  point = lens.point_under(pixel, depth + streets.spoke_setback)
+  point = lens.point_under(pixel, streets.spoke_depth(street))
   foot = streets.nearest_spoke(street, drum.spot_below(point))
 
   // The farther spokes are thin lattices, so a click goes through them to the houses behind.
-  is_her_street = (depth - lens.depth).abs() < drum.meters(street_spacing) / 2.0
+  is_her_street = (depth - lens.depth).abs() < meters_between_streets / 2.0
   if is_her_street and is_in_upright(point, foot, 2.4, drum.radius) {
     return Destination { street, spot: foot, height: hub_height }
   }
@@ -96,6 +96,6 @@ fn ground_at(lens: Lens, pixel: Vector) -> Destination {
   heading = (lens.point_under(pixel, lens.depth) - lens.eye) / lens.distance
   far = Flight { start: lens.eye, velocity: heading }.age_at_radius(drum.radius) else 1e9
   depth = max(lens.depth - lens.distance + far, lens.depth)
-  street = (depth / drum.meters(street_spacing)).round().to_int_clamped(0, street_count - 1)
+  street = (depth / meters_between_streets).round().to_int_clamped(0, street_count - 1)
   Destination { street, spot: drum.spot_below(lens.eye + heading * far) }
 }

@@ -37,6 +37,11 @@ pub fn distance(from: Spot, to: Spot) -> Offset { offset(from, to).abs() }
 
 pub fn opposite(spot: Spot) -> Spot { along(spot, lap_length / 2) }
 
+// Whether a spot is within 45° of the point that's opposite `from`.
+pub fn is_on_far_side(spot: Spot, from: Spot) -> Bool {
+  distance(spot, opposite(from)) <= lap_length / 8
+}
+
 pub fn block_at(spot: Spot) -> Block {
   claim result * block_length <= spot < (result + 1) * block_length
 

@@ -1,5 +1,6 @@
 // The town's plan. Its streets are rings, one behind another. Lanes join them at every corner, and
 // each street has a spoke that runs from one side of it, through the axis, to the other.
+import ./drum
 import ./ring { Block, Spot, block_length, lap_length }
 
 pub const street_count = 5
@@ -8,6 +9,12 @@ pub const street_count = 5
 pub const street_spacing = 30_000
 
 pub type Street = Int where 0 <= it < street_count
+
+// The same in meters, which is what painting and pointing go by.
+pub const meters_between_streets = drum.meters(street_spacing)
+
+// How many meters along the axis the middle of a street's road is.
+pub fn road_depth(street: Street) -> F64 { drum.meters(street * street_spacing) }
 
 pub table street_name(street: Street) -> Str {
   0    => "Fountain Street"
@@ -25,7 +32,9 @@ const block_names: List<Text> = [
 pub fn block_name(block: Block) -> Text { "{block_names[block]}’ Block" }
 
 // A spoke stands this many meters behind the middle of its road.
-pub const spoke_setback = 0.5
+const spoke_setback = 0.5
+
+pub fn spoke_depth(street: Street) -> F64 { road_depth(street) + spoke_setback }
 
 // One foot of the street's spoke. The other is opposite it.
 pub table spoke_foot(street: Street) -> Spot {

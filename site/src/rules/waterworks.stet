@@ -2,7 +2,7 @@
 // from its water.
 import ./drum { point_above }
 import ./flight { Flight }
-import ./streets { Street, street_spacing }
+import ./streets { Street }
 import ./vector { Vector }
 import ./waterfall { Waterfall }
 import ./ring { Spot }
@@ -28,7 +28,7 @@ const waterfalls: List<Waterfall> = Cascade.all.map(cascade => build(cascade))
 claim every waterfall in waterfalls { waterfall.basin.width < 8_000 }
 
 pub fn Cascade.waterfall(self) -> read Waterfall { waterfalls[Int(self)] }
-pub fn Cascade.depth(self) -> F64 { drum.meters(@street * street_spacing) + water_setback }
+pub fn Cascade.depth(self) -> F64 { streets.road_depth(@street) + water_setback }
 
 fn build(cascade: Cascade) -> Waterfall {
   match cascade {
