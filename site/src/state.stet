@@ -8,6 +8,10 @@ import ./rules/ring { Direction }
 import ./rules/vector { Vector }
 import ./rules/visit { Visit }
 
+// In millimeters. From a door, this is near enough to the next one for its card to show, and it's
+// too short to pass a sight without stopping in view of it.
+const few_paces = 7_500
+
 pub var visit = Visit { is_paused: Window.matches_media("(prefers-reduced-motion: reduce)") }
 
 pub type Sheet = guidebook | help
@@ -61,7 +65,7 @@ pub fn release(direction: Direction) {
 pub fn take_a_few_paces(direction: Direction) {
   place = @visit.visitor.place
   if place.is_in_lift() { return }
-  spot = ring.along(place.spot, direction.sign * 7_500)
+  spot = ring.along(place.spot, direction.sign * few_paces)
   head_for(Destination { street: place.nearest_street(), spot })
 }
 

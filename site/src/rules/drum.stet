@@ -31,12 +31,3 @@ pub fn spot_below(point: Vector) -> Spot {
 
 // How fast a fixed part of the town is moving, as seen from outside.
 pub fn velocity_at(point: Vector) -> Vector { Vector { x: -spin * point.y, y: spin * point.x } }
-
-// `ending` is added if there's a distance to give, and `start` is named if there isn't.
-pub fn describe_drift(drift: F64, ending: Str = "", start: Str = "where it began") -> Text {
-  centimeters = (drift.abs() * 100.0).round()
-  if centimeters == 0.0 { return "right below {start}" }
-  way = if drift > 0.0 { "with the spin" } else { "against the spin" }
-  if centimeters < 100.0 { return "{centimeters.to_fixed(0)} cm {way}{ending}" }
-  "{drift.abs().to_fixed(1)} m {way}{ending}"
-}

@@ -9,6 +9,3 @@ test "the ground at the bottom of the drum moves to the right at 24 meters a sec
 
 expect point_above(90_000, 0.0).x.is_near(57.2958, 1e-4)
 expect shortest(1.5 * pi).is_near(-0.5 * pi, 1e-9)
-expect describe_drift(0.004) == "right below where it began"
-expect describe_drift(-0.994) == "99 cm against the spin"
-expect describe_drift(0.996) == "1.0 m with the spin"

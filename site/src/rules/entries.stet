@@ -1,7 +1,9 @@
 // What the guidebook says. Its figures come from the same flights that the town shows.
-import ./drum { describe_drift }
+import ./drum
 import ./games { peak_height, throws }
 import ./oddity { Oddity }
+import ./phrases
+import ./place { Destination }
 import ./ring
 import ./streets
 import ./waterworks { Cascade }
@@ -42,22 +44,26 @@ pub fn story_of(oddity: Oddity) -> Text {
 
 // How to find one that she hasn't visited.
 pub fn hint_for(oddity: Oddity) -> Text {
-  if oddity.site() is some(site) {
-    return "In {streets.block_name(ring.block_at(site.spot))}, on {streets.street_name(site.street)}."
-  }
-
   match oddity {
+    :fountain | :falls | :windfalls | :swings | :spiral | :ball_game | :moon | :boomerang =>
+      address_of(oddity.site() else panic("every sight has a site"))
     :hub => "Ride a spoke all the way up."
     :house_overhead => "Pick a house that’s over your head, and get to its door."
     :faithful_apple => "Jump, and drop an apple before you land."
     :short_cut => "Jump from a lift, below the hub, and land on the far side of town. The mark "
       + "will help you find the height."
     :lap => "Follow one street all the way round, without turning back."
-    else => "Watch one of your own apples from outside."
+    :straight_line => "Watch one of your own apples from outside."
   }
 }
 
-fn drift_of(cascade: Cascade) -> Text { describe_drift(cascade.waterfall().drift()) }
+fn address_of(site: Destination) -> Text {
+  "In {streets.block_name(ring.block_at(site.spot))}, on {streets.street_name(site.street)}."
+}
+
+fn drift_of(cascade: Cascade) -> Text {
+  phrases.describe_drift(cascade.waterfall().drift()) else panic("a story tells only of a drift")
+}
 
 fn height_of(cascade: Cascade) -> Text {
   "{drum.height_of(cascade.waterfall().spout()).to_fixed(0)} m"

@@ -13,6 +13,7 @@ test "each story gives its own sight's figures" {
 }
 
 expect hint_for(:spiral) == "In Joiners’ Block, on Spiral Parade."
+expect hint_for(:straight_line) == "Watch one of your own apples from outside."
 
 expect story_of(:house_overhead)
   == "It hung from the sky by its doorstep, and now it stands on level ground. "

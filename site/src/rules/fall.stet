@@ -1,6 +1,6 @@
 // What her apples and her jumps have in common: how they're reported, and how their trails fade.
-import ./drum
 import ./flight { Flight }
+import ./phrases
 
 // A trail and a report stay this many seconds after the landing, which is time to switch views.
 pub const afterglow = 20.0
@@ -27,10 +27,8 @@ pub fn report(faller: Faller, flight: Flight, seconds: F64, has_landed: Bool) ->
 
   // No one spot is below the axis, so there's nothing to measure from.
   if flight.start.length() == 0.0 { return "{time}, from the hub to the street." }
-  drift = drum.describe_drift(
-    flight.drift(seconds),
-    ending: " from {faller.origin}",
-    start: faller.right_above,
-  )
-  "{time} and landed {drift}."
+  match phrases.describe_drift(flight.drift(seconds)) {
+    some(drift) => "{time} and landed {drift} from {faller.origin}."
+    none => "{time} and landed right below {faller.right_above}."
+  }
 }

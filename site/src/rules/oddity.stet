@@ -43,10 +43,12 @@ pub fn Oddity.site(self) -> Destination? {
   }
 }
 
+// From halfway back along the drift, both ends of the fall are in view.
 fn between_spout_and_basin(cascade: Cascade) -> Destination {
   waterfall = cascade.waterfall()
-  half_drift = (waterfall.drift() * 500.0).to_int_clamped(-ring.lap_length, ring.lap_length)
-  Destination { street: cascade.street, spot: ring.along(waterfall.basin.middle(), -half_drift) }
+  drift_in_millimeters = waterfall.drift() * 1000.0
+  halfway = (drift_in_millimeters / 2.0).to_int_clamped(-ring.lap_length, ring.lap_length)
+  Destination { street: cascade.street, spot: ring.along(waterfall.basin.middle(), -halfway) }
 }
 
 fn beside_basin(cascade: Cascade) -> Destination {

@@ -1,4 +1,13 @@
-// Finds the numbers in a sentence that have to stay on the same line as their units.
+// Numbers in sentences: how a drift is worded, and which words have to stay on one line.
+
+// `drift` is in meters with the spin. There's none to tell of if it rounds to 0 cm.
+pub fn describe_drift(drift: F64) -> Text? {
+  centimeters = (drift.abs() * 100.0).round()
+  if centimeters == 0.0 { return none }
+  way = if drift > 0.0 { "with the spin" } else { "against the spin" }
+  if centimeters < 100.0 { return "{centimeters.to_fixed(0)} cm {way}" }
+  "{drift.abs().to_fixed(1)} m {way}"
+}
 
 const units: List<Text> = ["cm", "m", "s", "seconds", "blocks"]
 

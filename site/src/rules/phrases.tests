@@ -1,6 +1,10 @@
 import ./entries
 import ./oddity { Oddity }
 
+expect describe_drift(0.004) is none
+expect describe_drift(-0.994) == "99 cm against the spin"
+expect describe_drift(0.996) == "1.0 m with the spin"
+
 fn measures_in(sentence: Str) -> List<Text> {
   phrases_of(sentence).filter(phrase => phrase.is_measure).map(phrase => phrase.text)
 }
