@@ -495,7 +495,7 @@ dialog.help {
     --title-width: min(18rem, 100vw - 114px);
   }
 
-  /* The title, then the journey beside the pinned house, and then the apple's report. */
+  /* The title, then the journey beside the pinned house, and then the report. */
   .notices {
     display: flex;
     flex-wrap: wrap;
@@ -517,7 +517,7 @@ dialog.help {
     flex-grow: 1.5;
   }
 
-  .notices > .apple-report {
+  .notices > .report {
     flex-basis: 100%;
   }
 

@@ -76,7 +76,7 @@ test "as she passes the fountain, the journey, the report, the plaque and the wh
   tab.press("p")
   wait(2s)
   expect journey(tab) == ["To 20 Fountain Street · 148 m"]
-  expect tab.has_text(css(".apple-report p"), "landed 20.0 m with the spin from where you let go.")
+  expect tab.has_text(css(".report p"), "landed 20.0 m with the spin from where you let go.")
   expect tab.texts(css(".plaque h2")) == ["The Leaning Fountain"] and tab.count(css(".toast")) == 1
   expect_clear_drum(tab, phone)
   expect_readable_panels(tab, phone)
@@ -122,7 +122,7 @@ test "after a lap and at the hub, no panel covers the drum or another" {
   wait(time)
   tab.press("d")
   wait(1s)
-  expect tab.count(css("{panels}, .apple-report p")) == 3
+  expect tab.count(css("{panels}, .report p")) == 3
   expect_room_on_both_phones(tab)
 }
 
@@ -137,7 +137,7 @@ test "from outside, with the report of a long fall, no panel covers the drum or 
   tab.press("h")
   take_me_to(tab, :ball_game)
   tab.press("v")
-  expect tab.has_text(css(".apple-report p"), "16.9 s") and tab.count(css(".notices .panel")) == 4
+  expect tab.has_text(css(".report p"), "16.9 s") and tab.count(css(".notices .panel")) == 4
   expect_room_on_both_phones(tab)
 }
 

@@ -20,7 +20,7 @@ test "after a toss at the inn, each number in the report is on the same line as 
   wait(1s)
   press_keys(tab, "h s")
   wait(1500ms)
-  expect_unbroken(tab, ".apple-report", ["2.3 s", "15.2 m"])
+  expect_unbroken(tab, ".report", ["2.3 s", "15.2 m"])
 }
 
 // The sight is 47 m round Orchard Row, whose spoke has a foot at 105 m.

@@ -133,7 +133,7 @@ test "the keys make the same throw as a drag, whichever way it goes" {
 
 fn report_on_landing(tab: BrowserTab, in_the_air: Text) -> List<Text> {
   expect report(tab) == [in_the_air]
-  expect becomes_true(15s, () => tab.has_text(css(".apple-report p"), "landed"))
+  expect becomes_true(15s, () => tab.has_text(css(".report p"), "landed"))
   report(tab)
 }
 

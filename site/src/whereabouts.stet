@@ -114,9 +114,9 @@ fn name_of(goal: Destination) -> Text {
 fn whole_meters(millimeters: Int) -> Text { "{drum.meters(millimeters).to_fixed(0)} m" }
 
 pub view Report() {
-  live report = state.visit.news()
+  live report = state.visit.report()
 
-  <div class="apple-report" role="status">
+  <div class="report" role="status">
     if @report is some(report) { <p class="note panel"><Prose text={report}/></p> }
   </div>
 }

@@ -1,42 +1,28 @@
-// The visitor's apples, and their trails.
+// The visitor's apples, and the throw that she's aiming.
 import ../rules/drum
 import ../rules/streets { Street }
 import ../rules/vector { Vector }
 import ../rules/visit { Visit }
 import ./easel { Easel }
-import ./trails { Trail }
 
 // A throw that's being aimed shows a dot for each tenth of a second, up to this many.
 const most_dots = 160
 
-pub fn paint_trails(easel: Easel, street: Street, visit: Visit) {
+pub fn paint_apples(easel: Easel, street: Street, visit: Visit) {
   depth = streets.road_depth(street)
-  for i, apple in visit.apples {
-    (flown, now) = (apple.time_in_air(visit.seconds), apple.age(visit.seconds))
-    glow = apple.glow(visit.seconds) * easel.opacity_at(depth)
-    if apple.street != street or glow == 0.0 { continue }
-    easel.use_pixels(opacity: glow)
-    trail = Trail { flight: apple.flight, flown, now, depth }
-    trails.paint_trail(easel, trail, visit.camera.stillness, "#ffd45e", 3.0)
-    if visit.latest == :apple and i == visit.apples.size - 1 {
-      trails.paint_dotted_curve(easel, trail, glow * visit.camera.stillness, "#ffd45e")
+  for apple in visit.apples {
+    if apple.fall.street == street {
+      paint_fruit(easel, apple.fall.position(visit.seconds), depth)
     }
   }
 }
 
-pub fn paint_apples(easel: Easel, street: Street, visit: Visit) {
-  depth = streets.road_depth(street)
-  for apple in visit.apples {
-    if apple.street == street { paint_fruit(easel, apple.position(visit.seconds), depth) }
-  }
-}
-
 pub fn paint_aim(easel: Easel, visit: Visit) {
-  apple = visit.aimed_apple() else return
-  depth = streets.road_depth(apple.street)
+  fall = visit.aimed_apple()?.fall else return
+  depth = streets.road_depth(fall.street)
   if easel.opacity_at(depth) == 0.0 { return }
-  dots = List.filled_by(((apple.seconds else 0.0) * 10.0).to_int_clamped(0, most_dots), i => {
-    easel.lens.project(apple.flight.trail_at(F64(i + 1) / 10.0, 0.0, visit.camera.stillness), depth)
+  dots = List.filled_by(((fall.seconds else 0.0) * 10.0).to_int_clamped(0, most_dots), i => {
+    easel.lens.project(fall.flight.trail_at(F64(i + 1) / 10.0, 0.0, visit.camera.stillness), depth)
   })
 
   easel.use_pixels()

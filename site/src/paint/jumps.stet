@@ -1,25 +1,9 @@
-// The mark where she lands, and the trail of her latest jump.
+// The mark where she lands.
 import ../rules/drum
-import ../rules/streets { Street }
 import ../rules/visit { Visit }
 import ./easel { Easel }
 import ./people { visitor_color }
 import ./pins
-import ./trails { Trail }
-
-pub fn paint_trail(easel: Easel, street: Street, visit: Visit) {
-  jump = visit.last_jump else return
-  depth = drum.meters(jump.from.depth)
-  glow = jump.glow(visit.seconds) * easel.opacity_at(depth)
-  if jump.from.nearest_street() != street or glow == 0.0 { return }
-  (flown, now) = (jump.time_in_air(visit.seconds), jump.age(visit.seconds))
-  easel.use_pixels(opacity: glow)
-  trail = Trail { flight: jump.flight, flown, now, depth }
-  trails.paint_trail(easel, trail, visit.camera.stillness, visitor_color, 3.0)
-  if visit.latest == :visitor {
-    trails.paint_dotted_curve(easel, trail, glow * visit.camera.stillness, visitor_color)
-  }
-}
 
 // It's a target, which is big enough to find however far off it is.
 pub fn paint_mark(easel: Easel, visit: Visit) {

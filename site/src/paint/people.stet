@@ -103,9 +103,9 @@ fn nearness_to_hub(rise: F64) -> F64 { rise.powi(6) }
 
 fn floating(visit: Visit) -> F64 {
   near_hub = nearness_to_hub(visit.camera.rise)
-  jump = visit.visitor.jump else return near_hub
-  height = drum.height_of(jump.position(visit.seconds)) - hand_height
-  min(jump.age(visit.seconds) / seconds_to_float, height / height_to_float).clamp(near_hub, 1.0)
+  fall = visit.visitor.jump?.fall else return near_hub
+  height = drum.height_of(fall.position(visit.seconds)) - hand_height
+  min(fall.age(visit.seconds) / seconds_to_float, height / height_to_float).clamp(near_hub, 1.0)
 }
 
 // She's only a few pixels tall when the whole drum shows, unless she's floating.

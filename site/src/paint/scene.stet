@@ -42,8 +42,7 @@ pub fn paint(easel: Easel, visit: Visit, hovered: House?) {
 // The visitor and her apples go over the hull, so that an apple that has just landed isn't hidden.
 fn paint_foreground(easel: Easel, visit: Visit) {
   street = visit.visitor.place.nearest_street()
-  apples.paint_trails(easel, street, visit)
-  jumps.paint_trail(easel, street, visit)
+  trails.paint_falls(easel, street, visit)
   jumps.paint_mark(easel, visit)
   apples.paint_aim(easel, visit)
   people.paint_visitor(easel, visit)
@@ -73,8 +72,7 @@ fn paint_street(easel: Easel, street: Street, visit: Visit) {
   paint_haze(easel, depth + strip_front, 0.11 * visit.camera.stillness * (1.0 - ahead), visit)
   paint_sights(easel, street, visit)
   if street != visit.visitor.place.nearest_street() {
-    apples.paint_trails(easel, street, visit)
-    jumps.paint_trail(easel, street, visit)
+    trails.paint_falls(easel, street, visit)
     apples.paint_apples(easel, street, visit)
   }
 

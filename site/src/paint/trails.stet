@@ -1,11 +1,14 @@
 // The paths of falling things, as the camera has seen them. The same trail is a curve while the
 // camera turns with the town, and straightens as the camera comes to rest.
 import browser
+import ../rules/fall { Fall, Faller }
 import ../rules/flight { Flight }
+import ../rules/streets { Street }
 import ../rules/vector { Vector }
 import ../rules/visit { Visit }
 import ../rules/waterworks { Cascade, seconds_between_windfalls }
 import ./easel { Easel }
+import ./people { visitor_color }
 
 // A slow apple can circle the town for minutes, so only this many seconds of its trail show.
 const longest_trail = 30.0
@@ -31,9 +34,40 @@ pub fn paint_trail(easel: Easel, trail: Trail, stillness: F64, color: Str, width
   easel.stroke(color, width, () => easel.trace_line(points, trail.depth))
 }
 
+// The trails of her apples on this street, and over them that of her latest jump.
+pub fn paint_falls(easel: Easel, street: Street, visit: Visit) {
+  for i, apple in visit.apples {
+    is_latest = visit.latest == :apple and i == visit.apples.size - 1
+    if apple.fall.street == street { paint_fall(easel, apple.fall, is_latest, visit) }
+  }
+
+  if visit.last_jump is some(jump) and jump.fall.street == street {
+    paint_fall(easel, jump.fall, visit.latest == :visitor, visit)
+  }
+}
+
+table color_of(faller: Faller) -> Str {
+  :apple   => "#ffd45e"
+  :visitor => visitor_color
+}
+
+// Only the latest fall, which the report tells of, has a dotted curve too.
+fn paint_fall(easel: Easel, fall: Fall, is_latest: Bool, visit: Visit) {
+  (now, stillness) = (visit.seconds, visit.camera.stillness)
+  depth = streets.road_depth(fall.street)
+  glow = fall.glow(now) * easel.opacity_at(depth)
+  if glow == 0.0 { return }
+  easel.use_pixels(opacity: glow)
+  trail = Trail { flight: fall.flight, flown: fall.time_in_air(now), now: fall.age(now), depth }
+  paint_trail(easel, trail, stillness, color_of(fall.faller), 3.0)
+  if is_latest {
+    paint_dotted_curve(easel, trail, glow * stillness, color_of(fall.faller))
+  }
+}
+
 // The same trail as the town saw it, which is added for a watcher outside. Its dots are spaced from
 // its oldest end, so that they keep their places in town, and one more marks its newest.
-pub fn paint_dotted_curve(easel: Easel, trail: Trail, opacity: F64, color: Str) {
+fn paint_dotted_curve(easel: Easel, trail: Trail, opacity: F64, color: Str) {
   if opacity == 0.0 { return }
   points = trail.points(0.0)
   end = easel.lens.project(points[0], trail.depth)

@@ -7,8 +7,8 @@ fn up_the_spoke(height: place.Height) -> Visitor {
   visitor
 }
 
-fn dropped_by(visitor: Visitor, push: Vector = Vector {}) -> Apple {
-  Apple.from_hand(visitor, push, 100.0) else panic("she isn't in a lane")
+fn dropped_by(visitor: Visitor, push: Vector = Vector {}) -> Fall {
+  Apple.from_hand(visitor, push, 100.0)?.fall else panic("she isn't in a lane")
 }
 
 // By hand, with cos a = 56 / 57.296, it takes tan a / 0.4189 s and lands 57.296 (tan a - a) behind.
@@ -88,7 +88,7 @@ test "an apple that's let go as she passes through the hub goes on her way" {
 // In tenths of a meter a second.
 type Push = Int where -220 <= it <= 220
 
-fn thrown_from(height: place.Height, across: Push, up: Push) -> Apple {
+fn thrown_from(height: place.Height, across: Push, up: Push) -> Fall {
   dropped_by(up_the_spoke(height), push: Vector { x: F64(across), y: F64(up) } / 10.0)
 }
 

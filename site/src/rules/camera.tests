@@ -30,7 +30,7 @@ fn film(take start: Visit, switch_at: Int = -1) -> List<Visit> {
   var visit = start
   var frames: List<Visit> = [visit, visit]
   visit.jump()
-  while visit.last_jump is some(jump) and not jump.has_landed(visit.seconds - 1.0) {
+  while visit.last_jump is some(jump) and not jump.fall.has_landed(visit.seconds - 1.0) {
     if frames.size == switch_at {
       visit.viewpoint = if visit.viewpoint == :inside { :outside } else { :inside }
     }

@@ -16,8 +16,8 @@ test "from a street she keeps her walking speed, and can land across the seam" {
     (3_000, -8_000, 354_411, "3.5 s and landed 8.6 m against"),
   )
   jump = jump_off(Place { spot: Spot(spot) }, along: along)
-  expect jump.mark == mark and jump.report(101.0) == "You’re in the air."
-  expect jump.report(104.0) == "You flew for {words} the spin from where you jumped."
+  expect jump.mark == mark and jump.fall.report(101.0) == "You’re in the air."
+  expect jump.fall.report(104.0) == "You flew for {words} the spin from where you jumped."
 }
 
 test "from a lift she keeps its speed, and has no push" {
@@ -31,7 +31,7 @@ test "from a lift she keeps its speed, and has no push" {
     (51_000, 0, "26.6", "240.7"),
   )
   jump = off_the_lift(place.Height(height), up: up)
-  expect jump.seconds.to_fixed(1) == seconds and drum.meters(jump.mark).to_fixed(1) == mark
+  expect jump.seconds().to_fixed(1) == seconds and drum.meters(jump.mark).to_fixed(1) == mark
 }
 
 test "at the foot of a spoke, the lift that she's about to take adds nothing" {
@@ -42,17 +42,17 @@ test "from the hub she leaves down her own half, even if she was passing through
   (spot, mark) = each((75_000, 267_000), (255_000, 87_000))
   jump = jump_off(Place { spot: Spot(spot), height: hub_height }, up: each(0, 8_000, -8_000))
   expect jump.mark == mark
-  expect jump.report(108.0) == "You flew for 7.0 s, from the hub to the street."
+  expect jump.fall.report(108.0) == "You flew for 7.0 s, from the hub to the street."
 }
 
 test "a long flight is given its time, and can be more than a lap" {
-  expect off_the_lift(44_000).report(110.8) == "You’re in the air, on a flight of 11 s."
-  expect off_the_lift(51_000).report(127.0)
+  expect off_the_lift(44_000).fall.report(110.8) == "You’re in the air, on a flight of 11 s."
+  expect off_the_lift(51_000).fall.report(127.0)
     == "You flew for 26.6 s and landed 554.3 m against the spin from where you jumped."
 }
 
 test "a step off a lift that has barely left the ground is given no distance" {
-  expect off_the_lift(100).report(101.0)
+  expect off_the_lift(100).fall.report(101.0)
     == "You flew for 0.1 s and landed right below where you jumped."
 }
 
@@ -77,7 +77,7 @@ test "a jump from any height ends later, with her hands 56 m from the axis" {
   up = each(0, 8_000, -8_000)
   for height in 1..=hub_height {
     jump = off_the_lift(place.Height(height), up: up)
-    expect jump.seconds > 0.0 and jump.position(1e9).length().is_near(56.0, 1e-6)
+    expect jump.seconds() > 0.0 and jump.fall.position(1e9).length().is_near(56.0, 1e-6)
   }
 }
 
@@ -99,7 +99,7 @@ test "she comes down where and when a resident would expect" (
   body = resident.fall(start.turned(angle), push.turned(angle), 56.0)
   expect jump.is_too_long() == (body.age > 30.0)
   if jump.is_too_long() { return }
-  expect jump.seconds.is_near(body.age, 0.001)
+  expect jump.seconds().is_near(body.age, 0.001)
   expect ring.distance(jump.mark, drum.spot_below(body.position)) <= 20
   expect jump.landing() == Place { spot: jump.mark, depth: street * 30_000 }
 }

@@ -50,7 +50,7 @@ fn apple_from(hand: Vector, push: Vector) -> (Flight, F64) {
 
 fn jump_from(place: Place) -> (Flight, F64) {
   jump = Jump.off(place, (0, 0), 0.0) else panic("she isn't in a lane")
-  (jump.flight, jump.seconds)
+  (jump.fall.flight, jump.seconds())
 }
 
 // A dropped apple's path is just the rest of hers.

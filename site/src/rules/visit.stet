@@ -79,7 +79,7 @@ pub fn Visit.advance(edit self, elapsed: F64) -> ignorable List<Oddity> {
   // However long the frames are, the one that uses up a jump's time leaves her on its mark.
   claim if old @visitor.jump is some(jump) and not @is_paused {
     @visitor.footing()
-      == (if @seconds - jump.began_at >= jump.seconds { some(jump.landing()) } else { none })
+      == (if @seconds - jump.fall.began_at >= jump.seconds() { some(jump.landing()) } else { none })
   }
 
   claim if @is_paused {
@@ -252,8 +252,10 @@ fn Visit.let_time_pass(edit self, seconds: F64) -> List<Oddity> {
 }
 
 fn Visit.shows_line_of(self, apple: Apple) -> Bool {
-  length = apple.flight.velocity.length() * apple.time_in_air(@seconds)
-  apple.street == @visitor.place.nearest_street() and length > 5.0 and apple.glow(@seconds) > 0.5
+  length = apple.fall.flight.velocity.length() * apple.fall.time_in_air(@seconds)
+  apple.fall.street == @visitor.place.nearest_street()
+    and length > 5.0
+    and apple.fall.glow(@seconds) > 0.5
 }
 
 pub fn Visit.spot_below(self) -> Spot {
@@ -321,7 +323,7 @@ pub fn Visit.mark(self) -> Place? {
 // The lift that she jumped from, while it's on its way back down without her.
 pub fn Visit.empty_lift(self) -> Place? {
   jump = try @last_jump
-  height = jump.from.height - (jump.age(@seconds) * F64(pace)).to_int_clamped(0, hub_height)
+  height = jump.from.height - (jump.fall.age(@seconds) * F64(pace)).to_int_clamped(0, hub_height)
   if height <= 0 or @visitor.place.is_in_lift() { none } else { Place { ..jump.from, height } }
 }
 
@@ -368,12 +370,8 @@ pub fn Visit.zoom_by(edit self, factor: F64) {
   if wanted != seen { @zoom = wanted - @camera.rise }
 }
 
-// What became of her latest jump or apple, until that's old news.
-pub fn Visit.news(self) -> Text? {
-  if @latest == :visitor and @last_jump is some(jump) {
-    return if jump.is_news(@seconds) { jump.report(@seconds) } else { none }
-  }
-
-  apple = try @apples.last()
-  if apple.is_news(@seconds) { apple.report(@seconds) } else { none }
+// What became of her latest jump or apple, for as long as that's recent.
+pub fn Visit.report(self) -> Text? {
+  fall = try (if @latest == :visitor { @last_jump?.fall } else { @apples.last()?.fall })
+  if fall.is_recent(@seconds) { fall.report(@seconds) } else { none }
 }

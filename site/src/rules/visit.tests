@@ -59,7 +59,7 @@ test "only the latest dozen apples are kept" {
     visit.advance(0.25)
   }
 
-  expect visit.apples.size == 12 and visit.apples[0].let_go_at == 0.75
+  expect visit.apples.size == 12 and visit.apples[0].fall.began_at == 0.75
 }
 
 test "a throw goes the way of the drag, wherever she stands, and can only be so hard" {
@@ -70,7 +70,7 @@ test "a throw goes the way of the drag, wherever she stands, and can only be so 
   expect visit.aim is none and visit.apples.last() == preview
 
   // Her hand is moving at 23.457 meters a second, up the town's y axis.
-  expect (visit.apples[0].flight.velocity - Vector { y: 23.457 - 32.0 }).length() < 0.001
+  expect (visit.apples[0].fall.flight.velocity - Vector { y: 23.457 - 32.0 }).length() < 0.001
 }
 
 // An Apple checks this of itself, and would panic. So these look for a throw that it would refuse.
@@ -80,7 +80,7 @@ test "the hardest throw meets the flight proofs' conditions, from every spot on 
     visit.camera = Camera.on(visit.visitor.place)
     visit.visitor.stroll(:spinward)
     apple = visit.aimed_apple() else panic("she isn't in a lane")
-    expect apple.flight.starts_above(drum.radius)
+    expect apple.fall.flight.starts_above(drum.radius)
   }
 }
 
@@ -99,7 +99,7 @@ test "any throw meets the flight proofs' conditions, anywhere on her way to a hu
   visit.aim = Vector { x: F64(drag.0), y: F64(drag.1) }
   visit.throw_as_aimed()
   expect visit.apples.size == if visit.visitor.place.is_in_lane() { 0 } else { 1 }
-  expect visit.apples.all(apple => apple.flight.starts_above(drum.radius))
+  expect visit.apples.all(apple => apple.fall.flight.starts_above(drum.radius))
 }
 
 test "no gesture zooms past the limits" (factors: List<F64>) {
@@ -273,7 +273,7 @@ test "a sight that she flies over doesn't count" {
   expect visit.mark() == Place { spot: 28_037 }
   visit.jump()
   expect fly(edit visit).is_empty() and visit.visitor.place == Place { spot: 28_037 }
-  expect visit.news()
+  expect visit.report()
     == "You flew for 4.6 s and landed 47.0 m against the spin from where you jumped."
 }
 
@@ -363,7 +363,7 @@ test "an apple that's dropped in the air stays at her hand" (height: place.Heigh
   for _ in 0..each(0, 5) { visit.advance(F64(ms) / 1000.0) }
   visit.toss_up(0.0)
   while visit.visitor.is_in_air() {
-    gap = visit.apples[0].position(visit.seconds) - visit.visitor.hands(visit.seconds)
+    gap = visit.apples[0].fall.position(visit.seconds) - visit.visitor.hands(visit.seconds)
     expect gap.length() < 1e-6
     visit.advance(0.25)
   }
@@ -374,25 +374,25 @@ test "an apple that's tossed in the air leaves her at its own speed, toward the 
   visit.jump()
   pass(edit visit, 5.0)
   for speed in [0.0, 16.0] { visit.toss_up(speed) }
-  (dropped, tossed) = (visit.apples[0].flight, visit.apples[1].flight)
+  (dropped, tossed) = (visit.apples[0].fall.flight, visit.apples[1].fall.flight)
   up = dropped.start * (-16.0 / dropped.start.length())
   expect (tossed.velocity - dropped.velocity - up).length() < 0.001
 }
 
-test "the report is of whichever began later, even in the same instant, until that's old news" {
+test "the report is of whichever began later, even in the same instant, until 20 s after it lands" {
   var visit = Visit {}
   visit.toss_up(16.0)
   visit.jump()
-  expect visit.news() == "You’re in the air."
+  expect visit.report() == "You’re in the air."
   visit.toss_up(0.0)
-  expect visit.news() == "Your apple is in the air."
+  expect visit.report() == "Your apple is in the air."
   pass(edit visit, 3.0)
-  expect (visit.news() else "").starts_with("Your apple flew for 2.0 s")
+  expect (visit.report() else "").starts_with("Your apple flew for 2.0 s")
   visit.jump()
   pass(edit visit, 21.9)
-  expect (visit.news() else "").starts_with("You flew for 1.9 s")
+  expect (visit.report() else "").starts_with("You flew for 1.9 s")
   pass(edit visit, 0.1)
-  expect visit.news() is none
+  expect visit.report() is none
 }
 
 type Press =
@@ -448,7 +448,7 @@ test "she lands on time where the mark said, at any frame rate, whatever is pres
   visit.is_paused = false
   if visit.visitor.is_in_air() { _ = fly(edit visit, frame: frame) }
   expect visit.visitor.footing() == mark
-  expect 0.0 <= visit.seconds - jump.began_at - jump.seconds <= frame
+  expect 0.0 <= visit.seconds - jump.fall.began_at - jump.seconds() <= frame
 }
 
 test "The Short Cut takes a jump from below the hub that lands near the far side" {

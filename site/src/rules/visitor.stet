@@ -37,7 +37,7 @@ pub type Visitor {
   claim every method except [land] { not old @is_in_air() or identical(@jump, old @jump) }
   claim every method { not old @is_in_air() or @place == old @place }
   // She's never left drifting.
-  claim if @jump is some(jump) { not (jump.seconds > 30.0) }
+  claim if @jump is some(jump) { not (jump.seconds() > 30.0) }
   // She's bound for the mark, and no part of a lap is done in the air.
   claim if @jump is some(jump) {
     @place == jump.landing() and @lap.walked == 0 and @errand is :resting | :heading_for(_)
@@ -56,7 +56,7 @@ pub fn Visitor.footing(self) -> Place? {
 
 pub fn Visitor.is_on_street(self) -> Bool { @place.is_on_street() and not @is_in_air() }
 
-pub fn Visitor.hands(self, now: F64) -> Vector { @jump?.position(now) else @place.hands() }
+pub fn Visitor.hands(self, now: F64) -> Vector { @jump?.fall.position(now) else @place.hands() }
 
 // The spot that she's on or over.
 pub fn Visitor.spot_below(self, now: F64) -> Spot { @jump?.spot_below(now) else @place.spot }
@@ -70,7 +70,7 @@ pub fn Visitor.next_jump(self, now: F64) -> Jump? {
 
 // Returns whether she jumped.
 pub fn Visitor.take_off(edit self, now: F64) -> Bool {
-  claim result == (old @next_jump(now) is some(jump) and not (jump.seconds > 30.0))
+  claim result == (old @next_jump(now) is some(jump) and not (jump.seconds() > 30.0))
   claim if result {
     identical(@jump, old @next_jump(now))
       and @errand == :resting
@@ -87,7 +87,7 @@ pub fn Visitor.take_off(edit self, now: F64) -> Bool {
 
 // Returns the jump that has just ended, if its time is up.
 pub fn Visitor.land(edit self, now: F64) -> Jump? {
-  if (try @jump).has_landed(now) { @jump.take() } else { none }
+  if (try @jump).fall.has_landed(now) { @jump.take() } else { none }
 }
 
 pub fn Visitor.head_for(edit self, goal: Destination) {
@@ -284,7 +284,7 @@ pub fn Visitor.speeds(self) -> (Int, Int) {
 // The flight of a thing that she lets go, which keeps her own speed. `push` is in the town's axes.
 pub fn Visitor.flight_from_hand(self, push: Vector, now: F64) -> Flight {
   if @jump is some(jump) {
-    hers = jump.flight.onward_from(jump.time_in_air(now))
+    hers = jump.fall.flight.onward_from(jump.fall.time_in_air(now))
     return Flight { ..hers, velocity: hers.velocity + push }
   }
 

@@ -5,7 +5,7 @@ import ../rules/oddity { Oddity }
 
 pub fn whereabouts(tab: BrowserTab) -> List<Text> { tab.texts(css(".street, .block, .weight")) }
 pub fn journey(tab: BrowserTab) -> List<Text> { tab.texts(css(".journey p")) }
-pub fn report(tab: BrowserTab) -> List<Text> { tab.texts(css(".apple-report p")) }
+pub fn report(tab: BrowserTab) -> List<Text> { tab.texts(css(".report p")) }
 pub fn tally(tab: BrowserTab) -> List<Text> { tab.texts(css(".tally")) }
 
 // A switch says that it's off as well as on, so one that says neither fails the test.
