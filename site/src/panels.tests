@@ -8,6 +8,7 @@ import ./rules/lens { Lens, hull_thickness }
 import ./rules/oddity { Oddity }
 import ./rules/place { Destination, Place }
 import ./rules/vector { Vector }
+import ./rules/view { View }
 import ./rules/visit { Visit }
 import ./testing/colors { coat_red, cream, pin_red, soil_brown }
 import ./testing/driver {
@@ -149,7 +150,7 @@ test "all through a jump from 44 m, she and the mark show, and no panel covers t
   tab.press("u")
   rest_up_the_spoke(tab, 44)
   wait(2s)
-  var visit = Visit { zoom: 1.0 }
+  var visit = Visit { view: View { zoom: 1.0 } }
   visit.head_for(Destination { street: 0, spot: 75_000, height: 44_000 })
   for _ in 0..60 { visit.advance(0.25) }
   tab.resize(phone.width, phone.height)
@@ -160,7 +161,7 @@ test "all through a jump from 44 m, she and the mark show, and no panel covers t
     for _ in 0..12 { visit.advance(0.25) }
     expect_clear_drum(tab, phone)
     expect_readable_panels(tab, phone)
-    lens = Lens(visit.camera, F64(phone.width), F64(phone.height))
+    lens = Lens(visit.view.camera, F64(phone.width), F64(phone.height))
     mark = lens.project(drum.point_above(251_457, 0.0), 0.0)
     expect has_color(tab, mark, coat_red) and has_color(tab, mark + Vector { x: 4.0 }, cream)
     hand = lens.project(visit.visitor.hands(visit.seconds), 0.0)

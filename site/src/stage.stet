@@ -95,7 +95,7 @@ fn animate(canvas: HTMLCanvasElement) {
 
 fn current_lens() -> Lens {
   (width, height) = Window.size()
-  Lens(state.visit.camera, F64(max(width, 1)), F64(max(height, 1)))
+  Lens(state.visit.view.camera, F64(max(width, 1)), F64(max(height, 1)))
 }
 
 fn fitted_easel(canvas: HTMLCanvasElement, pen: CanvasRenderingContext2D) -> Easel {

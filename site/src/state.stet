@@ -1,6 +1,7 @@
 // The visit that's on the page, and everything that a person can do to it.
 import widgets/toasts
 import ./collection
+import ./rules/aim { Aim }
 import ./rules/houses { House }
 import ./rules/oddity { Oddity }
 import ./rules/place { Destination }
@@ -19,8 +20,8 @@ pub type Sheet = guidebook | help
 // The dialog that's open over the town.
 pub var sheet: Sheet? = none
 
-pub live is_outside = @visit.viewpoint == :outside
-pub live is_looking_up = @visit.zoom > 0.5 and not @is_outside
+pub live is_outside = @visit.view.is_outside()
+pub live is_looking_up = @visit.view.is_looking_up()
 
 // The directions whose keys or buttons are down. The latest one wins.
 var held: List<Direction> = []
@@ -87,7 +88,7 @@ pub fn spot_house() {
   show_whole_drum()
 }
 
-pub fn show_whole_drum() { @visit.zoom = 1.0 }
+pub fn show_whole_drum() { @visit.view.show_whole_drum() }
 
 pub fn start_lap() {
   @visit.is_paused = false
@@ -111,27 +112,22 @@ pub fn jump() {
 
 pub fn toss_up(speed: F64) { @visit.toss_up(speed) }
 
-pub fn begin_aim(drag: Vector) { @visit.aim = drag }
+pub fn begin_aim(drag: Vector) { @visit.aim = Aim { drag } }
 
 // An aim that has been called off stays off.
-pub fn aim_further(drag: Vector) { @visit.aim = @visit.aim.map(aim => aim + drag) }
+pub fn aim_further(drag: Vector) { @visit.aim = @visit.aim.map(aim => aim.dragged(drag)) }
 
-pub fn nudge_aim(direction: Vector) { @visit.nudge_aim(direction) }
+pub fn nudge_aim(direction: Vector) { @visit.aim = (@visit.aim else Aim {}).nudged(direction) }
 
 pub fn throw_as_aimed() { @visit.throw_as_aimed() }
 
 pub fn cancel_aim() { @visit.aim = none }
 
-pub fn zoom_by(factor: F64) { @visit.zoom_by(factor) }
+pub fn zoom_by(factor: F64) { @visit.view.zoom_by(factor) }
 
-pub fn toggle_looking_up() {
-  @visit.zoom = if @is_looking_up { 0.0 } else { 1.0 }
-  @visit.viewpoint = :inside
-}
+pub fn toggle_looking_up() { @visit.view.toggle_looking_up() }
 
-pub fn switch_view() {
-  @visit.viewpoint = if @is_outside { :inside } else { :outside }
-}
+pub fn switch_view() { @visit.view.switch_viewpoint() }
 
 pub fn toggle_pause() { @visit.is_paused = not @visit.is_paused }
 

@@ -10,7 +10,7 @@ const most_dots = 160
 
 pub fn paint_apples(easel: Easel, street: Street, visit: Visit) {
   depth = streets.road_depth(street)
-  for apple in visit.apples {
+  for apple in visit.falls.apples {
     if apple.fall.street == street {
       paint_fruit(easel, apple.fall.position(visit.seconds), depth)
     }
@@ -21,8 +21,9 @@ pub fn paint_aim(easel: Easel, visit: Visit) {
   fall = visit.aimed_apple()?.fall else return
   depth = streets.road_depth(fall.street)
   if easel.opacity_at(depth) == 0.0 { return }
+  stillness = visit.view.camera.stillness
   dots = List.filled_by(((fall.seconds else 0.0) * 10.0).to_int_clamped(0, most_dots), i => {
-    easel.lens.project(fall.flight.trail_at(F64(i + 1) / 10.0, 0.0, visit.camera.stillness), depth)
+    easel.lens.project(fall.flight.trail_at(F64(i + 1) / 10.0, 0.0, stillness), depth)
   })
 
   easel.use_pixels()

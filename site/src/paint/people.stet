@@ -72,14 +72,14 @@ pub fn paint_visitor(easel: Easel, visit: Visit) {
 
   // Off the ground she turns about the place where she lets go of an apple, which at the hub is the
   // axis.
-  angle = if is_on_ground { drum.angle_of(place.spot) } else { visit.camera.upright }
+  angle = if is_on_ground { drum.angle_of(place.spot) } else { visit.view.camera.upright }
   hands = visit.visitor.hands(visit.seconds)
   size = enlargement(easel, floating(visit))
   to_feet = (hub_offset * floating(visit) - Vector { y: hand_height }).turned(angle) * size
   prop = easel.hang(hands + to_feet, angle, depth, 4.0 * size) else return
   prop.enlarge(size)
   pose = visitor_pose(visit)
-  if visit.camera.zoom > 0.4 and not place.is_in_lift() { paint_halo(prop, visit) }
+  if visit.view.camera.zoom > 0.4 and not place.is_in_lift() { paint_halo(prop, visit) }
   if is_on_ground { prop.shadow(0.8) }
   paint_person(prop, visitor_outfit, pose)
   prop.oval("#ffd45e", 0.0, 2.3, 0.66, 0.11)
@@ -94,7 +94,8 @@ fn enlargement(easel: Easel, share: F64) -> F64 {
 }
 
 pub fn lift_size(easel: Easel, visit: Visit) -> F64 {
-  rise = visit.empty_lift().map(lift => F64(lift.height) / F64(hub_height)) else visit.camera.rise
+  rise =
+    visit.empty_lift().map(lift => F64(lift.height) / F64(hub_height)) else visit.view.camera.rise
   enlargement(easel, nearness_to_hub(rise))
 }
 
@@ -102,7 +103,7 @@ pub fn lift_size(easel: Easel, visit: Visit) -> F64 {
 fn nearness_to_hub(rise: F64) -> F64 { rise.powi(6) }
 
 fn floating(visit: Visit) -> F64 {
-  near_hub = nearness_to_hub(visit.camera.rise)
+  near_hub = nearness_to_hub(visit.view.camera.rise)
   fall = visit.visitor.jump?.fall else return near_hub
   height = drum.height_of(fall.position(visit.seconds)) - hand_height
   min(fall.age(visit.seconds) / seconds_to_float, height / height_to_float).clamp(near_hub, 1.0)
@@ -110,7 +111,7 @@ fn floating(visit: Visit) -> F64 {
 
 // She's only a few pixels tall when the whole drum shows, unless she's floating.
 fn paint_halo(prop: Prop, visit: Visit) {
-  opacity = (visit.camera.zoom - 0.4) / 0.6 * (1.0 - floating(visit))
+  opacity = (visit.view.camera.zoom - 0.4) / 0.6 * (1.0 - floating(visit))
   prop.disc("rgb(226 67 47 / {opacity})", 0.0, hand_height, 2.5)
   prop.disc("rgb(255 250 235 / {opacity})", 0.0, hand_height, 2.1)
 }

@@ -89,12 +89,12 @@ pub fn paint_catch(easel: Easel, visit: Visit) {
   }
 
   easel.use_pixels(opacity: 0.5 * easel.opacity_at(depth))
-  trails.paint_trail(easel, last, visit.camera.stillness, "#fff", 2.0)
+  trails.paint_trail(easel, last, visit.view.camera.stillness, "#fff", 2.0)
   easel.use_pixels(opacity: easel.opacity_at(depth))
   trails.paint_trail(
     easel,
     Trail { flight, flown: age, now: age, depth },
-    visit.camera.stillness,
+    visit.view.camera.stillness,
     "#fff",
     2.0,
   )
@@ -108,7 +108,7 @@ pub fn paint_moon(easel: Easel, visit: Visit) {
   if easel.opacity_at(depth) == 0.0 { return }
   trail = Trail { flight: games.moon_from(visit.seconds - 2.0), flown: 2.0, now: 2.0, depth }
   easel.use_pixels(opacity: 0.7 * easel.opacity_at(depth))
-  trails.paint_trail(easel, trail, visit.camera.stillness, "#fff3c4", 2.0)
+  trails.paint_trail(easel, trail, visit.view.camera.stillness, "#fff3c4", 2.0)
   moon = games.moon_from(visit.seconds).start
   prop = easel.hang(moon, drum.angle_to(moon), depth, 3.0) else return
   prop.disc("#fff3c466", 0.0, 0.0, 2.3)

@@ -69,14 +69,14 @@ fn paint_street(easel: Easel, street: Street, visit: Visit) {
   trees.paint_gardens(easel, street, depth)
   buildings.paint_houses(easel, houses.houses[street])
   ahead = ((depth - easel.lens.depth) / meters_between_streets).clamp(0.0, 1.0)
-  paint_haze(easel, depth + strip_front, 0.11 * visit.camera.stillness * (1.0 - ahead), visit)
+  paint_haze(easel, depth + strip_front, 0.11 * visit.view.camera.stillness * (1.0 - ahead), visit)
   paint_sights(easel, street, visit)
   if street != visit.visitor.place.nearest_street() {
     trails.paint_falls(easel, street, visit)
     apples.paint_apples(easel, street, visit)
   }
 
-  paint_haze(easel, depth + strip_front, (0.15 - 0.04 * visit.camera.stillness) * ahead, visit)
+  paint_haze(easel, depth + strip_front, (0.15 - 0.04 * visit.view.camera.stillness) * ahead, visit)
 }
 
 fn paint_sights(easel: Easel, street: Street, visit: Visit) {
@@ -99,7 +99,7 @@ fn paint_sights(easel: Easel, street: Street, visit: Visit) {
 // A veil over all that lies beyond this depth. From outside it's dusk, so that trails stand out.
 fn paint_haze(easel: Easel, depth: F64, opacity: F64, visit: Visit) {
   if opacity < 0.002 { return }
-  dusk = visit.camera.stillness
+  dusk = visit.view.camera.stillness
   (red, green, blue) = (222.0 - 202.0 * dusk, 238.0 - 208.0 * dusk, 246.0 - 176.0 * dusk)
   easel.use_pixels(opacity: opacity * (1.0 + 2.0 * dusk))
   easel.band("rgb({red} {green} {blue})", 0.0, drum.radius, max(depth, easel.lens.cut_depth()))

@@ -36,13 +36,13 @@ pub fn paint_trail(easel: Easel, trail: Trail, stillness: F64, color: Str, width
 
 // The trails of her apples on this street, and over them that of her latest jump.
 pub fn paint_falls(easel: Easel, street: Street, visit: Visit) {
-  for i, apple in visit.apples {
-    is_latest = visit.latest == :apple and i == visit.apples.size - 1
+  for i, apple in visit.falls.apples {
+    is_latest = visit.falls.latest == :apple and i == visit.falls.apples.size - 1
     if apple.fall.street == street { paint_fall(easel, apple.fall, is_latest, visit) }
   }
 
-  if visit.last_jump is some(jump) and jump.fall.street == street {
-    paint_fall(easel, jump.fall, visit.latest == :visitor, visit)
+  if visit.falls.last_jump is some(jump) and jump.fall.street == street {
+    paint_fall(easel, jump.fall, visit.falls.latest == :visitor, visit)
   }
 }
 
@@ -53,7 +53,7 @@ table color_of(faller: Faller) -> Str {
 
 // Only the latest fall, which the report tells of, has a dotted curve too.
 fn paint_fall(easel: Easel, fall: Fall, is_latest: Bool, visit: Visit) {
-  (now, stillness) = (visit.seconds, visit.camera.stillness)
+  (now, stillness) = (visit.seconds, visit.view.camera.stillness)
   depth = streets.road_depth(fall.street)
   glow = fall.glow(now) * easel.opacity_at(depth)
   if glow == 0.0 { return }
@@ -85,7 +85,7 @@ fn paint_dotted_curve(easel: Easel, trail: Trail, opacity: F64, color: Str) {
 // from outside, a few drops are picked out and followed. Windfalls are so few that each has a line.
 pub fn paint_tracers(easel: Easel, cascade: Cascade, visit: Visit) {
   (stream, depth) = (cascade.waterfall().middle_stream(), cascade.depth())
-  stillness = visit.camera.stillness
+  stillness = visit.view.camera.stillness
   opacity =
     stillness * easel.opacity_at(depth) * (easel.lens.scale_at(depth) / easel.lens.scale).powi(2)
   if opacity == 0.0 { return }

@@ -32,7 +32,7 @@ pub fn paint_cascade(easel: Easel, cascade: Cascade, visit: Visit) {
   }
 
   paint_basin(easel, waterfall.basin, depth, "#d9d2c5", "#2f9fe0")
-  paint_sheet(easel, sheets[Int(cascade)], depth, 0.85 - 0.6 * visit.camera.stillness)
+  paint_sheet(easel, sheets[Int(cascade)], depth, 0.85 - 0.6 * visit.view.camera.stillness)
   easel.use_pixels(opacity: easel.opacity_at(depth))
   easel.fill("#f2fcff", () => {
     for i, stream in waterfall.streams {

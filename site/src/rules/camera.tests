@@ -1,5 +1,6 @@
 import ./lens { Lens }
 import ./place { Destination, Height }
+import ./view { View }
 import ./visit { Visit }
 
 const frame = 1.0 / 60.0
@@ -9,7 +10,7 @@ const screens = [(1280.0, 800.0, 66.0), (667.0, 375.0, 62.0), (390.0, 800.0, 110
 
 // She's this high, at rest or about to move either way, and the camera has settled.
 fn about_to_jump(height: Height, way: Int, zoom: F64, viewpoint: Viewpoint) -> Visit {
-  var visit = Visit { visitor: Visitor(75_000), zoom, viewpoint }
+  var visit = Visit { visitor: Visitor(75_000), view: View { zoom, viewpoint } }
   visit.head_for(Destination { street: 0, spot: 75_000, height })
   for _ in 0..48 { visit.advance(0.25) }
   if way != 0 and height == 0 {
@@ -30,9 +31,9 @@ fn film(take start: Visit, switch_at: Int = -1) -> List<Visit> {
   var visit = start
   var frames: List<Visit> = [visit, visit]
   visit.jump()
-  while visit.last_jump is some(jump) and not jump.fall.has_landed(visit.seconds - 1.0) {
+  while visit.falls.last_jump is some(jump) and not jump.fall.has_landed(visit.seconds - 1.0) {
     if frames.size == switch_at {
-      visit.viewpoint = if visit.viewpoint == :inside { :outside } else { :inside }
+      visit.view.viewpoint = if visit.view.viewpoint == :inside { :outside } else { :inside }
     }
 
     visit.advance(frame)
@@ -45,7 +46,8 @@ fn film(take start: Visit, switch_at: Int = -1) -> List<Visit> {
 fn expect_on_screen(frames: [Visit]) {
   for visit in frames {
     for (width, height, toolbar) in screens {
-      pixel = Lens(visit.camera, width, height).project(visit.visitor.hands(visit.seconds), 0.0)
+      pixel =
+        Lens(visit.view.camera, width, height).project(visit.visitor.hands(visit.seconds), 0.0)
       expect 0.0 < pixel.x < width and 0.0 < pixel.y < height - toolbar
     }
   }
@@ -54,7 +56,8 @@ fn expect_on_screen(frames: [Visit]) {
 // No frame turns the picture by 4°, or by 1° more than the last did, or zooms it by 1%.
 fn expect_smooth(frames: [Visit]) {
   for i in 2..frames.size {
-    (earlier, before, now) = (frames[i - 2].camera, frames[i - 1].camera, frames[i].camera)
+    (earlier, before, now) =
+      (frames[i - 2].view.camera, frames[i - 1].view.camera, frames[i].view.camera)
     (turn, last_turn) = (now.down - before.down, before.down - earlier.down)
     expect turn.abs() < 0.07 and (turn - last_turn).abs() < 0.017
     expect (now.zoom - before.zoom).abs() < 0.01
@@ -91,7 +94,7 @@ test "she stays on the screen if the view is switched in the air" (
 test "from outside she crosses the screen in a straight line, at a steady speed" (height: Height) {
   frames = film(about_to_jump(height, each(0, 1, -1), 0.0, :outside))
   pixels = frames.filter(visit => visit.visitor.is_in_air()).map(visit => {
-    Lens(visit.camera, 1280.0, 800.0).project(visit.visitor.hands(visit.seconds), 0.0)
+    Lens(visit.view.camera, 1280.0, 800.0).project(visit.visitor.hands(visit.seconds), 0.0)
   })
 
   for i in 2..pixels.size {
@@ -111,7 +114,7 @@ const stops = [
 
 // She has come to rest at `from`, with the camera settled, and has just set off for `to`.
 fn about_to_skip(from: Destination, to: Destination, zoom: F64, viewpoint: Viewpoint) -> Visit {
-  var visit = Visit { zoom, viewpoint }
+  var visit = Visit { view: View { zoom, viewpoint } }
   visit.head_for(from)
   for _ in 0..200 { visit.advance(0.25) }
   visit.head_for(to)
@@ -119,10 +122,10 @@ fn about_to_skip(from: Destination, to: Destination, zoom: F64, viewpoint: Viewp
 }
 
 fn expect_in_her_slice(visit: Visit) {
-  expect visit.camera.depth == drum.meters(visit.visitor.place.depth)
+  expect visit.view.camera.depth == drum.meters(visit.visitor.place.depth)
   for (width, height, toolbar) in screens {
-    pixel = Lens(visit.camera, width, height)
-      .project(visit.visitor.hands(visit.seconds), visit.camera.depth)
+    pixel = Lens(visit.view.camera, width, height)
+      .project(visit.visitor.hands(visit.seconds), visit.view.camera.depth)
     expect 0.0 < pixel.x < width and 0.0 < pixel.y < height - toolbar
   }
 }
@@ -140,7 +143,8 @@ test "she's on the screen from the moment of a skip, in the view and the zoom th
       }
 
       for _ in 0..200 { walker.advance(0.25) }
-      expect visit.viewpoint == viewpoint and visit.camera.zoom.is_near(walker.camera.zoom, 0.001)
+      expect visit.view.viewpoint == viewpoint
+        and visit.view.camera.zoom.is_near(walker.view.camera.zoom, 0.001)
     }
   }
 }
@@ -150,7 +154,7 @@ test "she's on the screen within a second of a skip that's made while the view i
   for from in stops {
     for to in stops {
       var visit = about_to_skip(from, to, zoom, viewpoint)
-      visit.viewpoint = if viewpoint == :inside { :outside } else { :inside }
+      visit.view.viewpoint = if viewpoint == :inside { :outside } else { :inside }
       for _ in 0..frames { visit.advance(frame) }
       visit.skip()
       for i in 1..=180 {
@@ -163,7 +167,7 @@ test "she's on the screen within a second of a skip that's made while the view i
 
 test "from outside, a skip doesn't turn the picture" {
   var visit = about_to_skip(each(stops), each(stops), 0.0, :outside)
-  down = visit.camera.down
+  down = visit.view.camera.down
   visit.skip()
-  expect visit.camera.down == down
+  expect visit.view.camera.down == down
 }

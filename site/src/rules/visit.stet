@@ -1,48 +1,34 @@
 // Everything that changes during a visit, and how it changes as time passes.
+import ./aim { Aim }
 import ./apple { Apple }
-import ./camera { Camera, Subject, Viewpoint, closest_zoom }
+import ./camera { Subject }
 import ./houses { House, inn }
 import ./drum
-import ./fall { Faller }
 import ./jump { Jump }
 import ./oddity { Oddity }
 import ./place { Destination, Place, hub_height }
+import ./recent_falls { RecentFalls }
 import ./ring { Spot }
 import ./streets { Street, street_spacing }
 import ./vector { Vector }
+import ./view { View }
 import ./visitor { Visitor, pace }
 
 // A hidden tab gets no frames, so a long gap between two counts as this many seconds.
 const longest_frame = 0.25
 
-// Beyond this many, the oldest apple is tidied away.
-const most_apples = 12
-
-// A throw gains a meter a second for each few pixels of drag, up to a limit.
-const pixels_for_speed = 8.0
-const hardest_throw = 32.0
-
-// How many meters a second a key adds to a throw.
-const nudge_speed = 2.0
-
 pub data Visit {
   seconds: F64 = 0.0,
   visitor: Visitor = Visitor(inn.door),
-  camera: Camera = Camera.on(Visitor(inn.door).place),
-  viewpoint: Viewpoint = :inside,
-  zoom: F64 = 0.0,
   is_paused: Bool = false,
-  apples: List<Apple> = [],
-  // Her latest jump, even once it's over, and whether that or her latest apple began later.
-  last_jump: Jump? = none,
-  latest: Faller = :apple,
+  view: View = View {},
+  aim: Aim? = none,
+  falls: RecentFalls = RecentFalls(),
   // Whether she has dropped an apple since she last took off.
   has_dropped_apple: Bool = false,
   // The house that's pinned, and whether it was overhead when she picked it.
   sought: House? = none,
   was_overhead: Bool = false,
-  // The throw that's being aimed, as the pixels that a drag has gone across and up the screen.
-  aim: Vector? = none,
   // The sight where she stood at the guidebook's fresh start, until she leaves it or asks for it.
   stale_sight: Oddity? = none,
   // How many apples she has let go since that fresh start, or since the visit began.
@@ -101,11 +87,11 @@ pub fn Visit.advance(edit self, elapsed: F64) -> ignorable List<Oddity> {
   seconds = elapsed.clamp(0.0, longest_frame)
   before = @visitor.place
   var witnessed = if @is_paused { List<Oddity>() } else { @let_time_pass(seconds) }
-  @camera.follow(Subject(@visitor, @seconds), @viewpoint, @zoom, seconds)
+  @view.follow(Subject(@visitor, @seconds), seconds)
   if sight_crossed(before, @visitor.place) is some(sight) { witnessed.push(sight) }
   if @notice_sight() is some(sight) { witnessed.push(sight) }
-  fresh_apples = @apples[max(@apples.size - @fresh_throws, 0)..]
-  if @camera.stillness == 1.0 and fresh_apples.any(apple => @shows_line_of(apple)) {
+  fresh_apples = @falls.newest_apples(@fresh_throws)
+  if @view.camera.stillness == 1.0 and fresh_apples.any(apple => @shows_line_of(apple)) {
     witnessed.push(:straight_line)
   }
 
@@ -165,7 +151,7 @@ pub fn Visit.skip(edit self) -> ignorable List<Oddity> {
   claim identical(self, Visit {
     ..old self,
     visitor: @visitor,
-    camera: @camera,
+    view: View { ..old @view, camera: @view.camera },
     is_paused: @is_paused,
     sought: @sought,
     stale_sight: @stale_sight,
@@ -174,7 +160,7 @@ pub fn Visit.skip(edit self) -> ignorable List<Oddity> {
   var witnessed = List<Oddity>()
   if not @visitor.skip() { return witnessed }
   @is_paused = false
-  @camera.cut_to(Subject(@visitor, @seconds), @viewpoint)
+  @view.cut_to(Subject(@visitor, @seconds))
   if @reach_sought() is some(earned) { witnessed.push(earned) }
   if @notice_sight() is some(sight) { witnessed.push(sight) }
   witnessed
@@ -238,7 +224,7 @@ fn Visit.let_time_pass(edit self, seconds: F64) -> List<Oddity> {
 
   var done = List<Oddity>()
   @seconds += seconds
-  @camera.let_town_turn(seconds)
+  @view.camera.let_town_turn(seconds)
   if @visitor.step((seconds * F64(pace)).round().to_int_clamped(1, 10_000)) { done.push(:lap) }
 
   // She lands after her step, so that at any frame rate there's a frame with her on the mark.
@@ -301,8 +287,7 @@ pub fn Visit.jump(edit self) {
   }
 
   if not @visitor.take_off(@seconds) { return }
-  @last_jump = @visitor.jump
-  @latest = :visitor
+  @falls.add_jump(@visitor.jump else panic("she has just taken off"))
   @has_dropped_apple = false
   @is_paused = false
 }
@@ -322,7 +307,7 @@ pub fn Visit.mark(self) -> Place? {
 
 // The lift that she jumped from, while it's on its way back down without her.
 pub fn Visit.empty_lift(self) -> Place? {
-  jump = try @last_jump
+  jump = try @falls.last_jump
   height = jump.from.height - (jump.fall.age(@seconds) * F64(pace)).to_int_clamped(0, hub_height)
   if height <= 0 or @visitor.place.is_in_lift() { none } else { Place { ..jump.from, height } }
 }
@@ -330,9 +315,7 @@ pub fn Visit.empty_lift(self) -> Place? {
 // Lets go of an apple, with a push that's in the town's axes.
 pub fn Visit.throw(edit self, push: Vector) {
   apple = Apple.from_hand(@visitor, push, @seconds) else return
-  if @apples.size >= most_apples { _ = @apples.remove(0) }
-  @apples.push(apple)
-  @latest = :apple
+  @falls.add_apple(apple)
   if push == Vector {} { @has_dropped_apple = true }
   @fresh_throws += 1
   @is_paused = false
@@ -342,36 +325,14 @@ pub fn Visit.toss_up(edit self, speed: F64) {
   @throw(Vector { y: speed }.turned(drum.angle_of(@spot_below())))
 }
 
-// A key that's held stops at the hardest throw, so that the next key shows at once.
-pub fn Visit.nudge_aim(edit self, direction: Vector) {
-  aim = (@aim else Vector {}) + direction * (nudge_speed * pixels_for_speed)
-  @aim = aim.limited_to(hardest_throw * pixels_for_speed)
+// The apple that she'd throw if she let go now.
+pub fn Visit.aimed_apple(self) -> Apple? {
+  Apple.from_hand(@visitor, (try @aim).push(@view.camera), @seconds)
 }
 
-// The apple that she'd throw if she let go now.
-pub fn Visit.aimed_apple(self) -> Apple? { Apple.from_hand(@visitor, try @aimed_push(), @seconds) }
-
 pub fn Visit.throw_as_aimed(edit self) {
-  if @aimed_push() is some(push) { @throw(push) }
+  if @aim is some(aim) { @throw(aim.push(@view.camera)) }
   @aim = none
 }
 
-fn Visit.aimed_push(self) -> Vector? {
-  ((try @aim) / pixels_for_speed).limited_to(hardest_throw).turned(@camera.down)
-}
-
-// A factor above 1 comes closer. The view from outside always shows the whole drum.
-pub fn Visit.zoom_by(edit self, factor: F64) {
-  if @viewpoint == :outside or not factor.is_finite() or factor <= 0.0 { return }
-
-  // In a lift the camera stands back by itself, so this starts from the zoom that she sees.
-  seen = (@zoom + @camera.rise).clamp(closest_zoom, 1.0)
-  wanted = (seen - factor.ln()).clamp(closest_zoom, 1.0)
-  if wanted != seen { @zoom = wanted - @camera.rise }
-}
-
-// What became of her latest jump or apple, for as long as that's recent.
-pub fn Visit.report(self) -> Text? {
-  fall = try (if @latest == :visitor { @last_jump?.fall } else { @apples.last()?.fall })
-  if fall.is_recent(@seconds) { fall.report(@seconds) } else { none }
-}
+pub fn Visit.report(self) -> Text? { @falls.report(@seconds) }

@@ -1,48 +1,14 @@
-import ./lens { Lens }
 import ./place
+import ./playing { Frame, Goal, fly, pass, play_out, set_off, up_the_spoke }
 import ./ring
 import ./streets
-import ./waterworks { Cascade }
-
-fn pass(edit visit: Visit, seconds: F64) {
-  for _ in 0..(seconds * 50.0).round().to_int_clamped() { visit.advance(0.02) }
-}
-
-// How far a drop of the falls strays from a straight line across the screen, in pixels.
-fn bend_on_screen(edit visit: Visit) -> F64 {
-  flight = Cascade.falls.waterfall().middle_stream().flight
-  var pixels = List<Vector>()
-  for i in 0..=10 {
-    pixels.push(Lens(visit.camera, 1280.0, 800.0).project(flight.in_town(F64(i) * 0.26), 4.4))
-    pass(edit visit, 0.26)
-  }
-
-  chord = pixels[10] - pixels[0]
-  pixels.map(pixel => (chord.cross(pixel - pixels[0]) / chord.length()).abs()).max() else 0.0
-}
-
-test "a falling drop crosses the screen in a straight line from outside, even while she walks" {
-  var visit = Visit { viewpoint: :outside }
-  if each(false, true) { visit.visitor.stroll(:spinward) }
-  pass(edit visit, 4.0)
-  expect bend_on_screen(edit visit) < 0.01
-}
-
-test "from inside, the same drop curves, and she's upright again" {
-  var visit = Visit { viewpoint: :outside }
-  pass(edit visit, 6.0)
-  visit.viewpoint = :inside
-  pass(edit visit, 4.0)
-  expect drum.shortest(visit.camera.down - drum.angle_of(15_000)).abs() < 1e-6
-  expect bend_on_screen(edit visit) > 20.0
-}
 
 test "a pause stops the drum and the visitor, but not the camera" {
-  var visit = Visit { is_paused: true, viewpoint: :outside }
+  var visit = Visit { is_paused: true, view: View { viewpoint: :outside } }
   visit.visitor.stroll(:spinward)
   pass(edit visit, 2.0)
   expect visit.seconds == 0.0 and visit.visitor.place.spot == 15_000
-  expect visit.camera.stillness == 1.0
+  expect visit.view.camera.stillness == 1.0
 }
 
 test "a long gap between frames is a short one" {
@@ -52,113 +18,11 @@ test "a long gap between frames is a short one" {
   expect visit.visitor.place.spot == 17_000
 }
 
-test "only the latest dozen apples are kept" {
-  var visit = Visit {}
-  for _ in 0..15 {
-    visit.toss_up(0.0)
-    visit.advance(0.25)
-  }
-
-  expect visit.apples.size == 12 and visit.apples[0].fall.began_at == 0.75
-}
-
-test "a throw goes the way of the drag, wherever she stands, and can only be so hard" {
-  var visit = Visit { visitor: Visitor(90_000), aim: Vector { x: -8_000.0 } }
-  visit.camera = Camera.on(visit.visitor.place)
-  preview = visit.aimed_apple()
-  visit.throw_as_aimed()
-  expect visit.aim is none and visit.apples.last() == preview
-
-  // Her hand is moving at 23.457 meters a second, up the town's y axis.
-  expect (visit.apples[0].fall.flight.velocity - Vector { y: 23.457 - 32.0 }).length() < 0.001
-}
-
-// An Apple checks this of itself, and would panic. So these look for a throw that it would refuse.
-test "the hardest throw meets the flight proofs' conditions, from every spot on a street" {
-  for spot in 0..360_000 {
-    var visit = Visit { visitor: Visitor(ring.Spot(spot)), aim: Vector { x: 1e6 } }
-    visit.camera = Camera.on(visit.visitor.place)
-    visit.visitor.stroll(:spinward)
-    apple = visit.aimed_apple() else panic("she isn't in a lane")
-    expect apple.fall.flight.starts_above(drum.radius)
-  }
-}
-
-test "any throw meets the flight proofs' conditions, anywhere on her way to a hub" (
-  street: streets.Street,
-  steps: u8,
-  reach: place.Reach,
-  drag: (i32, i32),
-  viewpoint: Viewpoint,
-) {
-  foot = streets.spoke_foot(street)
-  var visit = Visit { visitor: Visitor(foot), viewpoint }
-  visit.head_for(Destination { street, spot: foot, height: place.hub_height })
-  for _ in 0..steps { _ = visit.visitor.step(reach) }
-  visit.advance(0.1)
-  visit.aim = Vector { x: F64(drag.0), y: F64(drag.1) }
-  visit.throw_as_aimed()
-  expect visit.apples.size == if visit.visitor.place.is_in_lane() { 0 } else { 1 }
-  expect visit.apples.all(apple => apple.fall.flight.starts_above(drum.radius))
-}
-
-test "no gesture zooms past the limits" (factors: List<F64>) {
-  var visit = Visit {}
-  for factor in factors {
-    visit.zoom_by(factor)
-    visit.advance(0.25)
-    expect -0.5 <= visit.camera.zoom <= 1.0
-  }
-}
-
-fn up_the_spoke(height: place.Height, zoom: F64) -> Visit {
-  var visit = Visit { visitor: Visitor(75_000), zoom }
-  visit.head_for(Destination { street: 0, spot: 75_000, height })
-  pass(edit visit, 12.0)
-  visit
-}
-
-test "at the hub she can come closer at once, even if she looked up on the way" {
-  var visit = up_the_spoke(place.hub_height, 1.0)
-  visit.zoom_by(1.3)
-  pass(edit visit, 4.0)
-  expect visit.camera.zoom.is_near(0.738, 0.001)
-}
-
-type Notch = Int where -4 <= it <= 4
-type Notches = List<Notch> where it.size <= 6
-
-// Her zoom may be left over from anywhere, as -1.5 is from a close-up at the hub.
-test "at any height, each zoom moves the picture by its own amount, as far as the limits" (
-  height: place.Height,
-  notches: Notches,
-) {
-  var visit = up_the_spoke(height, each(-1.5, 0.0, 1.0))
-  for notch in notches {
-    wanted = (visit.camera.zoom - 0.2 * F64(notch)).clamp(-0.5, 1.0)
-    visit.zoom_by((0.2 * F64(notch)).exp())
-    pass(edit visit, 4.0)
-    expect visit.camera.zoom.is_near(wanted, 0.001)
-  }
-}
-
-// Plays until she rests, and returns each oddity that she witnessed.
-fn play_out(edit visit: Visit) -> Set<Oddity> {
-  var witnessed = Set<Oddity>()
-  while visit.visitor.errand != :resting {
-    for sight in visit.advance(0.25) { witnessed.add(sight) }
-  }
-
-  witnessed
-}
-
 test "a lap is witnessed, with just the sights that it passes on that street" {
   var visit = Visit {}
   visit.visitor.start_lap()
   expect play_out(edit visit) == Set.of([Oddity.fountain, :falls, :lap])
 }
-
-type Frame = Int where 4 <= it <= 250
 
 test "passing through the hub is witnessed, at any frame rate" (height: place.Height, ms: Frame) {
   var visit = up_the_spoke(height, 0.0), hubs = 0
@@ -210,13 +74,13 @@ test "the straight truth takes an apple's trail, seen from outside" {
   var visit = Visit {}
   visit.toss_up(0.0)
   pass(edit visit, 30.0)
-  visit.viewpoint = :outside
+  visit.view.viewpoint = :outside
   pass(edit visit, 2.0)
   expect visit.advance(0.1).is_empty()
   visit.toss_up(0.0)
   pass(edit visit, 1.0)
   expect visit.advance(0.1) == [:straight_line]
-  visit.viewpoint = :inside
+  visit.view.viewpoint = :inside
   expect visit.advance(0.1).is_empty()
 }
 
@@ -230,7 +94,7 @@ test "asking for one sight doesn't bring back the one where she started fresh" {
 
 test "an apple counts only if it was let go after the fresh start, even in the same instant" {
   (before, after) = (each(0, 1, 12, 13), each(0, 1, 13))
-  var visit = Visit { viewpoint: :outside }
+  var visit = Visit { view: View { viewpoint: :outside } }
   for _ in 0..before { visit.toss_up(16.0) }
   visit.start_fresh()
   for _ in 0..after { visit.toss_up(16.0) }
@@ -240,23 +104,13 @@ test "an apple counts only if it was let go after the fresh start, even in the s
 
 test "a new apple that draws no line doesn't bring back an old one's" {
   var visit = up_the_spoke(place.hub_height, 0.0)
-  visit.viewpoint = :outside
+  visit.view.viewpoint = :outside
   for _ in 0..each(1, 12) { visit.toss_up(16.0) }
   pass(edit visit, 2.0)
   expect visit.advance(0.1) == [:hub, :straight_line]
   visit.start_fresh()
   visit.toss_up(0.0)
   expect visit.advance(0.1).is_empty()
-}
-
-// Plays until she lands, and returns what that frame witnessed. None before it may witness
-// anything.
-fn fly(edit visit: Visit, frame: F64 = 0.02) -> List<Oddity> {
-  loop {
-    witnessed = visit.advance(frame)
-    if not visit.visitor.is_in_air() { return witnessed }
-    expect witnessed.is_empty()
-  }
 }
 
 test "a sight counts when she lands there" {
@@ -363,7 +217,7 @@ test "an apple that's dropped in the air stays at her hand" (height: place.Heigh
   for _ in 0..each(0, 5) { visit.advance(F64(ms) / 1000.0) }
   visit.toss_up(0.0)
   while visit.visitor.is_in_air() {
-    gap = visit.apples[0].fall.position(visit.seconds) - visit.visitor.hands(visit.seconds)
+    gap = visit.falls.apples[0].fall.position(visit.seconds) - visit.visitor.hands(visit.seconds)
     expect gap.length() < 1e-6
     visit.advance(0.25)
   }
@@ -374,25 +228,9 @@ test "an apple that's tossed in the air leaves her at its own speed, toward the 
   visit.jump()
   pass(edit visit, 5.0)
   for speed in [0.0, 16.0] { visit.toss_up(speed) }
-  (dropped, tossed) = (visit.apples[0].fall.flight, visit.apples[1].fall.flight)
+  (dropped, tossed) = (visit.falls.apples[0].fall.flight, visit.falls.apples[1].fall.flight)
   up = dropped.start * (-16.0 / dropped.start.length())
   expect (tossed.velocity - dropped.velocity - up).length() < 0.001
-}
-
-test "the report is of whichever began later, even in the same instant, until 20 s after it lands" {
-  var visit = Visit {}
-  visit.toss_up(16.0)
-  visit.jump()
-  expect visit.report() == "You’re in the air."
-  visit.toss_up(0.0)
-  expect visit.report() == "Your apple is in the air."
-  pass(edit visit, 3.0)
-  expect (visit.report() else "").starts_with("Your apple flew for 2.0 s")
-  visit.jump()
-  pass(edit visit, 21.9)
-  expect (visit.report() else "").starts_with("You flew for 1.9 s")
-  pass(edit visit, 0.1)
-  expect visit.report() is none
 }
 
 type Press =
@@ -419,7 +257,7 @@ fn press(edit visit: Visit, pressed: Press) {
     :stroll(direction) => visit.visitor.stroll(direction)
     :pick(street, spot) => visit.seek(houses.nearest(street, spot))
     :throw(x, y) => {
-      visit.aim = Vector { x: F64(x), y: F64(y) }
+      visit.aim = Aim { drag: Vector { x: F64(x), y: F64(y) } }
       visit.throw_as_aimed()
     }
   }
@@ -436,7 +274,7 @@ test "she lands on time where the mark said, at any frame rate, whatever is pres
   (shown, frame) = (visit.mark(), F64(ms) / 1000.0)
   visit.jump()
   if height > 0 { expect visit.mark() == shown }
-  jump = visit.last_jump else return
+  jump = visit.falls.last_jump else return
   mark = visit.mark()
   for pressed in presses {
     if not visit.visitor.is_in_air() { break }
@@ -473,25 +311,6 @@ test "The Faithful Apple takes an apple that's dropped during that very jump" {
     if is_during { visit.toss_up(0.0) }
     for _ in 0..12 { visit.toss_up(16.0) }
     expect fly(edit visit).has(:faithful_apple) == is_during
-  }
-}
-
-// Anywhere that she can be sent, which random numbers alone would seldom find.
-type Goal =
-  | spot(streets.Street, Spot)
-  | house(streets.Street, Spot)
-  | sight(Oddity)
-  | spoke(streets.Street, Spot, place.Height)
-  | hub(streets.Street)
-
-fn set_off(edit visit: Visit, goal: Goal) {
-  match goal {
-    :spot(street, spot) => visit.head_for(Destination { street, spot })
-    :house(street, spot) => visit.seek(houses.nearest(street, spot))
-    :sight(sight) => visit.head_for(sight.site() else inn.doorstep())
-    :spoke(street, near, height) =>
-      visit.head_for(Destination { street, spot: streets.nearest_spoke(street, near), height })
-    :hub(street) => visit.head_for(visit.visitor.place.hub_of(street))
   }
 }
 
