@@ -9,8 +9,8 @@ pub view Plaque() {
 
   // She's through the hub in one frame, for which its card would only flash.
   live is_crossing = @visitor.place.is_at_hub() and @visitor.errand != :resting
-  live sight = if @is_crossing { none } else { state.visit.sight() }
-  live house = if @visitor.errand == :resting { state.visit.door() } else { none }
+  live sight = if @is_crossing { none } else { @visitor.sight() }
+  live house = if @visitor.errand == :resting { @visitor.door() } else { none }
 
   if state.is_outside {
     <section class="outside note panel">

@@ -48,7 +48,7 @@ pub fn advance(seconds: F64) {
 
 pub fn start_fresh() { @visit.start_fresh() }
 
-pub fn ask_for(oddity: Oddity) { @visit.ask_for(oddity) }
+pub fn ask_for(oddity: Oddity) { @visit.progress.ask_for(oddity) }
 
 pub fn hold(direction: Direction) {
   if @held.has(direction) { return }
@@ -80,7 +80,7 @@ pub fn seek(house: House) {
   @pressed_since_pick.clear()
 }
 
-pub fn forget_house() { @visit.sought = none }
+pub fn forget_house() { @visit.progress.pin = none }
 
 // Picks the house that's most nearly straight up, and stands back so that it shows.
 pub fn spot_house() {

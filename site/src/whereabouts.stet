@@ -56,7 +56,7 @@ view Blocks() {
 
 pub view Journey() {
   live visitor = state.visit.visitor
-  live sought = state.visit.sought
+  live sought = state.visit.progress.pin?.house
 
   if progress_of(@visitor) is some(progress) {
     <div class="journey panel">

@@ -36,7 +36,7 @@ pub fn paint(easel: Easel, visit: Visit, hovered: House?) {
   for cascade in Cascade.all { trails.paint_tracers(easel, cascade, visit) }
   paint_foreground(easel, visit)
   if hovered is some(house) { pins.paint_pin(easel, house, "#2f2a3a") }
-  if visit.sought is some(house) { pins.paint_pin(easel, house, "#c2402a") }
+  if visit.progress.pin is some(pin) { pins.paint_pin(easel, pin.house, "#c2402a") }
 }
 
 // The visitor and her apples go over the hull, so that an apple that has just landed isn't hidden.

@@ -14,7 +14,8 @@ pub type Height = Int where 0 <= it <= hub_height
 pub type Depth = Int where 0 <= it <= (street_count - 1) * street_spacing
 
 // The most that she can move in one step, in millimeters.
-pub type Reach = Int where 1 <= it <= 10_000
+pub const longest_reach = 10_000
+pub type Reach = Int where 1 <= it <= longest_reach
 
 // She's on a street, in a lane or in a spoke's lift, and never inside a house or in the open air.
 pub data Place { spot: Spot, depth: Depth = 0, height: Height = 0 }

@@ -1,8 +1,10 @@
 // The visitor, what she's on her way to do, and the lap that she's walking.
 import ./drum
 import ./flight { Flight }
+import ./houses { House }
 import ./jump { Jump }
 import ./lap { Lap }
+import ./oddity { Oddity }
 import ./place { Destination, Place, Reach, hub_height }
 import ./ring { Direction, Spot, lap_length }
 import ./vector { Vector }
@@ -60,6 +62,15 @@ pub fn Visitor.hands(self, now: F64) -> Vector { @jump?.fall.position(now) else 
 
 // The spot that she's on or over.
 pub fn Visitor.spot_below(self, now: F64) -> Spot { @jump?.spot_below(now) else @place.spot }
+
+// The sight or the door where she's standing. Those that she flies over don't count.
+pub fn Visitor.sight(self) -> Oddity? {
+  claim @is_in_air() or result == oddity.at(@place)
+
+  oddity.at(try @footing())
+}
+
+pub fn Visitor.door(self) -> House? { houses.at(try @footing()) }
 
 // The jump that she'd make now, even if it's too long to take.
 pub fn Visitor.next_jump(self, now: F64) -> Jump? {
