@@ -2,6 +2,7 @@
 import widgets/toasts
 import ./collection
 import ./rules/aim { Aim }
+import ./rules/held_keys { HeldKeys }
 import ./rules/houses { House }
 import ./rules/oddity { Oddity }
 import ./rules/place { Destination }
@@ -23,27 +24,11 @@ pub var sheet: Sheet? = none
 pub live is_outside = @visit.view.is_outside()
 pub live is_looking_up = @visit.view.is_looking_up()
 
-// The directions whose keys or buttons are down. The latest one wins.
-var held: List<Direction> = []
-
-// Those that have gone down since she last picked a place.
-var pressed_since_pick = Set<Direction>()
+var held = HeldKeys()
 
 pub fn advance(seconds: F64) {
   collection.catch_up()
-
-  // A key that went down in a lane or a lift takes effect when she's back on a street.
-  if @held.last() is some(direction) and @visit.visitor.errand == :resting {
-    @visit.visitor.stroll(direction)
-  }
-
-  was_in_air = @visit.visitor.is_in_air()
-  for oddity in @visit.advance(seconds) { collection.collect(oddity) }
-
-  // A held key takes effect as she lands, unless she has picked a place since it went down.
-  if was_in_air and @held.last() is some(direction) and @pressed_since_pick.has(direction) {
-    @visit.visitor.stroll(direction)
-  }
+  for oddity in @held.play_frame(edit @visit, seconds) { collection.collect(oddity) }
 }
 
 pub fn start_fresh() { @visit.start_fresh() }
@@ -51,15 +36,13 @@ pub fn start_fresh() { @visit.start_fresh() }
 pub fn ask_for(oddity: Oddity) { @visit.progress.ask_for(oddity) }
 
 pub fn hold(direction: Direction) {
-  if @held.has(direction) { return }
-  @held.push(direction)
-  @pressed_since_pick.add(direction)
+  if not @held.press(direction) { return }
   @visit.is_paused = false
   @visit.visitor.stroll(direction)
 }
 
 pub fn release(direction: Direction) {
-  @held.retain(other => other != direction)
+  @held.release(direction)
   if @visit.visitor.errand == :strolling(direction) { @visit.visitor.stop() }
 }
 
@@ -72,12 +55,12 @@ pub fn take_a_few_paces(direction: Direction) {
 
 pub fn head_for(goal: Destination) {
   @visit.head_for(goal)
-  @pressed_since_pick.clear()
+  @held.overrule()
 }
 
 pub fn seek(house: House) {
   @visit.seek(house)
-  @pressed_since_pick.clear()
+  @held.overrule()
 }
 
 pub fn forget_house() { @visit.progress.pin = none }
