@@ -6,13 +6,14 @@ import widgets/tooltips
 import ./book { Book }
 import ./collection
 import ./commands
+import ./corner { Corner }
 import ./help { Help }
 import ./plaque { Plaque }
 import ./presses
 import ./rules/ring { Direction }
 import ./stage { Stage }
 import ./state
-import ./toolbar { Corner, Toolbar }
+import ./toolbar { Toolbar }
 import ./whereabouts { Journey, Report, Whereabouts }
 
 // A guidebook is never erased without asking, and no other code writes over it.

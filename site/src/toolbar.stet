@@ -1,9 +1,6 @@
 // The buttons along the bottom of the window.
 import icons { Icon }
-import ./collection
-import ./commands { Command }
-import ./presses
-import ./rules/oddity { Oddity }
+import ./buttons { Button, IconButton }
 import ./rules/ring { Direction }
 import ./state
 
@@ -30,56 +27,6 @@ pub view Toolbar() {
       </Button>
     </div>
   </div>
-}
-
-pub view Corner() {
-  live is_paused = state.visit.is_paused
-
-  <div class="corner panel">
-    <PanelButton class="ghost" aria-label="Guidebook" on.press={commands.run(:guidebook)}>
-      <Icon name={icons.book_open}/>
-      <span class="wide-only">"Guidebook"</span>
-      <span class="badge tally">"{collection.book.entries.size}/{Oddity.all.size}"</span>
-    </PanelButton>
-    <IconButton command={:pause} aria-pressed={@is_paused}><Icon name={icons.pause}/></IconButton>
-    <IconButton command={:help}><Icon name={icons.circle_question_mark}/></IconButton>
-  </div>
-}
-
-// A button that doesn't apply keeps the focus, so that the keys go on working after it's pressed.
-pub view Button(command: Command, children: view(), ...button) {
-  live is_available = commands.is_available(command)
-
-  <PanelButton class="ghost" aria-disabled={not @is_available} on.press={commands.run(command)} ...>
-    children()
-    <span>{command.label}</span>
-  </PanelButton>
-}
-
-pub view IconButton(command: Command, children: view(), ...button) {
-  live is_available = commands.is_available(command)
-
-  <PanelButton
-    class="ghost icon"
-    aria-label={command.label}
-    data-tip={command.label}
-    aria-disabled={not @is_available}
-    on.press={commands.run(command)}
-    ...
-  >
-    children()
-  </PanelButton>
-}
-
-// A button that works even while another finger is down, as one may be on a walk button.
-pub view PanelButton(on.press, children: view(), ...button) {
-  <button
-    on.click={on.press()}
-    on.pointerup={if presses.take_second_finger(event) { on.press() }}
-    ...
-  >
-    children()
-  </button>
 }
 
 // She walks for as long as it's held. A keyboard or a screen reader can't hold it, so a click that

@@ -1,5 +1,6 @@
 // The panels that say where the visitor is, and where she's going.
 import icons { Icon }
+import ./buttons { Button, PanelButton }
 import ./prose { Prose }
 import ./rules/drum
 import ./rules/houses
@@ -9,7 +10,6 @@ import ./rules/ring { block_count, lap_length }
 import ./rules/streets
 import ./rules/visitor { Visitor }
 import ./state
-import ./toolbar { Button, PanelButton }
 
 pub view Whereabouts() {
   live place = state.visit.visitor.place
