@@ -1,5 +1,5 @@
 // Jumping, by the page's keys and buttons.
-import test_tabs { BrowserTab, css, wait }
+import test_tabs { css, wait }
 import ./testing/driver { click_town, open_small_town, open_town, press_keys, rest_up_the_spoke }
 import ./testing/readings { is_on, journey, report, whereabouts }
 

@@ -1,6 +1,6 @@
 // Where the panels are, above all on a phone once the view of the whole drum has settled. Most of
 // these have a touch screen, since that gets larger buttons, which leave less room.
-import test_tabs { BoundingBox, BrowserTab, becomes_true, css, open_blank_tab, wait }
+import test_tabs { BoundingBox, BrowserTab, becomes_true, css, wait }
 import ./rules/camera { Camera }
 import ./rules/drum
 import ./rules/houses

@@ -1,5 +1,5 @@
 // What one click or tap does, where buttons come and go under it.
-import test_tabs { BoundingBox, BrowserTab, css, open_blank_tab, wait }
+import test_tabs { BoundingBox, BrowserTab, css, wait }
 import ./commands
 import ./rules/oddity { Oddity }
 import ./testing/driver { open_window, press_keys, take_me_to }

@@ -1,5 +1,5 @@
 // These read pixels back from the canvas, at places that were worked out by hand.
-import test_tabs { BrowserTab, css, wait }
+import test_tabs { css, wait }
 import ./rules/camera { Camera }
 import ./rules/drum
 import ./rules/place { Place }

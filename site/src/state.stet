@@ -10,8 +10,8 @@ import ./rules/ring { Direction }
 import ./rules/vector { Vector }
 import ./rules/visit { Visit }
 
-// In millimeters. From a door, this is near enough to the next one for its card to show, and it's
-// too short to pass a sight without stopping in view of it.
+// In millimeters. Neighbors' doors are 8.4 m apart and count from 2 m off, so one press takes her
+// next door. It's also too short to take her right past a sight.
 const few_paces = 7_500
 
 pub var visit = Visit { is_paused: Window.matches_media("(prefers-reduced-motion: reduce)") }

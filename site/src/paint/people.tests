@@ -1,5 +1,5 @@
 // These find the visitor on the canvas by the colors of her clothes.
-import test_tabs { BrowserTab, css, wait }
+import test_tabs { BrowserTab, wait }
 import ../rules/camera { Camera }
 import ../rules/lens { Lens }
 import ../rules/place { Place }
