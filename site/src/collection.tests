@@ -1,9 +1,14 @@
 // The guidebook that's saved in the browser.
-import test_tabs { css, wait }
+import test_tabs { BrowserTab, css, wait }
 import ./testing/driver { hold, open_town, open_window, press_keys }
 import ./testing/readings { tally }
 
 with test_tabs
+
+const readme: Str = embed "../../README.md"
+
+// Stet draws the warning that a save has failed, so its words are nowhere in this program.
+fn warnings(tab: BrowserTab) -> List<Text> { tab.texts(css("[role=alert] span")) }
 
 test "the guidebook outlasts a reload, and is erased only after a yes" {
   tab = open_town()
@@ -79,4 +84,13 @@ test "collecting keeps the saved count of fresh starts" {
   tab.reload()
   press_keys(tab, "r s")
   expect tab.stored(:local, "guidebook") == `{"entries":["moon","hub"],"fresh_starts":3}`
+}
+
+test "README.md quotes the warning that the page gives when it can't save" {
+  tab = open_town()
+  tab.set_storage_full(true)
+  press_keys(tab, "h s")
+  [warning] = warnings(tab) else panic("there should be just one warning")
+  is_quoted = readme.words().list().join(" ").contains("\"{warning}\"")
+  expect is_quoted
 }
